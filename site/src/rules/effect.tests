@@ -1,0 +1,23 @@
+test "water and strength stop at empty and at full" {
+  after = applied(Rider { water: 5, strength: 1 }, [:water(3), :strength(-2)])
+  expect after == Rider { water: 6, strength: 0 }
+}
+
+test "a rider can carry two of a thing, but has each scar and companion once" {
+  effects: List<Effect> = [:gain(:key), :scar(:limp), :join(:dog)]
+  after = applied(Rider {}, effects + effects)
+  expect after == Rider { things: [:key, :key], scars: [:limp], companions: [:dog] }
+}
+
+test "the changes are what really happened" {
+  before = Rider { water: 5, strength: 6, things: [:rope], scars: [:limp], companions: [:mule] }
+  after = applied(before, [
+    :water(3), :strength(1), :scar(:limp), :scar(:burn), :lose(:rope), :gain(:key),
+    :leave(:mule), :join(:dog), :hear(:ford),
+  ])
+
+  expect changes(before, after) == [
+    :join(:dog), :leave(:mule), :gain(:key), :lose(:rope), :scar(:burn), :water(1), :hear(:ford),
+  ]
+  expect changes(after, after).is_empty()
+}
