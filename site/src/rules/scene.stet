@@ -1,0 +1,73 @@
+// A scene is something that a rider meets on the trail, with the options that it offers.
+import ./effect { Effect }
+import ./kit { Companion, News, Thing }
+import ./rider { Rider }
+import ./weather { Weather }
+
+// What the canvas draws beside the trail.
+pub type Sight =
+  | calf
+  | dog
+  | mule
+  | goat
+  | crow
+  | ewes
+  | colt
+  | walker
+  | stranger
+  | wagon
+  | motorcar
+  | balloon
+  | telephone
+  | windmill
+  | shack
+  | hives
+  | tree
+  | rock
+  | flood
+  | fire
+  | campfire
+
+// The spirit in which an option is chosen. Another rider goes on in the spirit that they parted in.
+pub type Temper = kind | bold | wary
+
+pub type Need =
+  | nothing
+  | thing(Thing)
+  | companion(Companion)
+  | news(News)
+  | water(Int)
+  | strength(Int)
+
+pub fn Need.is_met(self, rider: Rider) -> Bool {
+  match self {
+    :nothing => true
+    :thing(thing) => rider.things.has(thing)
+    :companion(friend) => rider.companions.has(friend)
+    :news(item) => rider.news.has(item)
+    :water(amount) => rider.water >= amount
+    :strength(amount) => rider.strength >= amount
+  }
+}
+
+pub data Option {
+  label: Text,
+
+  // The choice's name, which ends the sentence "This is the one who…".
+  deed: Text,
+
+  // What the journal says of it.
+  story: Text,
+  temper: Temper,
+  needs: Need = :nothing,
+  effects: List<Effect> = [],
+}
+
+// When a scene comes up: on any day, on a morning of some weather, or to a rider who has something.
+pub type Cue = chance | weather(Weather) | sequel(Need)
+
+pub data Scene { title: Text, cue: Cue = :chance, sight: Sight, text: Text, options: List<Option> }
+
+pub fn Scene.allows(self, option: Int, rider: Rider) -> Bool {
+  0 <= option < @options.size and @options[option].needs.is_met(rider)
+}
