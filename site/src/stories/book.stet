@@ -1,5 +1,6 @@
 // Every scene there is. A history names a scene by its place in this list.
 import ../rules/scene { Scene }
 import ./strays
+import ./travelers
 
-pub const scenes: List<Scene> = strays.scenes
+pub const scenes: List<Scene> = strays.scenes + travelers.scenes
