@@ -1,6 +1,7 @@
 // Every scene there is. A history names a scene by its place in this list.
 import ../rules/scene { Scene }
+import ./storms
 import ./strays
 import ./travelers
 
-pub const scenes: List<Scene> = strays.scenes + travelers.scenes
+pub const scenes: List<Scene> = strays.scenes + travelers.scenes + storms.scenes

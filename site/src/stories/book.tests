@@ -1,6 +1,7 @@
 // What the rules take for granted about the stories.
 import ../rules/rider { Rider }
 import ../rules/scene { Need }
+import ../rules/weather { Weather }
 
 test "a rider with nothing at all has two options in every scene, so every choice makes a rider" {
   for scene in scenes {
@@ -26,5 +27,12 @@ test "an option takes away only what the rider is sure to have" {
         expect option.needs == needed or scene.cue == :sequel(needed)
       }
     }
+  }
+}
+
+test "every kind of bad weather has one scene" {
+  for weather in Weather.all {
+    expected = if weather == :clear { 0 } else { 1 }
+    expect scenes.count(scene => scene.cue == :weather(weather)) == expected
   }
 }
