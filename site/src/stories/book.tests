@@ -1,5 +1,6 @@
 // What the rules take for granted about the stories.
-import ../rules/rider { Rider }
+import ../rules/kit { Thing }
+import ../rules/rider { Rider, outset }
 import ../rules/scene { Need }
 import ../rules/weather { Weather }
 
@@ -34,5 +35,15 @@ test "every kind of bad weather has one scene" {
   for weather in Weather.all {
     expected = if weather == :clear { 0 } else { 1 }
     expect scenes.count(scene => scene.cue == :weather(weather)) == expected
+  }
+}
+
+test "every thing can be come by, and is good for something" {
+  options = scenes.flat_map(scene => scene.options)
+  for thing in Thing.all {
+    expect outset.things.has(thing) or options.any(option => option.effects.has(:gain(thing)))
+    expect options.any(option => option.needs == :thing(thing))
+      or scenes.any(scene => scene.cue == :sequel(:thing(thing)))
+      or Weather.all.any(weather => weather.shelter == thing)
   }
 }

@@ -204,6 +204,14 @@ const colt = Scene {
       effects: [:scar(:snakebite), :strength(-2), :gain(:dollar)],
     },
     Option {
+      label: "Trust the salve, and wade in",
+      deed: "trusted the salve",
+      story: "Kicked the snake clear and let the salve see to the rest. The colt's mother led me to water.",
+      temper: :bold,
+      needs: :thing(:salve),
+      effects: [:lose(:salve), :water(3), :hear(:spring)],
+    },
+    Option {
       label: "Keep still until it leaves",
       deed: "outwaited the rattlesnake",
       story: "The colt, the snake and I kept still for two hours in the sun. The snake had another appointment.",

@@ -24,6 +24,14 @@ const postman = Scene {
       effects: [:strength(-2), :hear(:niece), :gain(:slicker)],
     },
     Option {
+      label: "Put salve on his feet",
+      deed: "salved the postman's feet",
+      story: "Used a whole tin on one postman. He gave me his slicker, and everything he knows about the road.",
+      temper: :kind,
+      needs: :thing(:salve),
+      effects: [:lose(:salve), :gain(:slicker), :hear(:impostor), :hear(:spring)],
+    },
+    Option {
       label: "Just ask about the road ahead",
       deed: "asked the postman the way",
       story: "Got the road ahead from a postman, who has been robbed on it by a man in a good coat.",
