@@ -61,9 +61,15 @@ fn deck(seed: u32) -> List<Int> {
   cards
 }
 
-// The option that rider number `who` takes on their own. They lean toward the temper of their last
+// What rider number `who` meets next, and does about it.
+pub fn own_choice(seed: u32, who: Int, life: Life) -> Choice {
+  scene = next_scene(seed, life)
+  Choice { scene, option: instinct(seed, who, life, scene) }
+}
+
+// The option that a rider takes on their own. They lean toward the temper of their last
 // choice, and toward using what they carry, and there's some whim in it.
-pub fn instinct(seed: u32, who: Int, life: Life, scene: Int) -> Int {
+fn instinct(seed: u32, who: Int, life: Life, scene: Int) -> Int {
   var rng = random.stream(seed, first_beat_stream + (who + 1) * calendar.beats + life.history.size)
   habit = life.choices().last().map(choice => option_of(choice).temper)
   rider = life.now()

@@ -1,0 +1,196 @@
+// A ride is every life so far, and which of them is the reader's. The claims on its type are the
+// page's rules, and no move can break them.
+import ../stories/book
+import ./calendar { Hour }
+import ./effect { applied }
+import ./life {
+  Choice, Entry, Event, Life, Step, grown, have_all_parted, is_fork, only_choices_branch,
+}
+import ./trail
+import ./weather { Weather, forecast }
+
+pub type Ride {
+  pub readonly seed: u32,
+  pub readonly week: List<Weather>,
+  pub readonly lives: List<Life>,
+  pub readonly you: Int,
+  pub readonly beat: Int,
+}
+  claim 0 <= @you < @lives.size and 0 <= @beat <= calendar.beats and @week.size == calendar.days
+
+  // Every rider keeps pace.
+  claim every life in @lives { life.history.size == @beat }
+
+  // Any two riders have exactly the same history up to one scene, which they answered differently.
+  claim have_all_parted(@lives)
+
+  // Every rider meets the same weather.
+  claim every life in @lives {
+    every beat in 0..@beat { life.history[beat].weather == @week[calendar.day_of(beat)] }
+  }
+
+pub fn Ride.new(seed: u32) -> Ride {
+  Ride { seed, week: forecast(seed), lives: [Life {}], you: 0, beat: 0 }
+}
+
+pub fn Ride.yours(self) -> read Life { @lives[@you] }
+
+// The hour that comes next, or none once the week is over.
+pub fn Ride.hour(self) -> Hour? {
+  if @beat < calendar.beats { calendar.hour_of(@beat) } else { none }
+}
+
+// The scene that you have to answer, if it's time for one.
+pub fn Ride.scene(self) -> Int? {
+  if @hour() is some(:morning | :afternoon) { trail.next_scene(@seed, @yours()) } else { none }
+}
+
+// Whether each of the earlier ride's lives has gained one entry, with its past left as it was.
+pub spec fn goes_on(earlier: Ride, later: Ride) -> Bool {
+  later.beat == earlier.beat + 1
+    and later.week == earlier.week
+    and later.lives.size >= earlier.lives.size
+    and every i, life in earlier.lives { later.lives[i].history[..earlier.beat] == life.history }
+}
+
+// Whether you could take this option now.
+pub fn Ride.offers(self, option: Int) -> Bool {
+  @scene() is some(scene) and book.scenes[scene].allows(option, @yours().now())
+}
+
+// Whether a life is what `earlier`'s reader would be, just after taking this option.
+spec fn follows(life: Life, earlier: Ride, option: Int) -> Bool {
+  earlier.scene() is some(scene)
+    and life.history
+      == earlier.yours().history
+        + [lived(earlier.yours(), Choice { scene, option }, earlier.today())]
+}
+
+// Takes an option, and makes a new rider for each one that you could have taken instead.
+pub fn Ride.choose(edit self, option: Int) -> Bool {
+  claim result == old @offers(option)
+  claim if result {
+    goes_on(old self, self) and @you == old @you
+  } else {
+    identical(self, old self)
+  }
+
+  claim if result { follows(@yours(), old self, option) }
+  claim if result {
+    every other: Int {
+      if old @offers(other) {
+        any life in @lives { follows(life, old self, other) }
+      }
+    }
+  }
+
+  if not @offers(option) { return false }
+  scene = @scene() else panic("an option is offered only in a scene")
+  taken = Choice { scene, option }
+  carried_on = List.filled_by(@lives.size, who => {
+    choice = if who == @you { taken } else { trail.own_choice(@seed, who, @lives[who]) }
+    Step { from: who, entry: lived(@lives[who], choice, @today()) }
+  })
+
+  @advance(carried_on + @declined(taken))
+  true
+}
+
+// A step from your life for each of the other options that are open to you.
+fn Ride.declined(self, taken: Choice) -> List<Step> {
+  claim only_choices_branch(result)
+  claim every step in result {
+    step.from == @you
+      and step.entry.weather == @today()
+      and step.entry.event is :chose(made)
+      and made.scene == taken.scene
+      and made != taken
+  }
+
+  claim every option: Int {
+    if option != taken.option and book.scenes[taken.scene].allows(option, @yours().now()) {
+      any step in result {
+        step.entry == lived(@yours(), Choice { ..taken, option }, @today())
+      }
+    }
+  }
+
+  scene = book.scenes[taken.scene]
+  var steps = List<Step>()
+  for option in 0..scene.options.size {
+    invariant only_choices_branch(steps)
+    invariant every step in steps {
+      step.from == @you
+        and step.entry.weather == @today()
+        and step.entry.event is :chose(made)
+        and made.scene == taken.scene
+        and made.option < option
+        and made != taken
+    }
+
+    invariant every done in 0..option {
+      if done != taken.option and scene.allows(done, @yours().now()) {
+        any step in steps {
+          step.entry == lived(@yours(), Choice { ..taken, option: done }, @today())
+        }
+      }
+    }
+
+    if option == taken.option or not scene.allows(option, @yours().now()) { continue }
+    steps.push(Step { from: @you, entry: lived(@yours(), Choice { ..taken, option }, @today()) })
+  }
+
+  steps
+}
+
+fn lived(life: Life, choice: Choice, weather: Weather) -> Entry {
+  claim result.weather == weather and result.event == :chose(choice)
+
+  Entry {
+    weather,
+    event: :chose(choice),
+    after: applied(life.now(), trail.option_of(choice).effects),
+  }
+}
+
+// Ends the day's riding, when its weather takes its toll of everyone.
+pub fn Ride.make_camp(edit self) -> Bool {
+  claim result == (old @hour() == :dusk)
+  claim if result {
+    goes_on(old self, self) and @you == old @you
+  } else {
+    identical(self, old self)
+  }
+
+  claim if result {
+    @lives.size == old @lives.size
+      and every who, life in old @lives { @lives[who].now() == (old @today()).endured(life.now()) }
+  }
+
+  if @hour() != :dusk { return false }
+  weather = @today()
+  @advance(List.filled_by(@lives.size, who => Step {
+    from: who,
+    entry: Entry { weather, event: :endured, after: weather.endured(@lives[who].now()) },
+  }))
+
+  true
+}
+
+fn Ride.today(self) -> Weather { @week[calendar.day_of(@beat)] }
+
+// Moves everyone on by a beat. The first steps carry on the lives that there are, in their order.
+fn Ride.advance(edit self, steps: [Step]) {
+  proved require @beat < calendar.beats and steps.size >= @lives.size and only_choices_branch(steps)
+  proved require every i, step in steps {
+    step.entry.weather == @today() and step.from == if i < @lives.size { i } else { @you }
+  }
+
+  claim goes_on(old self, self) and @you == old @you and @lives.size == steps.size
+  claim every i, step in steps {
+    @lives[i].history == (old @lives)[step.from].history + [step.entry]
+  }
+
+  @lives = grown(@lives, steps)
+  @beat += 1
+}
