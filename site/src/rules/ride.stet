@@ -4,10 +4,12 @@ import ../stories/book
 import ./calendar { Hour }
 import ./effect { applied }
 import ./life {
-  Choice, Entry, Event, Life, Step, grown, have_all_parted, is_fork, only_choices_branch,
+  Event, Choice, Entry, Event, Life, Step, grown, have_all_parted, is_fork, only_choices_branch,
 }
 import ./trail
 import ./weather { Weather, forecast }
+
+part camp
 
 pub type Ride {
   pub readonly seed: u32,

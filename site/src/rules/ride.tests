@@ -36,3 +36,57 @@ test "camp is made after two choices, and the weather takes its toll of everyone
   expect ride.make_camp() and not ride.make_camp()
   expect ride.lives.map(life => life.now().water) == before.map(water => water - 1)
 }
+
+// A ride that has come to the camp of `day`, by the first open option each time and no deals.
+fn camped(seed: u32, day: Int) -> Ride {
+  var ride = Ride(seed)
+  while ride.beat < day * 4 + 3 {
+    expect ride.choose(0)
+      or ride.choose(1)
+      or ride.choose(2)
+      or ride.make_camp()
+      or ride.meet(:talk)
+  }
+
+  ride
+}
+
+test "a trade is written in both histories, each from its own side, and there's only one a night" {
+  var ride = camped(30, day: 0)
+  visitor = ride.visitor() else panic("there's no visitor")
+  expect ride.meet(:trade(:watch, :rope)) and not ride.meet(:trade(:pliers, :rope))
+  expect ride.yours().history[3].event == :met(visitor, :trade(:watch, :rope))
+  expect ride.lives[visitor].history[3].event == :met(0, :trade(:rope, :watch))
+  expect (ride.yours().now().count(:rope), ride.yours().now().count(:watch)) == (2, 0)
+  expect (ride.lives[visitor].now().count(:rope), ride.lives[visitor].now().count(:watch)) == (0, 2)
+}
+
+test "the two at the wire learn each other's news, and nobody else does" (seed: u32) {
+  before = camped(seed, day: 2)
+  visitor = before.visitor() else panic("there's no visitor")
+  var ride = copy before
+  expect ride.meet(:talk)
+
+  both = Set.of(before.yours().now().news + before.lives[visitor].now().news)
+  for who, life in ride.lives {
+    if who == 0 or who == visitor {
+      expect Set.of(life.now().news) == both and life.now().news.size == both.size
+    } else {
+      expect life.now() == before.lives[who].now()
+    }
+  }
+}
+
+test "places can be swapped only on the second, fifth and last nights" {
+  day = each(0..7)
+  var ride = camped(30, day)
+  visitor = ride.visitor()
+  expect ride.meet(:swap) == [1, 4, 6].has(day)
+  expect ride.you == if [1, 4, 6].has(day) { visitor } else { 0 }
+}
+
+test "nothing can be done once the week is over" {
+  var ride = camped(30, day: 6)
+  expect ride.meet(:talk) and ride.hour() is none
+  expect not ride.choose(0) and not ride.make_camp() and not ride.meet(:talk)
+}
