@@ -87,9 +87,9 @@ pub fn Ride.meet(edit self, deal: Deal) -> Bool {
   (mine, theirs) = dealt(@yours().now(), @lives[visitor].now(), deal)
   @advance(List.filled_by(@lives.size, who => {
     (event, after) = if who == @you {
-      (Event.met(visitor, deal), mine)
+      (Event.met(visitor, deal), copy mine)
     } else if who == visitor {
-      (Event.met(@you, mirrored(deal)), theirs)
+      (Event.met(@you, mirrored(deal)), copy theirs)
     } else {
       (Event.slept, @lives[who].now())
     }
@@ -104,6 +104,7 @@ pub fn Ride.meet(edit self, deal: Deal) -> Bool {
 
 // The two riders after a deal. Whatever else they do, they tell each other their news.
 fn dealt(take mine: Rider, take theirs: Rider, deal: Deal) -> (Rider, Rider) {
+  proved require if deal is :trade(gave, got) { can_trade(mine, theirs, gave, got) }
   claim every thing: Thing {
     result.0.count(thing) == old mine.count(thing) + gain(deal, thing)
       and result.1.count(thing) == old theirs.count(thing) - gain(deal, thing)

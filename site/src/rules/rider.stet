@@ -75,7 +75,7 @@ pub fn can_trade(mine: Rider, theirs: Rider, gave: Thing, got: Thing) -> Bool {
 }
 
 pub fn trade(edit mine: Rider, edit theirs: Rider, gave: Thing, got: Thing) {
-  require can_trade(mine, theirs, gave, got)
+  proved require can_trade(mine, theirs, gave, got)
   claim mine.count(gave) == old mine.count(gave) - 1 and mine.count(got) == old mine.count(got) + 1
   claim every kind: Thing {
     kind == gave or kind == got or mine.count(kind) == old mine.count(kind)

@@ -1,0 +1,59 @@
+// Questions about a ride's past, which the journals and the map ask.
+import ./life { Choice, Life, have_parted, part_at, shared_beats }
+import ./ride { Ride }
+import ./rider { difference }
+import ./trail
+
+// The one choice at which two lives parted, with what each of them did there.
+pub data Parting { beat: Int, ours: Choice, theirs: Choice }
+
+pub fn parting(ours: Life, theirs: Life) -> Parting? {
+  claim if have_parted(ours, theirs) {
+    result is some(found)
+      and part_at(ours, theirs, found.beat)
+      and ours.history[found.beat].event == :chose(found.ours)
+      and theirs.history[found.beat].event == :chose(found.theirs)
+  }
+
+  beat = shared_beats(ours, theirs)
+  :chose(our_choice) = (try ours.history.get(beat)).event else return none
+  :chose(their_choice) = (try theirs.history.get(beat)).event else return none
+  Parting { beat, ours: our_choice, theirs: their_choice }
+}
+
+// What `theirs` is called by `ours`, as in "the one who took the letter".
+pub fn name(ours: Life, theirs: Life) -> Text {
+  found = parting(ours, theirs) else return "you"
+  "the one who {trail.option_of(found.theirs).deed}"
+}
+
+// The beat of the declined choice that made a rider. The first rider was there from the start.
+pub fn birth(ride: Ride, who: Int) -> Int? {
+  ride.lives[..who].map(elder => shared_beats(elder, ride.lives[who])).max()
+}
+
+// Which life was the reader's when `beat` began. That's `ride.you` unless a gate has been used
+// since.
+pub fn held_at(ride: Ride, beat: Int) -> Int {
+  var who = ride.you
+  for later in reverse beat..ride.beat {
+    if ride.lives[who].history[later].event is :met(other, :swap) { who = other }
+  }
+
+  who
+}
+
+// How far a life was from the reader's when `beat` began.
+pub fn apart_at(ride: Ride, who: Int, beat: Int) -> Int {
+  difference(ride.lives[held_at(ride, beat)].before(beat), ride.lives[who].before(beat))
+}
+
+// Who came to the wire on each night that's over.
+pub fn visitors(ride: Ride) -> List<Int> {
+  var found = List<Int>()
+  for beat in 0..ride.beat {
+    if ride.lives[held_at(ride, beat)].history[beat].event is :met(other, _) { found.push(other) }
+  }
+
+  found
+}
