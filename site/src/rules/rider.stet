@@ -21,7 +21,7 @@ pub fn Rider.count(self, thing: Thing) -> Int { @things.count(it => it == thing)
 
 // Takes away one of a thing, and leaves the rest of the pack as it was.
 pub fn Rider.part_with(edit self, thing: Thing) {
-  require @things.has(thing)
+  proved require @things.has(thing)
   claim every kind: Thing {
     @count(kind) == old @count(kind) - (if kind == thing { 1 } else { 0 })
   }

@@ -58,6 +58,9 @@ pub data Option {
 
   // What the journal says of it.
   story: Text,
+
+  // What came of it in the years after, for the choices that had any such thing.
+  legacy: Text? = none,
   temper: Temper,
   needs: Need = :nothing,
   effects: List<Effect> = [],

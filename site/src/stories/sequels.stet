@@ -14,6 +14,7 @@ const ada = Scene {
       label: "Give her the letter",
       deed: "delivered Ada's letter",
       story: "Ada Voss read her letter twice, said “Well, he might have said so,” and went in to pack. She gave me salve and the run of the well.",
+      legacy: "Ada Voss was married in the fall, nineteen years late.",
       temper: :kind,
       effects: [:lose(:letter), :gain(:salve), :water(6)],
     },
@@ -21,6 +22,7 @@ const ada = Scene {
       label: "Read it first",
       deed: "read Ada's letter",
       story: "Read the letter behind a hive, and was stung for it. It asks her to wait for him. I put it in the smoker.",
+      legacy: "Ada Voss kept bees until she died, and never knew.",
       temper: :bold,
       effects: [:lose(:letter), :strength(-1)],
     },
@@ -28,6 +30,7 @@ const ada = Scene {
       label: "She looks happy. Ask only for water",
       deed: "kept Ada's letter",
       story: "Had water and honey from Ada Voss, who wants for nothing. The letter is still in my coat.",
+      legacy: "Ada Voss went on being happy, as far as anyone could tell.",
       temper: :wary,
       effects: [:water(2), :strength(1)],
     },
@@ -51,6 +54,7 @@ const locked_shack = Scene {
       label: "Leave it open for the next rider",
       deed: "left shack nine open",
       story: "Unlocked shack nine, slept an hour in a real bed, and threw the padlock as far as I could.",
+      legacy: "Riders still sleep in shack nine.",
       temper: :kind,
       effects: [:lose(:key), :strength(3)],
     },
@@ -74,6 +78,7 @@ const wedding = Scene {
       label: "Play, God help them",
       deed: "played at the wedding",
       story: "Played the one tune I know for five hours. They danced it as a waltz, a reel and a march, and passed the hat.",
+      legacy: "There's a couple who think that tune is the only one there is.",
       temper: :bold,
       effects: [:gain(:dollar), :water(2), :strength(-1)],
     },
@@ -104,6 +109,7 @@ const seep = Scene {
       label: "Plant them",
       deed: "planted the apricot stones",
       story: "Planted five apricot stones, and gave them a drink that I could have used.",
+      legacy: "There are apricots under a leaning rock now, and nobody knows why.",
       temper: :kind,
       effects: [:lose(:stones), :water(-1), :strength(2)],
     },
@@ -111,6 +117,7 @@ const seep = Scene {
       label: "Dig it out for the water",
       deed: "dug out the seep",
       story: "Dug the seep down to gravel and filled up. There was color in the gravel. The ground was dry when I left.",
+      legacy: "Nothing grows under the leaning rock.",
       temper: :bold,
       effects: [:water(3), :gain(:opal), :strength(-1)],
     },
@@ -142,6 +149,7 @@ const holdup = Scene {
       label: "Ask when he last ate",
       deed: "fed the robber",
       story: "Split a can of peaches with a robber, who had to take the sack off to eat. He's fifteen. He left me his goggles.",
+      legacy: "The robber became a grocer.",
       temper: :kind,
       needs: :thing(:peaches),
       effects: [:lose(:peaches), :gain(:goggles), :strength(1)],
@@ -173,6 +181,7 @@ const walter = Scene {
       label: "Leave the crow with him",
       deed: "gave Walter back his crow",
       story: "It's his wife's voice. She has been gone six years. I left the two of them talking, and he gave me her parasol.",
+      legacy: "Walter is told good evening at all hours.",
       temper: :kind,
       effects: [:leave(:crow), :gain(:parasol), :strength(2)],
     },
@@ -187,6 +196,7 @@ const walter = Scene {
       label: "Say that he misheard",
       deed: "told Walter he misheard",
       story: "Told an old man that it was only a crow. He said that he supposed it was.",
+      legacy: "Walter looks up whenever a crow goes over.",
       temper: :wary,
     },
   ],
@@ -202,6 +212,7 @@ const baby = Scene {
       label: "Give them the goat",
       deed: "gave the twins the goat",
       story: "Left the goat with a pair of twins. Their father had nothing to give me but his fiddle, and wouldn't be stopped.",
+      legacy: "Both twins lived, and one is named for the goat.",
       temper: :kind,
       effects: [:leave(:goat), :gain(:fiddle)],
     },
@@ -240,6 +251,7 @@ const old_owner = Scene {
       label: "“Go on, Biscuit.”",
       deed: "sent the dog home",
       story: "Her name is Biscuit. The girl gave me the peaches that she'd been saving for the reward.",
+      legacy: "A dog called Biscuit goes down to the fence most evenings, and looks along it.",
       temper: :kind,
       effects: [:leave(:dog), :gain(:peaches), :strength(1)],
     },
@@ -255,6 +267,7 @@ const old_owner = Scene {
       label: "Say that there are a lot of yellow dogs",
       deed: "lied about the dog",
       story: "Said that there are a lot of yellow dogs. The dog came with me, but walks farther off.",
+      legacy: "A girl walked the fence for six more days.",
       temper: :wary,
       effects: [:strength(-1)],
     },

@@ -13,6 +13,7 @@ const grass_fire = Scene {
       label: "Beat it out with your blanket",
       deed: "beat out the grass fire",
       story: "Fought a fire with a blanket until there was no more of either. The family filled my canteen and found me a slicker.",
+      legacy: "One homestead had hay that winter.",
       temper: :kind,
       needs: :thing(:blanket),
       effects: [:lose(:blanket), :water(3), :gain(:slicker)],
@@ -28,6 +29,7 @@ const grass_fire = Scene {
       label: "Go the long way round",
       deed: "went round the fire",
       story: "Went eleven miles round a fire. Didn't see what became of the haystack. Saw the smoke change color.",
+      legacy: "The homestead with the haystack was for sale by spring.",
       temper: :wary,
       effects: [:water(-1)],
     },
@@ -75,6 +77,7 @@ const dust_wall = Scene {
       label: "Hold up your lantern",
       deed: "held up the lantern in the dust",
       story: "Stood with the lantern up until a girl walked out of the dust to it. Her mother gave me all the water I could carry.",
+      legacy: "A girl grew up who always leaves a lamp in the window.",
       temper: :kind,
       needs: :thing(:lantern),
       effects: [:water(6), :gain(:goggles)],
@@ -83,6 +86,7 @@ const dust_wall = Scene {
       label: "Go in after them",
       deed: "went into the dust",
       story: "Found a girl in the dust by falling over her. She had been out looking for a goat, and says that I can keep it.",
+      legacy: "A girl grew up who tells people that she was once tripped over by an angel.",
       temper: :bold,
       effects: [:scar(:cough), :strength(-1), :join(:goat)],
     },
@@ -168,6 +172,7 @@ const frozen_man = Scene {
       label: "Give him your blanket",
       deed: "gave the prospector the blanket",
       story: "Put my blanket round a prospector. When his hand thawed open there was an opal in it, and he wouldn't take it back.",
+      legacy: "A prospector lived to find nothing for eleven more years.",
       temper: :kind,
       needs: :thing(:blanket),
       effects: [:lose(:blanket), :gain(:opal)],

@@ -12,6 +12,7 @@ const calf = Scene {
       label: "Cut the Company's wire",
       deed: "cut the wire for the calf",
       story: "Cut two strands and let the calf out. In the dirt it had kicked up lay a brass key.",
+      legacy: "The cattle still use the gap.",
       temper: :kind,
       needs: :thing(:pliers),
       effects: [:gain(:key)],

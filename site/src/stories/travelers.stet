@@ -50,6 +50,7 @@ const widow = Scene {
       label: "Wire the wheel back on",
       deed: "mended the widow's wheel",
       story: "Mended a wheel with a yard of the Company's fence. The widow counted five apricot stones into my hand.",
+      legacy: "Somewhere west, an orchard came out of a jar.",
       temper: :kind,
       needs: :thing(:pliers),
       effects: [:gain(:stones), :water(1)],
@@ -110,6 +111,7 @@ const aeronaut = Scene {
       label: "Cut her loose",
       deed: "cut the balloon loose",
       story: "Snipped one wire and a professor went up like a hymn. She dropped her spyglass to me, and shouted something about a comet.",
+      legacy: "There is a small comet named for a fence rider.",
       temper: :kind,
       needs: :thing(:pliers),
       effects: [:gain(:spyglass), :hear(:comet)],
@@ -208,6 +210,7 @@ const telephone = Scene {
       label: "Answer it",
       deed: "answered the telephone",
       story: "It was my sister, who had been trying every box on the line. I heard the baby sneeze from three hundred miles.",
+      legacy: "A girl three hundred miles off is told every year about the day the fence rang.",
       temper: :kind,
       effects: [:hear(:niece), :strength(2)],
     },

@@ -1,0 +1,84 @@
+// Puts a life into words.
+import ../rules/effect { Effect, changes }
+import ../rules/hindsight
+import ../rules/life { Deal, Life }
+import ../rules/ride { Ride }
+import ../rules/rider { Rider }
+import ../rules/scene { Need }
+import ../rules/trail
+import ../rules/weather { Weather }
+
+// What rider `who` wrote about a beat.
+pub fn line(ride: Ride, who: Int, beat: Int) -> Text {
+  life = ride.lives[who]
+  entry = life.history[beat]
+  match entry.event {
+    :chose(choice) => trail.option_of(choice).story
+    :endured => dusk_line(entry.weather, life.before(beat))
+    :slept => "Camped alone. There was a fire a long way off, across the wire."
+    :met(other, deal) => "Met {hindsight.name(life, ride.lives[other])}. {deal_line(deal)}"
+  }
+}
+
+// What a beat did to a rider.
+pub fn effects(life: Life, beat: Int) -> List<Effect> {
+  changes(life.before(beat), life.before(beat + 1))
+}
+
+fn dusk_line(weather: Weather, rider: Rider) -> Text {
+  day = weather_line(weather, weather.spares(rider))
+  if weather.parches(rider) { "{day} Ran out of water." } else { day }
+}
+
+table weather_line(weather: Weather, is_spared: Bool) -> Str {
+  :clear | _     => "A clear day, and an easy one."
+  :wind  | true  => "Wind all day. Watched it go by through my goggles."
+  :wind  | false => "Wind all day, and most of it in my eyes."
+  :heat  | true  => "White heat. Rode under the parasol like a duchess."
+  :heat  | false => "White heat, and no shade but the wire's."
+  :dust  | true  => "Dust till sundown. The goggles held."
+  :dust  | false => "Dust till sundown. Breathed a good deal of somebody's farm."
+  :rain  | true  => "Rain. Set my hat out to fill, and sat dry in the slicker."
+  :rain  | false => "Rain. Everything I own is full of it."
+  :storm | true  => "Thunder and hail, which rang on the slicker."
+  :storm | false => "Thunder and hail, and nothing to put between me and it."
+  :frost | true  => "Hard frost. Thanked the blanket out loud."
+  :frost | false => "Hard frost, and no blanket."
+}
+
+fn deal_line(deal: Deal) -> Text {
+  match deal {
+    :talk => "We talked until the fires were low, and each kept our own."
+    :trade(gave, got) => "Passed {gave.phrase} over the wire, and got {got.phrase} back."
+    :swap => "We opened the gate and changed places. The handwriting from here on is much the same."
+  }
+}
+
+pub fn effect_label(effect: Effect) -> Text {
+  match effect {
+    :gain(thing) => "+ {thing.label}"
+    :lose(thing) => "− {thing.label}"
+    :scar(scar) => "Scar: {scar.label}"
+    :join(friend) => "{friend.label} joins"
+    :leave(friend) => "{friend.label} leaves"
+    :hear(item) => "News: {item.label}"
+    :water(amount) => "{signed(amount)} water"
+    :strength(amount) => "{signed(amount)} strength"
+  }
+}
+
+fn signed(amount: Int) -> Text {
+  if amount < 0 { "−{-amount}" } else { "+{amount}" }
+}
+
+// The words that follow "Needs".
+pub fn need_label(need: Need) -> Text? {
+  match need {
+    :nothing => none
+    :thing(thing) => "{thing.phrase}"
+    :companion(friend) => "{friend.phrase}"
+    :news(_) => "the right news"
+    :water(amount) => "{amount} water"
+    :strength(amount) => "{amount} strength"
+  }
+}
