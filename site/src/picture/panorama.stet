@@ -2,46 +2,64 @@
 import browser
 
 import ./camera { Camera, floor }
+import ./cast
 import ./land
-import ./light { light_for }
 import ./pen { Pen, fit }
 import ./sky
+import ./stage { Shot, Stage }
 
-// However narrow the canvas is, it shows at least this many units across.
-const least_width = 560.0
+// Whatever its shape, the canvas shows at least this many units each way.
+const least_width = 540.0
+const least_height = 350.0
 
-pub view Panorama() {
-  <canvas
-    class="panorama"
-    role="img"
-    aria-label="A fence across dry country"
-    on.mount={await animate(element)}
-  ></canvas>
-}
+pub view Panorama(shot: Shot, label: Str) {
+  live wanted = shot
 
-fn animate(canvas: HTMLCanvasElement) {
-  pen = canvas.get_context("2d") else return
-  loop {
-    seconds = (await Window.next_frame()) / 1000.0
-    (width, height) = fit(canvas, pen)
-    scale = min(height / floor, width / least_width)
-    pen.translate(width / 2.0, height - floor * scale)
-    pen.scale(scale, scale)
-    draw(pen, Camera {
-      reach: width / scale / 2.0,
-      top: floor - height / scale,
-      scroll: seconds * 70.0,
-      seconds,
-      light: light_for(:dusk, :clear),
-    })
+  fn animate(canvas: HTMLCanvasElement) {
+    pen = canvas.get_context("2d") else return
+    var last_frame = await Window.next_frame()
+    var stage: Stage? = none
+    loop {
+      now = await Window.next_frame()
+      (reach, top) = frame(canvas, pen)
+
+      // A hidden tab gets no frames, so a long gap counts as a short one.
+      elapsed = min(now - last_frame, 100.0) / 1000.0
+      last_frame = now
+
+      // For someone who has asked for less motion, each shot is a still picture.
+      is_still = Window.matches_media("(prefers-reduced-motion: reduce)")
+      var next = stage else Stage(@wanted, reach)
+      if is_still { next = Stage(@wanted, reach) } else { next.advance(@wanted, reach, elapsed) }
+      draw(
+        pen,
+        Camera { reach, top, scroll: next.scroll, seconds: next.seconds, light: next.light },
+        next,
+        @wanted,
+      )
+      stage = next
+    }
   }
+
+  <canvas class="panorama" role="img" aria-label={label} on.mount={await animate(element)}></canvas>
 }
 
-fn draw(pen: Pen, camera: Camera) {
+// Sets the pen to the picture's units, and returns a camera's `reach` and `top`.
+fn frame(canvas: HTMLCanvasElement, pen: Pen) -> (F64, F64) {
+  (width, height) = fit(canvas, pen)
+  scale = max(min(height / least_height, width / least_width), 0.1)
+  pen.translate(width / 2.0, height - floor * scale)
+  pen.scale(scale, scale)
+  (width / scale / 2.0, floor - height / scale)
+}
+
+fn draw(pen: Pen, camera: Camera, stage: Stage, shot: Shot) {
   pen.line_cap = :round
   pen.line_join = :round
   sky.draw(pen, camera)
   land.draw_distance(pen, camera)
+  cast.draw(pen, camera, stage, shot, true)
   land.draw_fence(pen, camera, none)
+  cast.draw(pen, camera, stage, shot, false)
   land.draw_foreground(pen, camera)
 }

@@ -1,0 +1,56 @@
+// Draws the riders where the stage has them.
+import browser
+
+import ./beasts { Gait }
+import ./camera { Camera, fence_line, scale_at, trail_line }
+import ./color { amber, ghost }
+import ./pen { Pen, glow, oval, placed, use_color }
+import ./people { Look }
+import ./stage { Shot, Stage }
+
+// Draws those on one side of the fence, from the back to the front.
+pub fn draw(pen: Pen, camera: Camera, stage: Stage, shot: Shot, is_far_side: Bool) {
+  for who in stage.spots.sorted_indexes((a, b) => a.y < b.y) {
+    spot = stage.spots[who]
+    if (spot.y < fence_line) != is_far_side { continue }
+    placed(pen, spot.x, spot.y, scale_at(spot.y), () => draw_one(pen, camera, stage, shot, who))
+  }
+}
+
+fn draw_one(pen: Pen, camera: Camera, stage: Stage, shot: Shot, who: Int) {
+  (rider, y) = (shot.cast[who].rider, stage.spots[who].y)
+  seconds = camera.seconds + F64(who) * 0.37
+  use_color(pen, camera.light.ink, 0.16)
+  oval(pen, -4.0, 1.0, 52.0, 4.0)
+
+  is_at_wire = who == shot.you or who == shot.guest
+  if not (shot.is_camp and stage.has_stopped()) {
+    // A rider who is changing places has to walk there, even if the others have stopped.
+    to = shot.spot(who, camera.reach)
+    drift = min(((to.x - stage.spots[who].x).abs() + (to.y - y).abs()) / 60.0, 0.6)
+    pace = min(stage.speed / 130.0, 1.0)
+    phase = if pace > drift { stage.steps + F64(who) } else { seconds * 7.0 }
+    people.mounted(
+      pen,
+      rider,
+      look_at(camera, y),
+      Gait { phase, stride: max(pace, drift) },
+      seconds,
+    )
+  } else if is_at_wire {
+    if who == shot.guest { pen.scale(-1, 1) }
+    people.camped(pen, rider, look_at(camera, y), seconds)
+  } else {
+    glow(pen, 0.0, -8.0, 70.0, amber, 0.5)
+    people.flames(pen, seconds)
+  }
+}
+
+// Riders turn pale as they cross the fence, and fade into the haze beyond it.
+fn look_at(camera: Camera, y: F64) -> Look {
+  light = camera.light
+  crossed = ((trail_line - 14.0 - y) / (trail_line - 14.0 - fence_line)).clamp(0.0, 1.0)
+  haze = ((fence_line - 10.0 - y) / 190.0).clamp(0.0, 1.0)
+  pale = ghost.toward(light.ground, haze + 0.2 * light.dark)
+  Look { body: light.ink.toward(pale, crossed), accent: amber.toward(light.zenith, crossed) }
+}
