@@ -20,6 +20,24 @@
   --faded: #b9a78f;
 }
 
-body { background: var(--earth); color: var(--cream) }
+body, .page { background: var(--earth); color: var(--cream) }
 
-.panorama { display: block; width: 100%; height: clamp(250px, 50vh, 560px) }
+/* --side is the color of whichever side of the fence an element is about. */
+.page { --side: var(--amber); position: relative; min-height: 100dvh }
+.far-side { --side: var(--ghost) }
+
+h1, h2, h3, p { margin: 0 }
+
+main { max-width: 70rem; margin: 0 auto; padding: 0.6rem 1.25rem 1.5rem }
+
+.panorama { display: block; width: 100%; height: clamp(250px, min(100vh - 26rem, 72vw), 620px) }
+[data-screen=title] .panorama { height: clamp(320px, min(100vh - 19rem, 105vw), 760px) }
+
+.panel { padding: 0.8rem 1rem; border-top: 2px solid var(--side); border-radius: var(--radius); background: var(--earth-raised) }
+
+.eyebrow { color: var(--side); font-size: 0.74rem; letter-spacing: 0.14em; text-transform: uppercase }
+
+button.primary:enabled { background: var(--amber); color: var(--earth) }
+button.primary:enabled:hover { background: #ffbb66 }
+
+@keyframes appear { from { opacity: 0 } }

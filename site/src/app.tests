@@ -1,9 +1,83 @@
-import test_tabs { css, open_tab, wait }
+import test_tabs { css, open_tab, role, wait }
 
-test "the page opens on a sunset" with test_tabs {
+import ./helpers { resume }
+
+with test_tabs
+
+test "the page opens on a sunset, and saddling up leads to the first scene" {
   tab = open_tab("/")
-  wait(100ms)
-  (zenith, horizon) =
-    (tab.color_at(css(".panorama"), 640.0, 2.0), tab.color_at(css(".panorama"), 640.0, 230.0))
-  expect zenith.b > zenith.r and horizon.r > horizon.b
+  tab.set_frame_rate(4)
+  wait(1s)
+  expect tab.color_at(css(".panorama"), 640.0, 2.0).b > tab.color_at(css(".panorama"), 640.0, 2.0).r
+
+  tab.click("Saddle up")
+  expect tab.is_visible("Riding the wire…") and tab.count(css(".option")) == 0
+  wait(3s)
+  expect tab.texts(css(".eyebrow")) == ["Day 1 · morning · Clear"]
+  expect tab.count(css(".option:enabled")) >= 2
+}
+
+test "a choice tells what came of it, and who went the other ways" {
+  tab = resume([])
+  expect tab.is_visible("A calf in the wire")
+  tab.click("Wrestle it free")
+  expect tab.texts(css(".changes li")) == ["Scar: Wire-cut palm", "−1 strength"]
+  expect tab.texts(css(".declined")) == [
+    "Across the wire ride the one who cut the wire for the calf, and the one who went for the calf's owner.",
+  ]
+
+  expect tab.texts(css(".scars li")) == ["Wire-cut palm"]
+  expect tab.is_visible(role(:img, "Strength: 4 of 6"))
+    and tab.is_visible(role(:img, "Water: 5 of 6"))
+  expect tab.count(css(".meter .filled")) == 9
+  expect tab.name_of(css(".panorama")) == "You ride beside a fence, with 2 other riders beyond it."
+}
+
+test "an option that you can't take says what it needs" {
+  tab = resume([:choose(1)])
+  expect tab.is_disabled("Put salve on his feet")
+  expect tab.texts(css(".option small")).filter(text => not text.is_empty())
+    == ["with 3 strength", "needs a tin of salve"]
+}
+
+test "a double click makes one choice, and doesn't skip what came of it" {
+  tab = resume([])
+
+  // This is where the button that rides on will appear.
+  tab.point_at("Wrestle it free", 20.0, 32.0)
+  tab.double_click("Wrestle it free")
+  expect tab.texts(css(".changes li")) == ["Scar: Wire-cut palm", "−1 strength"]
+}
+
+test "a reload keeps your place" {
+  tab = resume([])
+  tab.click("Cut the Company's wire")
+  tab.reload()
+  expect tab.is_visible("A postman on foot") and tab.texts(css(".things li")).has("Brass key")
+}
+
+test "two tabs ride the same ride" {
+  first = resume([])
+  second = open_tab("/")
+  second.set_frame_rate(4)
+  first.click("Wrestle it free")
+  second.click("Take the letter off his hands")
+  expect first.texts(css(".changes li")) == ["+ Letter for Ada"]
+  expect first.texts(css(".scars li")) == ["Wire-cut palm"]
+}
+
+test "the ride goes on when nothing can be saved" {
+  tab = resume([])
+  tab.set_storage_full(true)
+  tab.click("Wrestle it free")
+  tab.click("Ride on")
+  wait(3s)
+  expect tab.is_visible("A postman on foot")
+}
+
+test "a save that can't be read gives the title screen" {
+  tab = resume([])
+  tab.store(:local, "ride", "\{\"logbook\":7}")
+  tab.reload()
+  expect tab.is_visible("Saddle up")
 }

@@ -3,7 +3,7 @@ import browser
 
 import ./beasts { Gait }
 import ./camera { Camera, fence_line, scale_at, trail_line }
-import ./color { amber, ghost }
+import ./color { amber, ghost, hex }
 import ./pen { Pen, glow, oval, placed, use_color }
 import ./people { Look }
 import ./stage { Shot, Stage }
@@ -51,6 +51,9 @@ fn look_at(camera: Camera, y: F64) -> Look {
   light = camera.light
   crossed = ((trail_line - 14.0 - y) / (trail_line - 14.0 - fence_line)).clamp(0.0, 1.0)
   haze = ((fence_line - 10.0 - y) / 190.0).clamp(0.0, 1.0)
-  pale = ghost.toward(light.ground, haze + 0.2 * light.dark)
-  Look { body: light.ink.toward(pale, crossed), accent: amber.toward(light.zenith, crossed) }
+
+  // On bright ground it takes a deeper blue to be seen.
+  glare = ((light.ground.green - 80.0) / 50.0).clamp(0.0, 1.0)
+  pale = ghost.toward(hex(0x2f7396), glare).toward(light.ground, haze + 0.2 * light.dark)
+  Look { body: light.ink.toward(pale, crossed), accent: amber.toward(hex(0xffffff), crossed) }
 }

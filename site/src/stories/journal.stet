@@ -25,6 +25,18 @@ pub fn effects(life: Life, beat: Int) -> List<Effect> {
   changes(life.before(beat), life.before(beat + 1))
 }
 
+// Tells of the riders that the reader's choice at this beat made, if it was a choice.
+pub fn declined(ride: Ride, beat: Int) -> Text? {
+  var names = List<Text>()
+  for who, life in ride.lives {
+    if hindsight.birth(ride, who) == beat { names.push(hindsight.name(ride.yours(), life)) }
+  }
+
+  if names.is_empty() { return none }
+  verb = if names.size == 1 { "rides" } else { "ride" }
+  "Across the wire {verb} {names.join(", and ")}."
+}
+
 fn dusk_line(weather: Weather, rider: Rider) -> Text {
   day = weather_line(weather, weather.spares(rider))
   if weather.parches(rider) { "{day} Ran out of water." } else { day }

@@ -1,0 +1,79 @@
+// The page's state. Only the logbook is kept, and the ride and the screen follow from it.
+import json { Json }
+import storage
+
+import ./picture/stage { leg_time }
+import ./rules/calendar
+import ./rules/logbook { Logbook, Move, play }
+
+data Saved { logbook: Logbook? = none }
+
+Saved is Json
+
+// `aftermath` tells what came of the last move, and `traveling` is the ride to the next halt.
+pub type Screen = title | traveling | scene | aftermath | camp | ending
+
+live saved = storage.slot("ride", Saved {}, on.outside_change: catch_up())
+live logbook = @saved.value.logbook else Logbook { seed: 0 }
+
+pub live ride = @logbook.replay()
+
+var is_lingering = false
+
+pub live screen: Screen = if @saved.value.logbook is none {
+  :title
+} else if travel.running {
+  :traveling
+} else if @is_lingering or @ride.hour() == :dusk {
+  :aftermath
+} else {
+  match @ride.hour() {
+    none => :ending
+    some(:night) => :camp
+    else => :scene
+  }
+}
+
+// The beat that the screen is about.
+pub live beat: Int = if @screen is :aftermath | :ending {
+  max(@ride.beat - 1, 0)
+} else {
+  min(@ride.beat, calendar.beats - 1)
+}
+
+pub live day = calendar.day_of(@beat)
+
+// Another tab has moved, so whatever this one was pausing over is past.
+fn catch_up() {
+  @is_lingering = false
+  travel.stop()
+}
+
+pub fn begin(seed: u32) {
+  @saved.set(Saved { logbook: Logbook { seed } })
+  @is_lingering = false
+  travel()
+}
+
+pub fn begin_new_week() { begin(u32.wrap(Random.below(1_000_000))) }
+
+// Does nothing if the move can't be made now.
+pub fn make(move: Move) {
+  var trial = copy @ride
+  if not play(edit trial, move) { return }
+  @saved.set(Saved { logbook: Logbook { ..@logbook, moves: @logbook.moves + [move] } })
+  @is_lingering = true
+}
+
+// Leaves the aftermath of a move, for whatever comes next.
+pub fn ride_on() {
+  if @ride.hour() == :dusk { make(:make_camp) }
+  @is_lingering = false
+  if @ride.hour() is not none { travel() }
+}
+
+action travel() {
+  restart if running
+
+  await sleep(leg_time)
+}

@@ -1,0 +1,63 @@
+// A rider's circumstances, and changes to them.
+import ../rules/effect { Effect }
+import ../rules/rider { Rider, full }
+import ../stories/journal
+
+pub view Circumstances(rider: Rider) {
+  <dl class="circumstances">
+    <div class="supplies">
+      <Meter label="Water" level={rider.water}/>
+      <Meter label="Strength" level={rider.strength}/>
+    </div>
+    <Row label="Pack" kind="things" is_empty={rider.things.is_empty()}>
+      for index, thing in rider.things key index {
+        <li class="tag" data-tip={thing.use} tabindex="0">{thing.label}</li>
+      }
+    </Row>
+    <Row label="Company" kind="companions" is_empty={rider.companions.is_empty()}>
+      for friend in rider.companions { <li class="tag">{friend.label}</li> }
+    </Row>
+    <Row label="Scars" kind="scars" is_empty={rider.scars.is_empty()}>
+      for scar in rider.scars { <li class="tag">{scar.label}</li> }
+    </Row>
+    <Row label="News" kind="news" is_empty={rider.news.is_empty()}>
+      for item in rider.news { <li>{item.label}</li> }
+    </Row>
+  </dl>
+}
+
+view Row(label: Str, kind: Literal, is_empty: Bool, children: view()) {
+  <div class="fact {kind}">
+    <dt>{label}</dt>
+    <dd>
+      if is_empty { <span class="nothing">"none"</span> } else { <ul>children()</ul> }
+    </dd>
+  </div>
+}
+
+view Meter(label: Str, level: Int) {
+  <div class="fact">
+    <dt>{label}</dt>
+    <dd class="meter" role="img" aria-label="{label}: {level} of {full}">
+      for pip in 0..full { <i class.filled={pip < level}></i> }
+    </dd>
+  </div>
+}
+
+pub view Changes(effects: [Effect]) {
+  if not effects.is_empty() {
+    <ul class="changes">
+      for index, effect in effects key index {
+        <li class="tag" class.loss={is_loss(effect)}>{journal.effect_label(effect)}</li>
+      }
+    </ul>
+  }
+}
+
+fn is_loss(effect: Effect) -> Bool {
+  match effect {
+    :lose(_) | :scar(_) | :leave(_) => true
+    :water(amount) | :strength(amount) => amount < 0
+    else => false
+  }
+}

@@ -1,0 +1,15 @@
+import ../game
+
+pub view Title() {
+  <h1>"Across the Long Fence"</h1>
+  <section>
+    <p class="lead">
+      "You have seven days of fence to ride. Each time you choose, the person who chose otherwise rides on too, on the far side of the wire."
+    </p>
+    <p>
+      "Every night, the one least like you comes to your fire. You can trade one thing. Where there's a gate, you can trade everything."
+    </p>
+    <button class="primary" autofocus on.click={game.begin_new_week()}>"Saddle up"</button>
+    <small>"About ten minutes. Your place is kept in this browser."</small>
+  </section>
+}

@@ -1,0 +1,87 @@
+// The day's riding: a scene, what came of it, and the way to the next.
+import ../game
+import ../rules/calendar
+import ../rules/scene { Option }
+import ../stories/book
+import ../stories/journal
+import ./belongings { Changes, Circumstances }
+
+pub view Trail() {
+  <div class="trail">
+    match game.screen {
+      :scene => if game.ride.scene() is some(index) { <Encounter index={index}/> }
+      :aftermath => <Aftermath beat={game.beat}/>
+      else => <Traveling/>
+    }
+    <aside class="panel" aria-label="What you have">
+      <Circumstances rider={game.ride.yours().now()}/>
+    </aside>
+  </div>
+}
+
+pub view When() {
+  <p class="eyebrow">
+    "Day {game.day + 1} · {calendar.hour_of(game.beat).name} · {game.ride.week[game.day].label}"
+  </p>
+}
+
+view Traveling() {
+  <section class="story">
+    <When/>
+    <p class="traveling">
+      if game.ride.hour() == :night { "Looking for a place to camp…" } else { "Riding the wire…" }
+    </p>
+  </section>
+}
+
+view Encounter(index: Int) {
+  live scene = book.scenes[index]
+
+  <section class="story">
+    <When/>
+    <h2 tabindex="-1" autofocus>{@scene.title}</h2>
+    <p class="text">{@scene.text}</p>
+    <div class="options" role="group" aria-label="What do you do?">
+      for number, option in @scene.options key number { <Choice number={number} option={option}/> }
+    </div>
+  </section>
+}
+
+view Choice(number: Int, option: Option) {
+  live is_open = game.ride.offers(number)
+
+  <button
+    class="plain option"
+    aria-label={option.label}
+    aria-describedby="need-{number}"
+    disabled={not @is_open}
+    on.click={game.make(:choose(number))}
+  >
+    <span>{option.label}</span>
+    <small id="need-{number}">
+      if journal.need_label(option.needs) is some(need) {
+        if @is_open { "with {need}" } else { "needs {need}" }
+      }
+    </small>
+  </button>
+}
+
+view Aftermath(beat: Int) {
+  live declined = journal.declined(game.ride, beat)
+
+  <section class="story">
+    <When/>
+    <p class="entry" id="entry">{journal.line(game.ride, game.ride.you, beat)}</p>
+    <Changes effects={journal.effects(game.ride.yours(), beat)}/>
+    if @declined is some(sentence) { <p class="declined">{sentence}</p> }
+
+    <button class="primary" autofocus aria-describedby="entry" on.click={game.ride_on()}>
+      match game.ride.hour() {
+        some(:dusk) => "Make camp"
+        some(:morning) => "Break camp"
+        none => "Ride in"
+        else => "Ride on"
+      }
+    </button>
+  </section>
+}
