@@ -3,6 +3,8 @@ import ./game
 import ./picture/stage { Actor, Shot }
 import ./rules/calendar
 import ./rules/rider { Rider, outset }
+import ./rules/scene { Sight }
+import ./stories/book
 
 const title_shot = Shot {
   cast: [
@@ -20,6 +22,16 @@ live cast = List.filled_by(game.ride.lives.size, who => Actor {
   apart: game.ride.apart(who),
 })
 
+// An animal is gone from the trail once it's been dealt with, and anything else stays.
+live sight: Sight? = if game.beat == game.ride.beat {
+  game.ride.scene().map(scene => book.scenes[scene].sight)
+} else if game.ride.yours().history[game.beat].event is :chose(choice) {
+  answered = book.scenes[choice.scene].sight
+  if answered is :calf | :dog | :mule | :ewes | :colt { none } else { answered }
+} else {
+  none
+}
+
 pub live shot: Shot = if game.screen == :title {
   title_shot
 } else {
@@ -29,6 +41,7 @@ pub live shot: Shot = if game.screen == :title {
     halt: game.beat,
     hour: calendar.hour_of(game.beat),
     weather: game.ride.week[game.day],
+    sight: @sight,
   }
 }
 

@@ -1,16 +1,21 @@
 // The picture across the top of the page.
 import browser
 
-import ./camera { Camera, floor }
+import ./air
+import ./camera { Camera, floor, trail_line }
 import ./cast
 import ./land
-import ./pen { Pen, fit }
+import ./pen { Pen, fit, placed }
+import ./sights
 import ./sky
 import ./stage { Shot, Stage }
 
 // Whatever its shape, the canvas shows at least this many units each way.
 const least_width = 540.0
 const least_height = 350.0
+
+// How far past the middle of the picture a sight stands, once the riders have stopped.
+const sight_ahead = 110.0
 
 pub view Panorama(shot: Shot, label: Str) {
   live wanted = shot
@@ -60,6 +65,14 @@ fn draw(pen: Pen, camera: Camera, stage: Stage, shot: Shot) {
   land.draw_distance(pen, camera)
   cast.draw(pen, camera, stage, shot, true)
   land.draw_fence(pen, camera, none)
+  if stage.prop is some(prop) {
+    placed(pen, prop.at - stage.scroll + sight_ahead, trail_line, 1.0, () => {
+      pen.global_alpha = prop.opacity
+      sights.draw(pen, camera, prop.sight)
+    })
+  }
+
   cast.draw(pen, camera, stage, shot, false)
+  air.draw(pen, camera, shot.weather)
   land.draw_foreground(pen, camera)
 }

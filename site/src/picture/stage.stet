@@ -49,6 +49,9 @@ pub fn Shot.spot(self, who: Int, reach: F64) -> Spot {
   Spot { x: side * across * reach, y: mix(horizon + 2.0, fence_line - 16.0, nearness) }
 }
 
+// A sight that's on the stage, at the halt whose scroll is `at`.
+pub data Prop { sight: Sight, at: F64, opacity: F64 }
+
 // `spots` has a place for each of the cast. `goal` is the scroll at which they'll next stop.
 pub data Stage {
   light: Light,
@@ -59,6 +62,7 @@ pub data Stage {
   goal: F64 = 0.0,
   speed: F64 = 0.0,
   steps: F64 = 0.0,
+  prop: Prop? = none,
 }
 
 pub fn Stage.new(shot: Shot, reach: F64) -> Stage {
@@ -69,6 +73,7 @@ pub fn Stage.new(shot: Shot, reach: F64) -> Stage {
     halt: shot.halt,
     scroll: goal,
     goal,
+    prop: shot.sight.map(sight => Prop { sight, at: goal, opacity: 1.0 }),
   }
 }
 
@@ -92,7 +97,23 @@ pub fn Stage.advance(edit self, shot: Shot, reach: F64, elapsed: F64) {
   @steps += @speed.sqrt() * elapsed * 0.7
   @seconds += elapsed
   @light = @light.toward(light_for(shot.hour, shot.weather), elapsed * 1.6)
+  @move_riders(shot, reach, elapsed)
+  @change_prop(shot, elapsed)
+}
 
+// The last sight fades away before the next one fades in.
+fn Stage.change_prop(edit self, shot: Shot, elapsed: F64) {
+  prop = @prop else {
+    @prop = shot.sight.map(sight => Prop { sight, at: @goal, opacity: 0.0 })
+    return
+  }
+
+  is_wanted = prop.sight == shot.sight and prop.at == @goal
+  opacity = min(prop.opacity + elapsed * if is_wanted { 2.0 } else { -2.0 }, 1.0)
+  @prop = if opacity < 0.0 { none } else { Prop { ..prop, opacity } }
+}
+
+fn Stage.move_riders(edit self, shot: Shot, reach: F64, elapsed: F64) {
   // A new rider sets out from where you are, and drifts through the wire.
   @spots.truncate(shot.cast.size)
   while @spots.size < shot.cast.size { @spots.push(shot.spot(shot.you, reach)) }

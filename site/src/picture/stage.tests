@@ -34,3 +34,10 @@ test "a leg is over about when the page says so, wherever it begins" (ambled: u8
   run(edit stage, shot([0], halt: 1), F64(leg_time.ms()) / 1000.0 - 0.5)
   expect stage.has_stopped()
 }
+
+test "a sight is left behind, and the next stands at the next halt" {
+  var stage = Stage(Shot { ..shot([0]), sight: :wagon }, 600.0)
+  run(edit stage, Shot { ..shot([0], halt: 1), sight: :shack }, 4.0)
+  expect stage.prop == Prop { sight: :shack, at: stage.goal, opacity: 1.0 }
+  expect stage.scroll.is_near(stage.goal, 0.1)
+}

@@ -22,7 +22,6 @@ pub type Sight =
   | windmill
   | shack
   | hives
-  | tree
   | rock
   | flood
   | fire

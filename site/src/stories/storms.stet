@@ -135,7 +135,7 @@ const lightning = Scene {
   title: "The wire is humming",
   cue: :weather(:storm),
   sight: :shack,
-  text: "Blue fire stands on every barb, and on your horse's ears. There's a roofless shack ahead, and a strand is down that you're paid to mend.",
+  text: "Blue fire stands on every barb, and on your horse's ears. There's an empty shack ahead, and a strand is down that you're paid to mend.",
   options: [
     Option {
       label: "Mend it anyway",
