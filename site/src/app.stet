@@ -3,6 +3,7 @@ import widgets/tooltips
 import ./game
 import ./picture/panorama { Panorama }
 import ./shots
+import ./views/camp { Camp }
 import ./views/title { Title }
 import ./views/trail { Trail }
 
@@ -12,6 +13,9 @@ view Page() {
     <main>
       match game.screen {
         :title => <Title/>
+        :camp => if game.ride.visitor() is some(visitor) {
+          <Camp key={game.beat} visitor={visitor}/>
+        }
         else => <Trail/>
       }
     </main>

@@ -2,7 +2,8 @@
 import json
 import test_tabs { BrowserTab, open_blank_tab }
 
-import ./rules/logbook { Logbook, Move }
+import ./rules/logbook { Logbook, Move, play }
+import ./rules/ride { Ride }
 
 // Week 30 is clear, rain, frost, heat, dust, storm and wind. It opens with the calf and the
 // postman.
@@ -15,4 +16,18 @@ pub fn resume(moves: [Move], seed: u32 = week) -> BrowserTab {
   tab.store(:local, "ride", "\{\"logbook\":{json.encode(Logbook { seed, moves })}}")
   tab.visit("/")
   tab
+}
+
+// The moves up to a beat, by the first open option each time and no deals.
+pub fn plod(beat: Int, seed: u32 = week) -> List<Move> {
+  var ride = Ride(seed), moves = List<Move>()
+  while ride.beat < beat {
+    for move in [Move.choose(0), :choose(1), :choose(2), :make_camp, :meet(:talk)] {
+      if not play(edit ride, move) { continue }
+      moves.push(move)
+      break
+    }
+  }
+
+  moves
 }

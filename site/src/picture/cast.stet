@@ -24,12 +24,14 @@ fn draw_one(pen: Pen, camera: Camera, stage: Stage, shot: Shot, who: Int) {
   oval(pen, -4.0, 1.0, 52.0, 4.0)
 
   is_at_wire = who == shot.you or who == shot.guest
-  if not (shot.is_camp and stage.has_stopped()) {
-    // A rider who is changing places has to walk there, even if the others have stopped.
-    to = shot.spot(who, camera.reach)
-    drift = min(((to.x - stage.spots[who].x).abs() + (to.y - y).abs()) / 60.0, 0.6)
+
+  // A rider who is changing places has to walk there, even if the others have stopped.
+  to = shot.spot(who, camera.reach)
+  drift = min(((to.x - stage.spots[who].x).abs() + (to.y - y).abs()) / 60.0, 0.6)
+  if not shot.is_camp or not stage.has_stopped() or (is_at_wire and drift > 0.25) {
     pace = min(stage.speed / 130.0, 1.0)
     phase = if pace > drift { stage.steps + F64(who) } else { seconds * 7.0 }
+    if stage.has_stopped() and drift > 0.2 and to.x < stage.spots[who].x - 10.0 { pen.scale(-1, 1) }
     people.mounted(
       pen,
       rider,

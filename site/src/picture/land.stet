@@ -75,12 +75,18 @@ fn scrub_row(pen: Pen, camera: Camera, y: F64) {
 pub const post_spacing = 96.0
 const post_height = 54.0
 
-// Posts are numbered from the start of the ride. The wire is left off after post number `gap`.
-pub fn draw_fence(pen: Pen, camera: Camera, gap: Int?) {
+// A gate hangs from a post, by its number from the start of the ride. `swing` is 0 while it's shut.
+pub data Gate { post: Int, swing: F64 = 0.0 }
+
+pub fn draw_fence(pen: Pen, camera: Camera, gate: Gate?) {
   light = camera.light
   wire = light.ink.toward(hex(0x9aa4c8), 0.6 * light.dark)
   camera.each_in_row(post_spacing, scale_at(fence_line), (index, x) => {
-    use_color(pen, light.ink.toward(light.ground, 0.15))
+    use_color(
+      pen,
+      light.ink.toward(light.ground, 0.15),
+      if index - 1 == gate?.post { 0.0 } else { 1.0 },
+    )
     segment(
       pen,
       x,
@@ -89,13 +95,22 @@ pub fn draw_fence(pen: Pen, camera: Camera, gap: Int?) {
       fence_line - post_height - 6.0 * scatter(index, 8),
       4.5,
     )
-    if index == gap { return }
+    if gate is some(hung) and hung.post == index {
+      use_color(pen, light.ink.toward(hex(0xa9835c), 0.75))
+      return placed(pen, x, fence_line, 1.0, () => draw_gate(pen, hung.swing))
+    }
 
     use_color(pen, wire, 0.75)
     for height in [0.3, 0.6, 0.9] {
       placed(pen, x, fence_line - post_height * height, 1.0, () => strand(pen))
     }
   })
+}
+
+fn draw_gate(pen: Pen, swing: F64) {
+  lines(pen, "M0 0 V-104 M96 0 V-104 M-9 -99 H105", 5.0)
+  pen.transform(1.0 - 1.5 * swing, 0.14 * swing, 0, 1, 0, 0)
+  lines(pen, "M5 -6 H91 V-50 H5Z M5 -21 H91 M5 -36 H91 M5 -6 L91 -50", 2.6)
 }
 
 fn lean(post: Int) -> F64 { (scatter(post, 7) - 0.5) * 4.0 }

@@ -64,7 +64,7 @@ fn draw(pen: Pen, camera: Camera, stage: Stage, shot: Shot) {
   sky.draw(pen, camera)
   land.draw_distance(pen, camera)
   cast.draw(pen, camera, stage, shot, true)
-  land.draw_fence(pen, camera, none)
+  land.draw_fence(pen, camera, stage.gate)
   if stage.prop is some(prop) {
     placed(pen, prop.at - stage.scroll + sight_ahead, trail_line, 1.0, () => {
       pen.global_alpha = prop.opacity

@@ -5,7 +5,7 @@ import ../rules/scene { Sight }
 import ../rules/weather { Weather }
 import ./camera { fence_line, horizon, scale_at, trail_line }
 import ./color { mix }
-import ./land { post_spacing }
+import ./land { Gate, post_spacing }
 import ./light { Light, light_for }
 import ./pen { scatter }
 
@@ -31,6 +31,7 @@ pub data Shot {
   sight: Sight? = none,
   is_camp: Bool = false,
   has_gate: Bool = false,
+  is_gate_open: Bool = false,
 }
 
 pub data Spot { x: F64, y: F64 }
@@ -43,7 +44,7 @@ pub fn Shot.spot(self, who: Int, reach: F64) -> Spot {
 
   if who == @guest { return Spot { x: 72.0, y: fence_line - 9.0 } }
 
-  nearness = 1.0 / (1.0 + F64(@cast[who].apart) / 16.0)
+  nearness = 1.0 / (1.0 + F64(@cast[who].apart) / 12.0)
   side = if who % 2 == 0 { -1.0 } else { 1.0 }
   across = 0.14 + 0.8 * (F64(who / 2) * 0.618 + 0.25).floor_mod(1.0)
   Spot { x: side * across * reach, y: mix(horizon + 2.0, fence_line - 16.0, nearness) }
@@ -63,6 +64,7 @@ pub data Stage {
   speed: F64 = 0.0,
   steps: F64 = 0.0,
   prop: Prop? = none,
+  gate: Gate? = none,
 }
 
 pub fn Stage.new(shot: Shot, reach: F64) -> Stage {
@@ -74,6 +76,11 @@ pub fn Stage.new(shot: Shot, reach: F64) -> Stage {
     scroll: goal,
     goal,
     prop: shot.sight.map(sight => Prop { sight, at: goal, opacity: 1.0 }),
+    gate: if shot.has_gate {
+      Gate { post: post_at(goal), swing: if shot.is_gate_open { 1.0 } else { 0.0 } }
+    } else {
+      none
+    },
   }
 }
 
@@ -83,9 +90,9 @@ fn halt_after(scroll: F64) -> F64 {
   (((scroll + leg_length) / span - 0.5).round() + 0.5) * span
 }
 
-// The post that a gate at the next halt hangs from.
-pub fn Stage.gate_post(self) -> Int {
-  (@goal * scale_at(fence_line) / post_spacing).floor().to_int_clamped()
+// The post just left of the middle of the picture.
+fn post_at(scroll: F64) -> Int {
+  (scroll * scale_at(fence_line) / post_spacing).floor().to_int_clamped()
 }
 
 pub fn Stage.has_stopped(self) -> Bool { @halt is not none and @goal - @scroll < 6.0 }
@@ -99,6 +106,12 @@ pub fn Stage.advance(edit self, shot: Shot, reach: F64, elapsed: F64) {
   @light = @light.toward(light_for(shot.hour, shot.weather), elapsed * 1.6)
   @move_riders(shot, reach, elapsed)
   @change_prop(shot, elapsed)
+
+  // A gate stays in the fence after the riders have gone on.
+  if shot.has_gate {
+    swing = mix(@gate?.swing else 0.0, if shot.is_gate_open { 1.0 } else { 0.0 }, elapsed * 5.0)
+    @gate = Gate { post: post_at(@goal), swing }
+  }
 }
 
 // The last sight fades away before the next one fades in.

@@ -1,9 +1,10 @@
 // Puts a life into words.
+import ../rules/calendar
 import ../rules/effect { Effect, changes }
 import ../rules/hindsight
 import ../rules/life { Deal, Life }
 import ../rules/ride { Ride }
-import ../rules/rider { Rider }
+import ../rules/rider { Gap, Rider }
 import ../rules/scene { Need }
 import ../rules/trail
 import ../rules/weather { Weather }
@@ -35,6 +36,17 @@ pub fn declined(ride: Ride, beat: Int) -> Text? {
   if names.is_empty() { return none }
   verb = if names.size == 1 { "rides" } else { "ride" }
   "Across the wire {verb} {names.join(", and ")}."
+}
+
+// Where two lives parted, from the side of `ours`.
+pub fn parting_line(ours: Life, theirs: Life) -> Text {
+  parting = hindsight.parting(ours, theirs) else panic("any two riders have parted")
+  day = calendar.day_of(parting.beat) + 1
+  "You were one person until the {calendar.hour_of(parting.beat).name} of day {day}, when you {trail.option_of(parting.ours).deed}."
+}
+
+pub fn gap_line(gap: Gap) -> Text {
+  "Company {gap.companions}, scars {gap.scars}, pack {gap.things}, news {gap.news}, water and strength {gap.supplies}"
 }
 
 fn dusk_line(weather: Weather, rider: Rider) -> Text {

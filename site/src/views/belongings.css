@@ -15,6 +15,18 @@ li { margin: 0 }
 
 .tag { padding: 0.05rem 0.5rem; border: 1px solid var(--edge); border-radius: 0.8rem }
 
-.changes { font-size: 0.92rem }
+.compared li { --tone: var(--side); color: var(--tone) }
+.compared .shared { --tone: #a3937e }
+.compared .tag { border-color: color-mix(in srgb, var(--tone) 55%, transparent); color: var(--tone) }
+button.tag { display: block; font-size: inherit; cursor: pointer }
+button.tag:hover { background: var(--edge) }
+.compared button.tag[aria-pressed=true] { background: var(--side); color: var(--earth) }
+
+.changes { font-size: 0.9em }
 .changes .tag { border-color: #5c7048; color: #cfe3ab }
 .changes .loss { border-color: #7d4638; color: #f3ab97 }
+
+@media (width < 52rem) {
+  .compared .fact { grid-template-columns: minmax(0, 1fr) }
+  button.tag { padding-block: 0.3rem }
+}

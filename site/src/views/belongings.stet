@@ -1,27 +1,50 @@
 // A rider's circumstances, and changes to them.
 import ../rules/effect { Effect }
+import ../rules/kit { Thing }
 import ../rules/rider { Rider, full }
 import ../stories/journal
 
-pub view Circumstances(rider: Rider) {
-  <dl class="circumstances">
+// Next to another rider, what both have is dimmed, and things can be picked for a trade.
+pub view Circumstances(rider: Rider, beside: Rider? = none, picked: Thing? = none, on.pick: Thing) {
+  live other = beside else Rider {}
+
+  <dl class="circumstances" class.compared={beside is not none}>
     <div class="supplies">
       <Meter label="Water" level={rider.water}/>
       <Meter label="Strength" level={rider.strength}/>
     </div>
     <Row label="Pack" kind="things" is_empty={rider.things.is_empty()}>
       for index, thing in rider.things key index {
-        <li class="tag" data-tip={thing.use} tabindex="0">{thing.label}</li>
+        if beside is none {
+          <li class="tag" data-tip={thing.use} tabindex="0">{thing.label}</li>
+        } else {
+          <li class.shared={rider.things[..index].count(it => it == thing) < @other.count(thing)}>
+            <button
+              class="plain tag"
+              data-tip={thing.use}
+              aria-pressed={thing == picked and rider.things.find(thing) == index}
+              on.click={on.pick(thing)}
+            >
+              {thing.label}
+            </button>
+          </li>
+        }
       }
     </Row>
     <Row label="Company" kind="companions" is_empty={rider.companions.is_empty()}>
-      for friend in rider.companions { <li class="tag">{friend.label}</li> }
+      for friend in rider.companions {
+        <li class="tag" class.shared={@other.companions.has(friend)}>{friend.label}</li>
+      }
     </Row>
     <Row label="Scars" kind="scars" is_empty={rider.scars.is_empty()}>
-      for scar in rider.scars { <li class="tag">{scar.label}</li> }
+      for scar in rider.scars {
+        <li class="tag" class.shared={@other.scars.has(scar)}>{scar.label}</li>
+      }
     </Row>
     <Row label="News" kind="news" is_empty={rider.news.is_empty()}>
-      for item in rider.news { <li>{item.label}</li> }
+      for item in rider.news {
+        <li class.shared={@other.news.has(item)}>{item.label}</li>
+      }
     </Row>
   </dl>
 }

@@ -1,6 +1,7 @@
 // The day's riding: a scene, what came of it, and the way to the next.
 import ../game
 import ../rules/calendar
+import ../rules/hindsight
 import ../rules/scene { Option }
 import ../stories/book
 import ../stories/journal
@@ -74,6 +75,11 @@ view Aftermath(beat: Int) {
     <p class="entry" id="entry">{journal.line(game.ride, game.ride.you, beat)}</p>
     <Changes effects={journal.effects(game.ride.yours(), beat)}/>
     if @declined is some(sentence) { <p class="declined">{sentence}</p> }
+    if game.ride.yours().history[beat].event is :met(other, :swap) {
+      <p class="declined">
+        "You are now {hindsight.name(game.ride.lives[other], game.ride.yours())}, with that pack, those scars and that journal."
+      </p>
+    }
 
     <button class="primary" autofocus aria-describedby="entry" on.click={game.ride_on()}>
       match game.ride.hour() {

@@ -1,0 +1,119 @@
+// The night's meeting: two riders side by side, and what can be done at the wire.
+import ../game
+import ../rules/calendar
+import ../rules/hindsight
+import ../rules/kit { Thing }
+import ../rules/life { Deal }
+import ../rules/rider { gap }
+import ../stories/journal
+import ./belongings { Changes, Circumstances }
+import ./trail { When }
+
+pub view Camp(visitor: Int) {
+  var giving: Thing? = none
+  var getting: Thing? = none
+
+  live yours = game.ride.yours()
+  live theirs = game.ride.lives[visitor]
+  live points = gap(@yours.now(), @theirs.now())
+
+  <section class="camp">
+    <header>
+      <When/>
+      <h2 tabindex="-1" autofocus>"At the wire is " <em>{hindsight.name(@yours, @theirs)}</em></h2>
+      <p class="why">
+        "{journal.parting_line(@yours, @theirs)} "
+        "Of the {game.ride.lives.size - 1} riders out there, none is farther from you tonight: "
+        <span class="apart" tabindex="0" data-tip={journal.gap_line(@points)}>
+          "{@points.total()} apart"
+        </span>
+        "."
+      </p>
+    </header>
+    <Side title="You" class="near-side" who={game.ride.you} other={visitor} picked={edit @giving}/>
+    <Deals giving={@giving} getting={@getting}/>
+    <Side
+      title="The other you"
+      class="far-side"
+      who={visitor}
+      other={game.ride.you}
+      picked={edit @getting}
+    />
+  </section>
+}
+
+view Side(title: Str, who: Int, other: Int, edit picked: Thing?, ...section) {
+  live life = game.ride.lives[who]
+  live dusk = game.ride.beat - 1
+
+  <section class="panel side" aria-label={title} ...>
+    <h3 class="eyebrow">{title}</h3>
+    <div class="dusk">
+      <p>"“{journal.line(game.ride, who, @dusk)}”"</p>
+      <Changes effects={journal.effects(@life, @dusk)}/>
+    </div>
+    <Circumstances
+      rider={@life.now()}
+      beside={game.ride.lives[other].now()}
+      picked={@picked}
+      on.pick={@picked = if @picked == value { none } else { value }}
+    />
+  </section>
+}
+
+view Deals(giving: Thing?, getting: Thing?) {
+  live trade: Deal? = if (giving, getting) is (some(gave), some(got)) {
+    :trade(gave, got)
+  } else {
+    none
+  }
+
+  <div class="deals">
+    <p class="offer" role="status">{offer_line(giving, getting)}</p>
+    <button
+      class="primary"
+      disabled={@trade is not some(deal) or not game.ride.permits(deal)}
+      on.click={if @trade is some(deal) { game.make(:meet(deal)) }}
+    >
+      "Trade"
+    </button>
+    <button
+      disabled={not game.ride.permits(:swap)}
+      aria-describedby="gate"
+      on.click={game.make(:meet(:swap))}
+    >
+      "Swap places"
+    </button>
+    <small id="gate">{gate_line(game.day)}</small>
+    <button on.click={game.make(:meet(:talk))}>"Just talk"</button>
+    <small>"Either way, you each pass on one piece of news."</small>
+    if game.ride.week.get(game.day + 1) is some(weather) {
+      <p class="tomorrow">
+        "Tomorrow: {weather.label}."
+        if weather.shelter is some(thing) { " You'll want {thing.phrase}." }
+      </p>
+    }
+  </div>
+}
+
+fn offer_line(giving: Thing?, getting: Thing?) -> Text {
+  match (giving, getting) {
+    (none, none) => "To trade, pick one thing from each pack."
+    (some(gave), none) => "You'd give {gave.phrase}. Pick one of theirs."
+    (none, some(got)) => "{got.label}: {got.use.lower_ascii()}. Pick one of yours."
+    (some(gave), some(got)) if gave == got => "That would change nothing."
+    (some(gave), some(got)) => "Give {gave.phrase}, and get {got.phrase}."
+  }
+}
+
+fn gate_line(day: Int) -> Text {
+  if calendar.has_gate(day) {
+    return "There's a gate. Take their life, and leave them yours."
+  }
+
+  for later in day..calendar.days {
+    if calendar.has_gate(later) { return "There's no gate until day {later + 1}." }
+  }
+
+  panic("the last camp has a gate")
+}

@@ -1,0 +1,101 @@
+import test_tabs { css, role, wait }
+
+import ../helpers { plod, resume }
+import ../rules/logbook { Move }
+
+with test_tabs
+
+// You wrestle the calf and take the letter. The visitor went for the calf's owner, and then asked
+// the postman the way.
+const first_camp: List<Move> = [:choose(1), :choose(0), :make_camp]
+
+fn mine(label: Str) -> Text { css(".near-side button", text: label) }
+
+fn theirs(label: Str) -> Text { css(".far-side button", text: label) }
+
+test "the camp names the visitor, and says where you parted and how far apart you are" {
+  tab = resume([:choose(1), :choose(0)])
+  tab.click("Make camp")
+  wait(3s)
+  expect tab.texts(css("h2")) == ["At the wire is the one who went for the calf's owner"]
+  expect tab.has_text(
+    css(".why"),
+    "until the morning of day 1, when you wrestled the calf free. Of the 4 riders",
+  )
+
+  // One scar, a letter and a dollar, three pieces of news, and one each of water and strength.
+  expect tab.texts(css(".apart")) == ["12 apart"]
+  expect tab.attribute(css(".apart"), "data-tip")
+    == "Company 0, scars 3, pack 4, news 3, water and strength 2"
+  expect tab.is_visible("Tomorrow: Rain. You'll want an oilskin slicker.")
+}
+
+test "each side shows its own rider, and marks what the other lacks" {
+  tab = resume(first_camp)
+  expect tab.texts(css(".near-side dd li:not(.shared)")) == ["Letter for Ada", "Wire-cut palm"]
+  expect tab.texts(css(".far-side .things li:not(.shared)")) == ["Silver dollar"]
+  expect tab.count(css(".far-side .news li")) == 3 and tab.count(css(".near-side .news li")) == 0
+  expect tab.name_of(css(".near-side .fact:first-child .meter")) == "Water: 4 of 6"
+  expect tab.name_of(css(".far-side .fact:first-child .meter")) == "Water: 3 of 6"
+}
+
+test "a trade moves one thing each way, and ends the night" {
+  tab = resume(first_camp)
+  tab.click(mine("Father's watch"))
+  tab.click(theirs("Silver dollar"))
+  expect tab.texts(role(:status)).has("Give father's watch, and get a silver dollar.")
+  tab.click("Trade")
+  expect tab.texts(css(".things li"))
+    == ["Rope", "Fence pliers", "Wool blanket", "Letter for Ada", "Silver dollar"]
+  expect not tab.is_visible("Trade") and tab.is_visible("Break camp")
+}
+
+test "there's no trade until two different things are picked" {
+  tab = resume(first_camp)
+  tab.click(mine("Rope"))
+  expect tab.is_disabled("Trade")
+  tab.click(theirs("Rope"))
+  expect tab.is_disabled("Trade") and tab.is_visible("That would change nothing.")
+  tab.click(theirs("Silver dollar"))
+  expect tab.is_enabled("Trade")
+    and tab.texts(css("[aria-pressed=true]")) == ["Rope", "Silver dollar"]
+
+  wait(1s)
+  tab.click(mine("Rope"))
+  expect tab.is_disabled("Trade")
+}
+
+test "a trade that's picked and not made moves nothing, and is forgotten by the next camp" {
+  tab = resume(first_camp)
+  tab.click(mine("Rope"))
+  tab.click(theirs("Silver dollar"))
+  tab.click("Just talk")
+  expect tab.texts(css(".things li")).has("Rope")
+    and not tab.texts(css(".things li")).has("Silver dollar")
+
+  tab.click("Break camp")
+  for next in ["Ride on", "Make camp"] {
+    wait(3s)
+    tab.click(css(".option:last-child"))
+    wait(1s)
+    tab.click(next)
+  }
+
+  wait(3s)
+  expect tab.is_disabled("Trade") and tab.count(css("[aria-pressed=true]")) == 0
+}
+
+test "places can't be swapped without a gate" {
+  tab = resume(first_camp)
+  expect tab.is_disabled("Swap places") and tab.is_visible("There's no gate until day 2.")
+}
+
+test "at a gate, you take the visitor's pack, company and scars" {
+  tab = resume(plod(19))
+  kinds = ":is(.things, .companions, .scars) li"
+  (yours, visitors) = (tab.texts(css(".near-side {kinds}")), tab.texts(css(".far-side {kinds}")))
+  name = tab.texts(css("h2 em"))[0]
+  tab.click("Swap places")
+  expect tab.texts(css(kinds)) == visitors and visitors != yours
+  expect tab.has_text(css(".declined"), "You are now {name},")
+}
