@@ -102,7 +102,7 @@ pub fn Ride.meet(edit self, deal: Deal) -> Bool {
   true
 }
 
-// The two riders after a deal. Whatever else they do, they tell each other their news.
+// The two riders after a deal. Whatever else they do, each passes on a piece of news.
 fn dealt(take mine: Rider, take theirs: Rider, deal: Deal) -> (Rider, Rider) {
   proved require if deal is :trade(gave, got) { can_trade(mine, theirs, gave, got) }
   claim every thing: Thing {
@@ -111,8 +111,8 @@ fn dealt(take mine: Rider, take theirs: Rider, deal: Deal) -> (Rider, Rider) {
   }
 
   if deal is :trade(gave, got) { trade(edit mine, edit theirs, gave, got) }
-  mine.hear(theirs.news)
-  theirs.hear(mine.news)
+  mine.hear_from(theirs)
+  theirs.hear_from(mine)
   (mine, theirs)
 }
 

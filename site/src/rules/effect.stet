@@ -21,12 +21,12 @@ pub fn applied(before: Rider, effects: [Effect]) -> Rider {
 
 fn apply(edit rider: Rider, effect: Effect) {
   match effect {
-    :gain(thing) => rider.things.push(thing)
+    :gain(thing) => if not rider.things.has(thing) { rider.things.push(thing) }
     :lose(thing) => if rider.things.has(thing) { rider.part_with(thing) }
     :scar(scar) => if not rider.scars.has(scar) { rider.scars.push(scar) }
     :join(friend) => if not rider.companions.has(friend) { rider.companions.push(friend) }
     :leave(friend) => rider.companions.retain(other => other != friend)
-    :hear(item) => rider.hear([item])
+    :hear(item) => if not rider.news.has(item) { rider.news.push(item) }
     :water(amount) => rider.water = (rider.water + amount).clamp(0, full)
     :strength(amount) => rider.strength = (rider.strength + amount).clamp(0, full)
   }

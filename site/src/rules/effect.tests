@@ -3,10 +3,10 @@ test "water and strength stop at empty and at full" {
   expect after == Rider { water: 6, strength: 0 }
 }
 
-test "a rider can carry two of a thing, but has each scar and companion once" {
+test "the trail gives a rider nothing that they already have" {
   effects: List<Effect> = [:gain(:key), :scar(:limp), :join(:dog)]
   after = applied(Rider {}, effects + effects)
-  expect after == Rider { things: [:key, :key], scars: [:limp], companions: [:dog] }
+  expect after == Rider { things: [:key], scars: [:limp], companions: [:dog] }
 }
 
 test "the changes are what really happened" {

@@ -41,13 +41,13 @@ pub table Companion | label: Str      | phrase: Str {
   crow              | "One-eyed crow" | "the one-eyed crow"
 }
 
-pub table News | label: Str {
-  spring       | "There's sweet water under the split rock."
-  ford         | "The wash can be forded at the dead cottonwood."
-  impostor     | "The man in the inspector's coat is no inspector."
-  sold         | "The Company was sold, and nobody told the riders."
-  niece        | "Your sister has had a girl, and named her for you."
-  comet        | "A comet is due, low in the west."
-  railroad     | "The railroad isn't coming after all."
-  endless      | "Nobody has found either end of the fence."
+pub table News | label: Str        | told: Str {
+  spring       | "Split rock"      | "There's sweet water under the split rock."
+  ford         | "The ford"        | "The wash can be forded at the dead cottonwood."
+  impostor     | "False inspector" | "The man in the inspector's coat is no inspector."
+  sold         | "Company sold"    | "The Company was sold, and nobody told the riders."
+  niece        | "A niece"         | "Your sister has had a girl, and named her for you."
+  comet        | "The comet"       | "A comet is due, low in the west."
+  railroad     | "No railroad"     | "The railroad isn't coming after all."
+  endless      | "No end"          | "Nobody has found either end of the fence."
 }

@@ -61,16 +61,19 @@ test "a trade is written in both histories, each from its own side, and there's 
   expect (ride.lives[visitor].now().count(:rope), ride.lives[visitor].now().count(:watch)) == (0, 2)
 }
 
-test "the two at the wire learn each other's news, and nobody else does" (seed: u32) {
+test "the two at the wire each learn a piece of the other's news, and nobody else does" (
+  seed: u32,
+) {
   before = camped(seed, day: 2)
   visitor = before.visitor() else panic("there's no visitor")
   var ride = copy before
   expect ride.meet(:talk)
 
-  both = Set.of(before.yours().now().news + before.lives[visitor].now().news)
   for who, life in ride.lives {
     if who == 0 or who == visitor {
-      expect Set.of(life.now().news) == both and life.now().news.size == both.size
+      known = before.lives[who].now().news
+      fresh = before.lives[visitor - who].now().news.filter(item => not known.has(item))
+      expect life.now().news == known + fresh.last_items(1)
     } else {
       expect life.now() == before.lives[who].now()
     }

@@ -95,9 +95,10 @@ pub fn trade(edit mine: Rider, edit theirs: Rider, gave: Thing, got: Thing) {
   theirs.things.push(gave)
 }
 
-// News isn't an object, so the teller keeps it too.
-pub fn Rider.hear(edit self, told: [News]) {
+// Learns the latest thing that the teller has heard and this rider hasn't. News isn't an object, so
+// the teller keeps it too.
+pub fn Rider.hear_from(edit self, teller: Rider) {
   claim identical(self, Rider { ..old self, news: @news })
 
-  @news = @news + told.filter(item => not @news.has(item))
+  if teller.news.last_where(item => not @news.has(item)) is some(item) { @news.push(item) }
 }

@@ -34,8 +34,10 @@ test "a trade takes two different things that the riders have" {
   expect not can_trade(mine, theirs, :rope, :key)
 }
 
-test "news that's heard twice is kept once" {
+test "a rider hears the latest piece of news that's new to them, if there is one" {
   var rider = Rider { news: [:ford] }
-  rider.hear([:comet, :ford])
+  rider.hear_from(Rider { news: [:sold, :comet, :ford] })
+  expect rider.news == [:ford, :comet]
+  rider.hear_from(Rider { news: [:ford] })
   expect rider.news == [:ford, :comet]
 }

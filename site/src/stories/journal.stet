@@ -85,7 +85,7 @@ pub fn effect_label(effect: Effect) -> Text {
     :scar(scar) => "Scar: {scar.label}"
     :join(friend) => "{friend.label} joins"
     :leave(friend) => "{friend.label} leaves"
-    :hear(item) => "News: {item.label}"
+    :hear(item) => "News: {item.told}"
     :water(amount) => "{signed(amount)} water"
     :strength(amount) => "{signed(amount)} strength"
   }

@@ -6,7 +6,7 @@ dd { margin: 0 }
 
 ul { display: flex; flex-wrap: wrap; gap: 0.25rem; margin: 0; padding: 0; list-style: none }
 li { margin: 0 }
-.news ul { display: grid; font-style: italic; line-height: 1.25 }
+.news li { font-style: italic }
 .nothing { color: #968672; font-style: italic }
 
 .meter { display: flex; gap: 3px }

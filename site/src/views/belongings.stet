@@ -43,7 +43,9 @@ pub view Circumstances(rider: Rider, beside: Rider? = none, picked: Thing? = non
     </Row>
     <Row label="News" kind="news" is_empty={rider.news.is_empty()}>
       for item in rider.news {
-        <li class.shared={@other.news.has(item)}>{item.label}</li>
+        <li class="tag" class.shared={@other.news.has(item)} data-tip={item.told} tabindex="0">
+          {item.label}
+        </li>
       }
     </Row>
   </dl>
