@@ -18,6 +18,7 @@
   --edge: #4b3a30;
   --cream: #f3e7d3;
   --faded: #b9a78f;
+  --paper: #efe2c6;
 }
 
 body, .page { background: var(--earth); color: var(--cream) }

@@ -1,8 +1,10 @@
+import widgets/dialog
 import widgets/tooltips
 
 import ./game
 import ./picture/panorama { Panorama }
 import ./shots
+import ./views/banner { Banner }
 import ./views/camp { Camp }
 import ./views/title { Title }
 import ./views/trail { Trail }
@@ -10,6 +12,7 @@ import ./views/trail { Trail }
 view Page() {
   <div class="page dark" data-screen={game.screen.name}>
     <Panorama shot={shots.shot} label={shots.label}/>
+    if game.screen != :title { <Banner/> }
     <main>
       match game.screen {
         :title => <Title/>
@@ -20,5 +23,6 @@ view Page() {
       }
     </main>
     <tooltips.Tooltips/>
+    <dialog.ConfirmDialog/>
   </div>
 }

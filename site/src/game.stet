@@ -43,6 +43,19 @@ pub live beat: Int = if @screen is :aftermath | :ending {
 
 pub live day = calendar.day_of(@beat)
 
+// What happened at the beat that's on the screen, unless it's still to come.
+pub live event = @ride.yours().history.get(@beat)?.event
+
+// Tonight's visitor stays at the wire after a deal, when someone else may have become more
+// different.
+pub live guest: Int? = if calendar.hour_of(@beat) != :night {
+  none
+} else if @event is some(:met(other, _)) {
+  other
+} else {
+  @ride.visitor()
+}
+
 // Another tab has moved, so whatever this one was pausing over is past.
 fn catch_up() {
   @is_lingering = false
@@ -56,6 +69,8 @@ pub fn begin(seed: u32) {
 }
 
 pub fn begin_new_week() { begin(u32.wrap(Random.below(1_000_000))) }
+
+pub fn abandon() { @saved.set(Saved {}) }
 
 // Does nothing if the move can't be made now.
 pub fn make(move: Move) {

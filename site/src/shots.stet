@@ -22,13 +22,10 @@ live cast = List.filled_by(game.ride.lives.size, who => Actor {
   apart: game.ride.apart(who),
 })
 
-// What happened at the beat that's on the screen, unless it's still to come.
-live event = game.ride.yours().history.get(game.beat)?.event
-
 // An animal is gone from the trail once it's been dealt with, and anything else stays.
-live sight: Sight? = if @event is none {
+live sight: Sight? = if game.event is none {
   game.ride.scene().map(scene => book.scenes[scene].sight)
-} else if @event is some(:chose(choice)) {
+} else if game.event is some(:chose(choice)) {
   answered = book.scenes[choice.scene].sight
   if answered is :calf | :dog | :mule | :ewes | :colt { none } else { answered }
 } else {
@@ -37,27 +34,17 @@ live sight: Sight? = if @event is none {
 
 live is_night = calendar.hour_of(game.beat) == :night
 
-// Tonight's visitor stays at the wire after a deal, when someone else may have become more
-// different.
-live guest: Int? = if not @is_night {
-  none
-} else if @event is some(:met(other, _)) {
-  other
-} else {
-  game.ride.visitor()
-}
-
 live trail_shot = Shot {
   cast: @cast,
   you: game.ride.you,
-  guest: @guest,
+  guest: game.guest,
   halt: game.beat,
   hour: if @is_night and game.screen == :traveling { :dusk } else { calendar.hour_of(game.beat) },
   weather: game.ride.week[game.day],
   sight: @sight,
   is_camp: @is_night,
   has_gate: @is_night and calendar.has_gate(game.day),
-  is_gate_open: @event is some(:met(_, :swap)),
+  is_gate_open: game.event is some(:met(_, :swap)),
 }
 
 pub live shot = if game.screen == :title { title_shot } else { @trail_shot }

@@ -9,6 +9,14 @@ import ../rules/scene { Need }
 import ../rules/trail
 import ../rules/weather { Weather }
 
+pub fn heading(ride: Ride, day: Int) -> Text { "Day {day + 1} · {ride.week[day].label}" }
+
+// The beats of a day that have passed.
+pub fn beats_of(ride: Ride, day: Int) -> List<Int> {
+  first = day * calendar.beats_a_day
+  List.filled_by((ride.beat - first).clamp(0, calendar.beats_a_day), hour => first + hour)
+}
+
 // What rider `who` wrote about a beat.
 pub fn line(ride: Ride, who: Int, beat: Int) -> Text {
   life = ride.lives[who]

@@ -1,0 +1,77 @@
+// The strip across the top of the sky: the week's forecast, the journal, and a way to start over.
+import icons { Drawing, Icon }
+import widgets/dialog
+
+import ../game
+import ../rules/calendar
+import ../rules/weather { Weather }
+import ./journals { Journals }
+
+table icon_for(weather: Weather) -> Drawing {
+  :clear => icons.sun
+  :wind  => icons.wind
+  :heat  => icons.thermometer_sun
+  :dust  => icons.haze
+  :rain  => icons.cloud_rain
+  :storm => icons.cloud_lightning
+  :frost => icons.snowflake
+}
+
+fn start_over() {
+  if await dialog.confirm(
+    "Give up this ride?",
+    detail: "Every rider and journal from this week will be lost.",
+    accept: "Give it up",
+    decline: "Keep riding",
+    is_destructive: true,
+  ) {
+    game.abandon()
+  }
+}
+
+pub view Banner() {
+  var is_reading = false
+
+  <header class="banner">
+    <h1>"Across the Long Fence"</h1>
+    <ol aria-label="The week">
+      for day, weather in game.ride.week key day {
+        words = "Day {day + 1}: {weather.label}"
+          + if calendar.has_gate(day) { ", and a gate" } else { "" }
+        <li
+          aria-label={words}
+          data-tip={words}
+          data-tip-side="bottom"
+          aria-current={day == game.day}
+          class.past={day < game.day}
+        >
+          <Icon name={icon_for(weather)}/>
+        </li>
+      }
+    </ol>
+    <nav>
+      <button class="plain" aria-label="Journal" on.click={@is_reading = true}>
+        <Icon name={icons.book_open}/><span class="wide-only">"Journal"</span>
+      </button>
+      <button
+        class="plain"
+        aria-label="Start over"
+        data-tip="Start over"
+        on.click={await start_over()}
+      >
+        <Icon name={icons.rotate_ccw}/>
+      </button>
+    </nav>
+  </header>
+  if @is_reading {
+    <dialog.Dialog
+      class="reading"
+      class.pair={game.guest is not none}
+      aria-label="Journal"
+      on.close={@is_reading = false}
+    >
+      <button class="close" on.click={@is_reading = false}>"Close"</button>
+      <Journals other={game.guest}/>
+    </dialog.Dialog>
+  }
+}
