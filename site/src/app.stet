@@ -6,6 +6,7 @@ import ./picture/panorama { Panorama }
 import ./shots
 import ./views/banner { Banner }
 import ./views/camp { Camp }
+import ./views/ending { Ending }
 import ./views/title { Title }
 import ./views/trail { Trail }
 
@@ -19,6 +20,7 @@ view Page() {
         :camp => if game.ride.visitor() is some(visitor) {
           <Camp key={game.beat} visitor={visitor}/>
         }
+        :ending => if game.guest is some(other) { <Ending other={other}/> }
         else => <Trail/>
       }
     </main>

@@ -47,6 +47,13 @@ live trail_shot = Shot {
   is_gate_open: game.event is some(:met(_, :swap)),
 }
 
-pub live shot = if game.screen == :title { title_shot } else { @trail_shot }
+// The week ends in a clear dawn, with everyone ambling on.
+live ending_shot = Shot { cast: @cast, you: game.ride.you, guest: game.guest, hour: :morning, weather: :clear }
+
+pub live shot = match game.screen {
+  :title => title_shot
+  :ending => @ending_shot
+  else => @trail_shot
+}
 
 pub live label = "You ride beside a fence, with {(@shot.cast.size - 1).with_noun("other rider", "other riders")} beyond it."

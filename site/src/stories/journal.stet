@@ -8,6 +8,7 @@ import ../rules/rider { Gap, Rider }
 import ../rules/scene { Need }
 import ../rules/trail
 import ../rules/weather { Weather }
+import ./epilogue { epilogue }
 
 pub fn heading(ride: Ride, day: Int) -> Text { "Day {day + 1} · {ride.week[day].label}" }
 
@@ -27,6 +28,27 @@ pub fn line(ride: Ride, who: Int, beat: Int) -> Text {
     :slept => "Camped alone. There was a fire a long way off, across the wire."
     :met(other, deal) => "Met {hindsight.name(life, ride.lives[other])}. {deal_line(deal)}"
   }
+}
+
+// Your journal and another rider's as plain text, each with its epilogue.
+pub fn keepsake(ride: Ride, other: Int) -> Text {
+  theirs = ride.lives[other]
+  [
+    "ACROSS THE LONG FENCE",
+    parting_line(ride.yours(), theirs),
+    whole(ride, ride.you, "Your journal"),
+    whole(ride, other, "The journal of {hindsight.name(ride.yours(), theirs)}"),
+  ].join("\n\n") + "\n"
+}
+
+fn whole(ride: Ride, who: Int, title: Str) -> Text {
+  var text = "== {title} =="
+  for day in 0..calendar.days {
+    text.add("\n\n{heading(ride, day)}")
+    for beat in beats_of(ride, day) { text.add("\n{line(ride, who, beat)}") }
+  }
+
+  "{text}\n\nAfterward\n{epilogue(ride.lives[who])}"
 }
 
 // What a beat did to a rider.

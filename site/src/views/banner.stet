@@ -42,7 +42,7 @@ pub view Banner() {
           aria-label={words}
           data-tip={words}
           data-tip-side="bottom"
-          aria-current={day == game.day}
+          aria-current={day == game.day and game.screen != :ending}
           class.past={day < game.day}
         >
           <Icon name={icon_for(weather)}/>
