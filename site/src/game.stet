@@ -20,6 +20,9 @@ pub live ride = @logbook.replay()
 
 var is_lingering = false
 
+// The rider whose journal the reader has asked for, at the end of the week.
+var picked: Int? = none
+
 pub live screen: Screen = if @saved.value.logbook is none {
   :title
 } else if travel.running {
@@ -48,7 +51,9 @@ pub live event = @ride.yours().history.get(@beat)?.event
 
 // Tonight's visitor stays at the wire after a deal, when someone else may have become more
 // different.
-pub live guest: Int? = if calendar.hour_of(@beat) != :night {
+pub live guest: Int? = if @screen == :ending and @picked is not none {
+  @picked
+} else if calendar.hour_of(@beat) != :night {
   none
 } else if @event is some(:met(other, _)) {
   other
@@ -56,21 +61,24 @@ pub live guest: Int? = if calendar.hour_of(@beat) != :night {
   @ride.visitor()
 }
 
-// Another tab has moved, so whatever this one was pausing over is past.
+// Forgets what this tab was looking at, when the ride is replaced or another tab moves.
 fn catch_up() {
   @is_lingering = false
+  @picked = none
   travel.stop()
 }
 
 pub fn begin(seed: u32) {
   @saved.set(Saved { logbook: Logbook { seed } })
-  @is_lingering = false
+  catch_up()
   travel()
 }
 
 pub fn begin_new_week() { begin(u32.wrap(Random.below(1_000_000))) }
 
 pub fn abandon() { @saved.set(Saved {}) }
+
+pub fn pick(who: Int) { @picked = who }
 
 // Does nothing if the move can't be made now.
 pub fn make(move: Move) {

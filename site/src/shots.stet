@@ -48,7 +48,13 @@ live trail_shot = Shot {
 }
 
 // The week ends in a clear dawn, with everyone ambling on.
-live ending_shot = Shot { cast: @cast, you: game.ride.you, guest: game.guest, hour: :morning, weather: :clear }
+live ending_shot = Shot {
+  cast: @cast,
+  you: game.ride.you,
+  guest: game.guest,
+  hour: :morning,
+  weather: :clear,
+}
 
 pub live shot = match game.screen {
   :title => title_shot

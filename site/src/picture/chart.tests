@@ -1,0 +1,24 @@
+import ../rules/logbook { Logbook }
+import ../rules/wander { wander }
+
+test "a trail leaves the road at its parting, and goes out by how far apart it is" {
+  chart = Chart(Logbook { seed: 30, moves: [:choose(1)] }.replay(), 1200.0, 400.0)
+
+  // The road is at 330, and 0 to 8 apart runs from 308 up to 46. The one with the key is 6 apart.
+  expect chart.trails[0].points == [Spot { x: 40.0, y: 330.0 }, Spot { x: 80.0, y: 330.0 }]
+  expect chart.trails[1].points == [Spot { x: 40.0, y: 330.0 }, Spot { x: 80.0, y: 111.5 }]
+  expect chart.trails[2].points == [Spot { x: 40.0, y: 330.0 }, Spot { x: 80.0, y: 46.0 }]
+  expect chart.rider_near(Spot { x: 84.0, y: 112.0 }, 0) == 1
+  expect chart.rider_near(Spot { x: 600.0, y: 112.0 }, 0) is none
+}
+
+test "each night's visitor is the farthest out on the map" (seed: u32, picks: [u8; 28]) {
+  ride = wander(seed, picks).replay()
+  chart = Chart(ride, 1000.0, 400.0)
+  for day, visitor in hindsight.visitors(ride) {
+    heights = chart.trails.map(trail => trail.points[day * 4 + 3].y)
+    expect heights[visitor] == heights.min()
+  }
+
+  expect chart.trails.count(trail => trail.points[28].y > chart.fence()) == 1
+}

@@ -1,0 +1,130 @@
+// Draws the map of where the riders parted.
+import browser
+
+import ../rules/calendar
+import ../rules/hindsight
+import ../rules/ride { Ride }
+import ../rules/trail { option_of }
+import ./chart { Chart }
+import ./color { Color, hex }
+import ./pen { Pen, disc, lines, placed, segment, use_color }
+import ./people
+import ./stage { Spot }
+
+// The map is ink on paper, so its two colors are deeper than the panorama's.
+const paper = hex(0xefe2c6)
+const ink = hex(0x2f231b)
+const your_ink = hex(0xc4660e)
+const their_ink = hex(0x1f5f7d)
+
+const typeface =
+  "\"Iowan Old Style\", \"Palatino Linotype\", Palatino, Georgia, \"Liberation Serif\", serif"
+
+pub fn draw(pen: Pen, chart: Chart, ride: Ride, other: Int, hovered: Int?) {
+  use_color(pen, paper)
+  pen.fill_rect(0, 0, chart.width, chart.height)
+  pen.line_cap = :round
+  pen.line_join = :round
+  days(pen, chart, ride)
+  for who, trail in chart.trails {
+    use_color(pen, their_ink, if who == hovered { 0.9 } else { 0.26 })
+    trace(pen, trail.points[trail.birth..], if who == hovered { 2.0 } else { 1.1 })
+  }
+
+  fence(pen, chart)
+  parting = hindsight.parting(ride.yours(), ride.lives[other]) else return
+  use_color(pen, their_ink)
+  trace(pen, chart.trails[other].points[parting.beat..], 3.0)
+  use_color(pen, your_ink)
+  trace(pen, chart.trails[ride.you].points, 4.0)
+  visits(pen, chart, ride)
+
+  fork = chart.trails[ride.you].points[parting.beat]
+  signpost(
+    pen,
+    chart,
+    fork,
+    "You {option_of(parting.ours).deed}",
+    "They {option_of(parting.theirs).deed}",
+  )
+}
+
+fn days(pen: Pen, chart: Chart, ride: Ride) {
+  pen.text_align = :center
+  pen.font = "13px {typeface}"
+  for day, weather in ride.week {
+    (left, right) = (chart.x(day * calendar.beats_a_day), chart.x((day + 1) * calendar.beats_a_day))
+    use_color(pen, ink, if day % 2 == 0 { 0.05 } else { 0.0 })
+    pen.fill_rect(left, 0, right - left, chart.height)
+    use_color(pen, ink, 0.75)
+    label = if right - left < 125.0 { "Day {day + 1}" } else { "Day {day + 1} · {weather.label}" }
+    pen.fill_text(label, (left + right) / 2.0, 22)
+  }
+}
+
+fn trace(pen: Pen, points: [Spot], width: F64) {
+  pen.line_width = width
+  pen.begin_path()
+  pen.move_to(points[0].x, points[0].y)
+  for index in 1..points.size {
+    (from, to) = (points[index - 1], points[index])
+    middle = (from.x + to.x) / 2.0
+    pen.bezier_curve_to(middle, from.y, middle, to.y, to.x, to.y)
+  }
+
+  pen.stroke()
+  disc(pen, points[points.size - 1].x, points[points.size - 1].y, width + 1.5)
+}
+
+fn fence(pen: Pen, chart: Chart) {
+  use_color(pen, ink, 0.8)
+  y = chart.fence()
+  segment(pen, 0.0, y, chart.width, y, 1.0)
+  for post in 0..(chart.width / 14.0).to_int_clamped() {
+    segment(pen, F64(post) * 14.0 + 7.0, y - 3.5, F64(post) * 14.0 + 7.0, y + 3.5, 1.2)
+  }
+
+  for day in 0..calendar.days {
+    if not calendar.has_gate(day) { continue }
+    night = (day + 1) * calendar.beats_a_day - 1
+    placed(pen, (chart.x(night) + chart.x(night + 1)) / 2.0, y, 1.0, () => {
+      use_color(pen, paper)
+      pen.fill_rect(-8, -6, 16, 12)
+      use_color(pen, ink)
+      lines(pen, "M-8 -8 V7 M8 -8 V7 M-8 -5 H8 L-8 5 H8", 1.4)
+    })
+  }
+}
+
+// Each night has a fire, and a dotted line to it from wherever the visitor came.
+fn visits(pen: Pen, chart: Chart, ride: Ride) {
+  for day, visitor in hindsight.visitors(ride) {
+    from = chart.trails[visitor].points[(day + 1) * calendar.beats_a_day - 1]
+    use_color(pen, ink, 0.65)
+    disc(pen, from.x, from.y, 3.0)
+    pen.set_line_dash([1, 5])
+    segment(pen, from.x, from.y, from.x, chart.fence(), 1.3)
+    pen.set_line_dash(List<F64>())
+    placed(pen, from.x, chart.fence() + 34.0, 0.6, () => people.flames(pen, 0.0))
+  }
+}
+
+// Rings the parting, and writes below the road what each rider did there.
+fn signpost(pen: Pen, chart: Chart, fork: Spot, yours: Str, theirs: Str) {
+  use_color(pen, ink)
+  segment(pen, fork.x, fork.y, fork.x, chart.height - 44.0, 1.0)
+  disc(pen, fork.x, fork.y, 7.0)
+  use_color(pen, paper)
+  disc(pen, fork.x, fork.y, 4.5)
+
+  pen.font = "italic 15px {typeface}"
+  half = max(pen.measure_text(yours).width, pen.measure_text(theirs).width) / 2.0 + 8.0
+  x = max(min(fork.x, chart.width - half), half)
+  caption(pen, yours, x, chart.height - 29.0, your_ink.toward(ink, 0.3))
+  caption(pen, theirs, x, chart.height - 11.0, their_ink)
+}
+
+fn caption(pen: Pen, text: Str, x: F64, y: F64, color: Color) {
+  use_color(pen, color)
+  pen.fill_text(text, x, y)
+}

@@ -1,0 +1,63 @@
+// The map, on which a click picks a rider.
+import browser
+
+import ../game
+import ../picture/chart { Chart }
+import ../picture/map
+import ../picture/pen { fit }
+import ../picture/stage { Spot }
+import ../rules/hindsight
+import ../stories/journal
+
+pub view Partings(other: Int) {
+  var size = (0.0, 0.0)
+  var hovered: Int? = none
+
+  live chart = Chart(game.ride, @size.0, @size.1)
+  live chosen = other
+
+  fn watch(canvas: HTMLCanvasElement) {
+    ResizeObserver(_ => @size = (F64(canvas.client_width), F64(canvas.client_height)))
+      .observe(canvas)
+  }
+
+  fn rider_at(event: PointerEvent) -> Int? {
+    @chart.rider_near(Spot { x: event.x, y: event.y }, game.ride.you)
+  }
+
+  task paint {
+    restart on @chart, @chosen, @hovered
+
+    await next_draw()
+    canvas = document.element("canvas#map")
+    pen = canvas.get_context("2d") else return
+    _ = fit(canvas, pen)
+    map.draw(pen, @chart, game.ride, @chosen, @hovered)
+  }
+
+  <figure>
+    <div role="presentation" on.click={if rider_at(event) is some(who) { game.pick(who) }}>
+      <canvas
+        id="map"
+        role="img"
+        aria-label="A map of every rider's trail. {journal.parting_line(game.ride.yours(), game.ride.lives[other])}"
+        class.pointing={@hovered is not none}
+        on.mount={watch(element)}
+        on.pointermove={@hovered = rider_at(event)}
+        on.pointerleave={@hovered = none}
+      ></canvas>
+    </div>
+    <figcaption>
+      <span>
+        "The farther a trail strays, the less that life was like yours that day. Dotted lines are the night's visitors."
+      </span>
+      <em>
+        if @hovered is some(who) {
+          "That's {hindsight.name(game.ride.yours(), game.ride.lives[who])}."
+        } else {
+          "Pick any trail to read its journal."
+        }
+      </em>
+    </figcaption>
+  </figure>
+}
