@@ -24,7 +24,7 @@
 body, .page { background: var(--earth); color: var(--cream) }
 
 /* --side is the color of whichever side of the fence an element is about. */
-.page { --side: var(--amber); position: relative; min-height: 100dvh }
+.page { --side: var(--amber); --background: var(--earth); --border: var(--edge); position: relative; min-height: 100dvh }
 .far-side { --side: var(--ghost) }
 
 h1, h2, h3, p { margin: 0 }
@@ -38,6 +38,8 @@ main { max-width: 70rem; margin: 0 auto; padding: 0.6rem 1.25rem 1.5rem }
 
 .eyebrow { color: var(--side); font-size: 0.74rem; letter-spacing: 0.14em; text-transform: uppercase }
 
+button:not(.plain, .link, .primary, [role=tab], th *) { border: 1px solid var(--edge); background: #382a23; color: var(--cream) }
+button:not(.plain, .link, .primary, [role=tab], th *):enabled:hover { border-color: var(--amber) }
 button.primary:enabled { background: var(--amber); color: var(--earth) }
 button.primary:enabled:hover { background: #ffbb66 }
 

@@ -1,6 +1,7 @@
 // The end of the week: what became of you and of another rider, and both journals.
 import browser
 import icons { Icon }
+import widgets/tabs
 
 import ../game
 import ../rules/hindsight
@@ -9,9 +10,23 @@ import ../stories/journal
 import ./belongings { Circumstances }
 import ./journals { Journals }
 import ./partings { Partings }
+import ./roster { Roster }
+
+table Paper | label: Str {
+  journals  | "Two journals"
+  roster    | "Every rider"
+}
 
 pub view Ending(other: Int) {
+  var paper = Paper.journals
+
   live name = hindsight.name(game.ride.yours(), game.ride.lives[other])
+
+  fn read_journal(who: Int) {
+    game.pick(who)
+    @paper = :journals
+    Window.scroll_to("map")
+  }
 
   <div class="ending">
     <header>
@@ -24,7 +39,21 @@ pub view Ending(other: Int) {
       <Fate title="You" class="near-side" who={game.ride.you}/>
       <Fate title={@name} class="far-side" who={other}/>
     </div>
-    <Journals other={other}/>
+    <tabs.Tabs
+      id="papers"
+      aria-label="Papers"
+      items={Paper.all}
+      selected={@paper}
+      on.select={@paper = value}
+    >
+      view label(paper) { {paper.label} }
+    </tabs.Tabs>
+    <tabs.Panel id="papers">
+      match @paper {
+        :journals => <Journals other={other}/>
+        :roster => <Roster other={other} on.pick={read_journal(value)}/>
+      }
+    </tabs.Panel>
     <footer>
       <button class="primary" on.click={game.begin_new_week()}>"Ride another week"</button>
       <button on.click={game.begin(game.ride.seed)}>"Ride this week again"</button>

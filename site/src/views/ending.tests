@@ -1,4 +1,4 @@
-import test_tabs { css, wait }
+import test_tabs { BrowserTab, css, role, wait }
 
 import ../helpers { plod, resume }
 
@@ -49,4 +49,34 @@ test "the same week can be ridden again from its first morning" {
   tab.click("Ride this week again")
   wait(3s)
   expect tab.is_visible("A calf in the wire") and tab.count(css(".things li")) == 4
+}
+
+test "every other rider is listed, farthest first, and the seven visits are shared among them" {
+  tab = resume(plod(28))
+  expect tab.is_visible("You set out alone, and 24 of you came in.")
+  tab.click(role(:tab, "Every rider"))
+  expect column(tab, 3).size == 23 and column(tab, 3).reversed().is_sorted()
+  expect column(tab, 4).sum() == 7
+
+  // They differ in two companions, five scars, eight things, three pieces of news and seven
+  // supplies.
+  expect tab.texts(css("tbody tr"))[0] == "The one who walked so the postman could ride 1 49 2"
+}
+
+fn column(tab: BrowserTab, number: Int) -> List<Int> {
+  tab.texts(css("tbody td:nth-child({number})")).filter_map(text => text.to_int())
+}
+
+test "a rider who's picked from the list has their journal opened" {
+  tab = resume(plod(28))
+  tab.click(role(:tab, "Every rider"))
+  tab.click("The one who wrestled the calf free")
+  expect tab.has_text(css(".far-side .parting"), "Got the calf out by hand.")
+  expect tab.texts(css(".fate.far-side h3")) == ["the one who wrestled the calf free"]
+}
+
+test "after a swap, the riders who share a parting still have names of their own" {
+  tab = resume(plod(27) + [:meet(:swap)])
+  tab.click(role(:tab, "Every rider"))
+  expect Set.of(tab.texts(css("tbody button"))).size == 23
 }
