@@ -1,4 +1,5 @@
 import widgets/dialog
+import widgets/shortcuts
 import widgets/tooltips
 
 import ./game
@@ -10,8 +11,34 @@ import ./views/ending { Ending }
 import ./views/title { Title }
 import ./views/trail { Trail }
 
+// In a scene, the number keys take its options.
+live commands: List<shortcuts.Command<Int>> = if game.screen == :scene {
+  [
+    shortcuts.Command { id: 0, label: "First option", keys: "1" },
+    shortcuts.Command { id: 1, label: "Second option", keys: "2" },
+    shortcuts.Command { id: 2, label: "Third option", keys: "3" },
+    shortcuts.Command { id: 3, label: "Fourth option", keys: "4" },
+  ]
+} else {
+  []
+}
+
+// On a small screen, the reader has scrolled down to press a button, and should see the ride.
+task show_the_ride {
+  run while game.screen == :traveling
+
+  Window.scroll_to("top")
+}
+
 view Page() {
-  <div class="page dark" data-screen={game.screen.name}>
+  var listener = shortcuts.Listener()
+
+  <div
+    id="top"
+    class="page dark"
+    data-screen={game.screen.name}
+    on.keydown={if @listener.press(event, @commands) is some(option) { game.make(:choose(option)) }}
+  >
     <Panorama shot={shots.shot} label={shots.label}/>
     if game.screen != :title { <Banner/> }
     <main>

@@ -81,3 +81,26 @@ test "a save that can't be read gives the title screen" {
   tab.reload()
   expect tab.is_visible("Saddle up")
 }
+
+test "a number key takes an open option, once, and only in a scene" {
+  tab = resume([])
+  tab.press("4")
+  expect tab.is_visible("A calf in the wire")
+  tab.press("2")
+  tab.press("1")
+  expect tab.texts(css(".changes li")) == ["Scar: Wire-cut palm", "−1 strength"]
+
+  tab.press("enter")
+  tab.press("1")
+  wait(3s)
+  tab.press("3")
+  expect tab.is_visible("A postman on foot")
+}
+
+test "a number key does nothing behind the open journal" {
+  tab = resume([])
+  tab.click("Journal")
+  tab.press("2")
+  tab.press("escape")
+  expect tab.is_visible("A calf in the wire")
+}

@@ -47,3 +47,7 @@ test "every thing can be come by, and is good for something" {
       or Weather.all.any(weather => weather.shelter == thing)
   }
 }
+
+test "no scene has more options than there are number keys for" {
+  expect scenes.all(scene => scene.options.size <= 4)
+}

@@ -20,6 +20,7 @@ h2 { font-size: 1.7rem; font-weight: 400; line-height: 1.15; outline: none }
   transition: border-color 0.15s;
 }
 
+.option kbd { padding: 0; border: 0; background: none; box-shadow: none; color: var(--faded); font: inherit; font-size: 0.8rem }
 .option:enabled:hover { border-color: var(--amber) }
 .option small { margin-left: auto; color: var(--amber); font-style: italic; text-align: end }
 .option:disabled { border-style: dashed; background: none; color: #968672; opacity: 1 }

@@ -58,6 +58,7 @@ view Choice(number: Int, option: Option) {
     disabled={not @is_open}
     on.click={game.make(:choose(number))}
   >
+    <kbd class="wide-only">{number + 1}</kbd>
     <span>{option.label}</span>
     <small id="need-{number}">
       if journal.need_label(option.needs) is some(need) {
