@@ -19,12 +19,13 @@
   --cream: #f3e7d3;
   --faded: #b9a78f;
   --paper: #efe2c6;
+  --background: var(--earth);
 }
 
 body, .page { background: var(--earth); color: var(--cream) }
 
 /* --side is the color of whichever side of the fence an element is about. */
-.page { --side: var(--amber); --background: var(--earth); --border: var(--edge); position: relative; min-height: 100dvh }
+.page { --side: var(--amber); --border: var(--edge); position: relative; min-height: 100dvh }
 .far-side { --side: var(--ghost) }
 
 h1, h2, h3, p { margin: 0 }

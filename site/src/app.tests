@@ -1,6 +1,6 @@
-import test_tabs { css, open_tab, role, wait }
+import test_tabs { BrowserTab, TestColor, css, open_tab, role, wait }
 
-import ./helpers { resume }
+import ./helpers { plod, resume }
 
 with test_tabs
 
@@ -103,4 +103,37 @@ test "a number key does nothing behind the open journal" {
   tab.press("2")
   tab.press("escape")
   expect tab.is_visible("A calf in the wire")
+}
+
+test "no screen is wider than a phone" {
+  tab = resume(plod(each(0, 18, 19, 28)))
+  tab.resize(360, 740)
+  wait(200ms)
+  expect not tab.overflows_horizontally(css("html"))
+}
+
+test "the picture holds still for someone who has asked for less motion" {
+  tab = open_tab("/")
+  tab.set_frame_rate(4)
+  wait(1s)
+  moving = fence_colors(tab)
+  wait(1s)
+  expect fence_colors(tab) != moving
+
+  tab.set_reduced_motion(true)
+  wait(1s)
+  still = fence_colors(tab)
+  wait(1s)
+  expect fence_colors(tab) == still
+}
+
+fn fence_colors(tab: BrowserTab) -> List<TestColor> {
+  List.filled_by(12, step => tab.color_at(css(".panorama"), 100.0 + 12.0 * F64(step), 345.0))
+}
+
+test "nothing that's done at random breaks the page" {
+  set_time_limit(120s)
+  tab = resume(plod(each(7, 26)))
+  tab.set_frame_rate(2)
+  tab.run_random_steps(40)
 }

@@ -13,7 +13,10 @@ pub fn draw(pen: Pen, camera: Camera, stage: Stage, shot: Shot, is_far_side: Boo
   for who in stage.spots.sorted_indexes((a, b) => a.y < b.y) {
     spot = stage.spots[who]
     if (spot.y < fence_line) != is_far_side { continue }
-    placed(pen, spot.x, spot.y, scale_at(spot.y), () => draw_one(pen, camera, stage, shot, who))
+
+    // Those beyond the wire are drawn a little small, so that two dozen of them aren't a crowd.
+    scale = scale_at(spot.y) * (1.0 - 0.3 * beyond_wire(spot.y))
+    placed(pen, spot.x, spot.y, scale, () => draw_one(pen, camera, stage, shot, who))
   }
 }
 
@@ -48,14 +51,20 @@ fn draw_one(pen: Pen, camera: Camera, stage: Stage, shot: Shot, who: Int) {
   }
 }
 
+// This is 0 for a rider at the wire, and 1 for any that's well beyond it.
+fn beyond_wire(y: F64) -> F64 { ((fence_line - 10.0 - y) / 20.0).clamp(0.0, 1.0) }
+
 // Riders turn pale as they cross the fence, and fade into the haze beyond it.
 fn look_at(camera: Camera, y: F64) -> Look {
   light = camera.light
   crossed = ((trail_line - 14.0 - y) / (trail_line - 14.0 - fence_line)).clamp(0.0, 1.0)
-  haze = ((fence_line - 10.0 - y) / 190.0).clamp(0.0, 1.0)
+  haze = beyond_wire(y) * (0.25 + (fence_line - y) / 280.0)
 
   // On bright ground it takes a deeper blue to be seen.
-  glare = ((light.ground.green - 80.0) / 50.0).clamp(0.0, 1.0)
+  glare = ((light.ground.green - 112.0) / 14.0).clamp(0.0, 1.0)
   pale = ghost.toward(hex(0x2f7396), glare).toward(light.ground, haze + 0.2 * light.dark)
-  Look { body: light.ink.toward(pale, crossed), accent: amber.toward(hex(0xffffff), crossed) }
+  Look {
+    body: light.ink.toward(pale, crossed),
+    accent: amber.toward(hex(0xffffff), crossed).toward(light.ground, haze),
+  }
 }

@@ -32,6 +32,7 @@ pub fn draw(pen: Pen, chart: Chart, ride: Ride, other: Int, hovered: Int?) {
   }
 
   fence(pen, chart)
+  road(pen, chart)
   parting = hindsight.parting(ride.yours(), ride.lives[other]) else return
   use_color(pen, their_ink)
   trace(pen, chart.trails[other].points[parting.beat..], 3.0)
@@ -94,6 +95,14 @@ fn fence(pen: Pen, chart: Chart) {
       lines(pen, "M-8 -8 V7 M8 -8 V7 M-8 -5 H8 L-8 5 H8", 1.4)
     })
   }
+}
+
+// The reader's own way. It shows only where a swap has taken their present life off it.
+fn road(pen: Pen, chart: Chart) {
+  use_color(pen, your_ink)
+  pen.set_line_dash([5, 7])
+  segment(pen, chart.x(0), chart.y(none), chart.x(calendar.beats), chart.y(none), 2.0)
+  pen.set_line_dash(List<F64>())
 }
 
 // Each night has a fire, and a dotted line to it from wherever the visitor came.

@@ -29,7 +29,7 @@ fn stars(pen: Pen, camera: Camera) {
   }
 
   placed(pen, -0.55 * camera.reach, 105.0, 1.0, () => {
-    moonlight = shine * camera.light.dark
+    moonlight = shine * camera.light.dark.powi(3)
     glow(pen, 0.0, 0.0, 80.0, hex(0xc9d4ff), 0.22 * moonlight)
     use_color(pen, hex(0xf4efdc), moonlight)
     shape(pen, "M4 -15 A15.5 15.5 0 1 0 13 8 A13 13 0 0 1 4 -15Z")

@@ -57,3 +57,7 @@ pub fn visitors(ride: Ride) -> List<Int> {
 
   found
 }
+
+pub fn has_swapped(ride: Ride) -> Bool {
+  ride.yours().history.any(entry => entry.event is :met(_, :swap))
+}

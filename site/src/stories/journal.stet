@@ -10,6 +10,27 @@ import ../rules/trail
 import ../rules/weather { Weather }
 import ./epilogue { epilogue }
 
+// These two have a line for each night of the week.
+const lonely_nights: [Text; 7] = [
+  "Camped alone. There was a fire a long way off, across the wire.",
+  "Camped alone. Counted the fires across the wire, and there were more.",
+  "Camped alone. Somebody far off coughed just the way I do.",
+  "Camped alone, and lay awake going over the week.",
+  "Camped alone. Heard my own laugh, a mile down the fence.",
+  "Camped alone. Left the coffee on, in case.",
+  "Camped alone. So many fires tonight that it looked like a town.",
+]
+
+const talks: [Text; 7] = [
+  "We talked until the fires were low, and each kept our own.",
+  "We both started to speak at once, several times.",
+  "We compared boots. Nothing crossed the wire but talk.",
+  "Each of us thought that the other looked tired.",
+  "We told the same story about father, and disagreed on the ending.",
+  "Neither of us asked who had it better.",
+  "We shook hands between the strands, and each went back to our own fire.",
+]
+
 pub fn heading(ride: Ride, day: Int) -> Text { "Day {day + 1} · {ride.week[day].label}" }
 
 // The beats of a day that have passed.
@@ -25,8 +46,9 @@ pub fn line(ride: Ride, who: Int, beat: Int) -> Text {
   match entry.event {
     :chose(choice) => trail.option_of(choice).story
     :endured => dusk_line(entry.weather, life.before(beat))
-    :slept => "Camped alone. There was a fire a long way off, across the wire."
-    :met(other, deal) => "Met {hindsight.name(life, ride.lives[other])}. {deal_line(deal)}"
+    :slept => lonely_nights[calendar.day_of(beat)]
+    :met(other, deal) =>
+      "Met {hindsight.name(life, ride.lives[other])}. {deal_line(deal, calendar.day_of(beat))}"
   }
 }
 
@@ -100,9 +122,9 @@ table weather_line(weather: Weather, is_spared: Bool) -> Str {
   :frost | false => "Hard frost, and no blanket."
 }
 
-fn deal_line(deal: Deal) -> Text {
+fn deal_line(deal: Deal, day: Int) -> Text {
   match deal {
-    :talk => "We talked until the fires were low, and each kept our own."
+    :talk => talks[day]
     :trade(gave, got) => "Passed {gave.phrase} over the wire, and got {got.phrase} back."
     :swap => "We opened the gate and changed places. The handwriting from here on is much the same."
   }

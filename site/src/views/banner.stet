@@ -32,6 +32,8 @@ fn start_over() {
 pub view Banner() {
   var is_reading = false
 
+  live today = if game.screen == :ending { calendar.days } else { game.day }
+
   <header class="banner">
     <h1>"Across the Long Fence"</h1>
     <ol aria-label="The week">
@@ -42,8 +44,8 @@ pub view Banner() {
           aria-label={words}
           data-tip={words}
           data-tip-side="bottom"
-          aria-current={day == game.day and game.screen != :ending}
-          class.past={day < game.day}
+          aria-current={day == @today}
+          class.past={day < @today}
         >
           <Icon name={icon_for(weather)}/>
         </li>

@@ -50,6 +50,9 @@ pub view Partings(other: Int) {
     <figcaption>
       <span>
         "The farther a trail strays, the less that life was like yours that day. Dotted lines are the night's visitors."
+        if hindsight.has_swapped(game.ride) {
+          " The dashes are the way you rode, and the amber trail is the life you ended in."
+        }
       </span>
       <em>
         if @hovered is some(who) {

@@ -18,6 +18,7 @@ test "the ring on the map is at the choice that the journals mark, and follows a
   tab = resume(plod(28))
   wait(500ms)
   expect tab.count(css(".near-side .shared")) == 1
+  expect not tab.has_text(css("figcaption"), "the life you ended in")
   expect is_ringed(tab, 1) and not is_ringed(tab, 25)
 
   // Here the last trail to leave the road is crossing the fence.
@@ -34,5 +35,6 @@ test "after a swap on the last night, your trail comes in through the gate and t
   wait(500ms)
   expect tab.color_at(css("#map"), x_of(20), 330.0) == blue
   expect tab.color_at(css("#map"), x_of(28), 330.0) == amber
+  expect tab.has_text(css("figcaption"), "the life you ended in")
   expect tab.texts(css(".fate.far-side h3")) == ["the one who took the postman's letter"]
 }
