@@ -97,6 +97,11 @@ pub fn parting_line(ours: Life, theirs: Life) -> Text {
   "You were one person until the {calendar.hour_of(parting.beat).name} of day {day}, when you {trail.option_of(parting.ours).deed}."
 }
 
+// The two choices that a rider made on a day, as in "swam the wash, and roped the gray mule".
+pub fn deeds(life: Life, day: Int) -> Text {
+  life.choices().chunk(day, 2).map(choice => trail.option_of(choice).deed).join(", and ")
+}
+
 pub fn gap_line(gap: Gap) -> Text {
   "Company {gap.companions}, scars {gap.scars}, pack {gap.things}, news {gap.news}, water and strength {gap.supplies}"
 }

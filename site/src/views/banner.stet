@@ -17,6 +17,10 @@ table icon_for(weather: Weather) -> Drawing {
   :frost => icons.snowflake
 }
 
+var is_reading = false
+
+pub fn open_journal() { @is_reading = true }
+
 fn start_over() {
   if await dialog.confirm(
     "Give up this ride?",
@@ -30,8 +34,6 @@ fn start_over() {
 }
 
 pub view Banner() {
-  var is_reading = false
-
   live today = if game.screen == :ending { calendar.days } else { game.day }
 
   <header class="banner">
@@ -52,7 +54,7 @@ pub view Banner() {
       }
     </ol>
     <nav>
-      <button class="plain" aria-label="Journal" on.click={@is_reading = true}>
+      <button class="plain" aria-label="Journal" on.click={open_journal()}>
         <Icon name={icons.book_open}/><span class="wide-only">"Journal"</span>
       </button>
       <button

@@ -7,6 +7,9 @@ h2 em { color: var(--ghost) }
 .apart { color: var(--cream); text-decoration: underline dotted; white-space: nowrap; cursor: help }
 
 .side { display: grid; gap: 0.4rem; align-content: start }
+.title { display: flex; flex-wrap: wrap; gap: 0 0.5rem; align-items: center; justify-content: space-between; min-height: 1.3rem }
+.title .link { color: var(--side); font-size: 0.88rem }
+.today { font-size: 0.95rem; line-height: 1.25 }
 .dusk { display: flex; flex-wrap: wrap; gap: 0.2rem 0.6rem; align-items: baseline; padding-bottom: 0.45rem; border-bottom: 1px solid var(--edge); font-size: 0.88rem }
 .dusk p { font-style: italic }
 

@@ -4,8 +4,10 @@ import ../rules/calendar
 import ../rules/hindsight
 import ../rules/kit { Thing }
 import ../rules/life { Deal }
-import ../rules/rider { gap }
+import ../rules/rider { Rider, gap }
+import ../rules/weather { Weather }
 import ../stories/journal
+import ./banner { open_journal }
 import ./belongings { Changes, Circumstances }
 import ./trail { When }
 
@@ -47,7 +49,15 @@ view Side(title: Str, who: Int, other: Int, edit picked: Thing?, ...section) {
   live dusk = game.ride.beat - 1
 
   <section class="panel side" aria-label={title} ...>
-    <h3 class="eyebrow">{title}</h3>
+    <div class="title">
+      <h3 class="eyebrow">{title}</h3>
+      if who != game.ride.you {
+        <button class="link" on.click={open_journal()}>"Read their journal"</button>
+      }
+    </div>
+    <p class="today">
+      "Today {if who == game.ride.you { "you" } else { "they" }} {journal.deeds(@life, game.day)}."
+    </p>
     <div class="dusk">
       <p>"“{journal.line(game.ride, who, @dusk)}”"</p>
       <Changes effects={journal.effects(@life, @dusk)}/>
@@ -88,10 +98,7 @@ view Deals(giving: Thing?, getting: Thing?) {
     <button on.click={game.make(:meet(:talk))}>"Just talk"</button>
     <small>"Either way, you each pass on one piece of news."</small>
     if game.ride.week.get(game.day + 1) is some(weather) {
-      <p class="tomorrow">
-        "Tomorrow: {weather.label}."
-        if weather.shelter is some(thing) { " You'll want {thing.phrase}." }
-      </p>
+      <p class="tomorrow">"Tomorrow: {weather.label}.{advice(weather, game.ride.yours().now())}"</p>
     }
   </div>
 }
@@ -103,6 +110,15 @@ fn offer_line(giving: Thing?, getting: Thing?) -> Text {
     (none, some(got)) => "{got.label}: {got.use.lower_ascii()}. Pick one of yours."
     (some(gave), some(got)) if gave == got => "That would change nothing."
     (some(gave), some(got)) => "Give {gave.phrase}, and get {got.phrase}."
+  }
+}
+
+fn advice(weather: Weather, rider: Rider) -> Text {
+  thing = weather.shelter else return ""
+  if weather.spares(rider) {
+    " You have {thing.phrase} for it."
+  } else {
+    " You'll want {thing.phrase}."
   }
 }
 

@@ -99,3 +99,24 @@ test "at a gate, you take the visitor's pack, company and scars" {
   expect tab.texts(css(kinds)) == visitors and visitors != yours
   expect tab.has_text(css(".declined"), "You are now {name},")
 }
+
+test "each side tells of its own day, and the visitor's journal can be read" {
+  tab = resume(first_camp)
+  expect tab.texts(css(".today")) == [
+    "Today you wrestled the calf free, and took the postman's letter.",
+    "Today they went for the calf's owner, and asked the postman the way.",
+  ]
+  tab.click("Read their journal")
+  expect tab.has_text(css(".journal.far-side"), "Got the road ahead from a postman")
+}
+
+test "the same weather falls differently on the two sides, and tomorrow's is foretold" {
+  tab = resume(plod(19))
+  expect tab.texts(css(".dusk p")) == [
+    "“Dust till sundown. Breathed a good deal of somebody's farm.”",
+    "“Dust till sundown. The goggles held.”",
+  ]
+  expect tab.texts(css(".far-side .changes li")) == ["−1 water", "+1 strength"]
+  expect tab.has_text(css(".near-side .today"), "Today you went into the dust, and")
+  expect tab.is_visible("Tomorrow: Thunderstorm. You have an oilskin slicker for it.")
+}

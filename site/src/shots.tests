@@ -1,0 +1,49 @@
+// What the panorama is asked to show, read back from its pixels.
+import test_tabs { BrowserTab, css, wait }
+
+import ./helpers { plod, resume }
+
+with test_tabs
+
+// The color at a point in the picture's own units. The canvas is 1280 by 384 here, and 350 units
+// high.
+fn color(tab: BrowserTab, x: F64, y: F64) -> (Int, Int, Int) {
+  scale = 384.0 / 350.0
+  found = tab.color_at(css(".panorama"), 640.0 + x * scale, 384.0 - (400.0 - y) * scale)
+  (found.r, found.g, found.b)
+}
+
+fn is_dark(tab: BrowserTab, x: F64, y: F64) -> Bool { color(tab, x, y).0 < 70 }
+
+test "the calf is at the fence until it's been freed" {
+  tab = resume([])
+  wait(200ms)
+  expect is_dark(tab, 116.0, 306.0)
+  tab.click("Wrestle it free")
+  wait(1s)
+  expect not is_dark(tab, 116.0, 306.0)
+}
+
+test "at camp, the visitor stands at the wire in pale blue, and you stand dark on the near side" {
+  tab = resume(plod(3))
+  wait(200ms)
+  (red, _, blue) = color(tab, 72.0, 284.0)
+  expect blue > 170 and blue > red
+  expect color(tab, -62.0, 312.0).2 < 30
+}
+
+test "a gate is drawn only on a night that has one" {
+  (beat, has_gate) = each((3, false), (7, true))
+  tab = resume(plod(beat))
+  wait(200ms)
+  (red, _, blue) = color(tab, 0.0, 227.0)
+  expect (red > blue) == has_gate
+}
+
+test "the sky is the color of the day's weather" {
+  (beat, is_dust) = each((0, false), (16, true))
+  tab = resume(plod(beat))
+  wait(200ms)
+  (red, _, blue) = color(tab, 0.0, 60.0)
+  expect (red > blue) == is_dust
+}
