@@ -19,6 +19,14 @@ pub fn Ride.visitor(self) -> Int? {
     }
   }
 
+  // Nobody who's less like you is left out in the dark.
+  claim if result is some(visitor) {
+    every life in @lives {
+      difference(@lives[@you].now(), life.now())
+        <= difference(@lives[@you].now(), @lives[visitor].now())
+    }
+  }
+
   var best: Int? = none
   for who in 0..@lives.size {
     invariant (best is none) == every earlier in 0..who { earlier == @you }
@@ -56,6 +64,10 @@ spec fn gain(deal: Deal, thing: Thing) -> Int {
   }
 }
 
+spec fn keeps_the_rest(before: Rider, after: Rider) -> Bool {
+  after == Rider { ..before, things: after.things, news: after.news }
+}
+
 // Makes a deal with the visitor, which ends the night.
 pub fn Ride.meet(edit self, deal: Deal) -> Bool {
   claim result == old @permits(deal)
@@ -81,6 +93,9 @@ pub fn Ride.meet(edit self, deal: Deal) -> Bool {
       }
     }
   }
+
+  // Only things and news cross the wire.
+  claim every who, life in old @lives { keeps_the_rest(life.now(), @lives[who].now()) }
 
   if not @permits(deal) { return false }
   visitor = @visitor() else panic("a deal is permitted only with a visitor")
