@@ -137,3 +137,28 @@ test "nothing that's done at random breaks the page" {
   tab.set_frame_rate(2)
   tab.run_random_steps(40)
 }
+
+test "a whole week can be ridden from the title to the two journals" {
+  set_time_limit(120s)
+  tab = open_tab("/")
+  tab.set_frame_rate(1)
+  tab.click("Saddle up")
+  for day in 1..=7 {
+    for next in ["Ride on", "Make camp"] {
+      wait(3s)
+      tab.click(css(".option", showing: tab.texts(css(".option:enabled span"))[0]))
+      wait(1s)
+      tab.click(next)
+    }
+
+    wait(3s)
+    tab.click(if day == 5 { "Swap places" } else { "Just talk" })
+    wait(1s)
+    tab.click(if day < 7 { "Break camp" } else { "Ride in" })
+  }
+
+  expect tab.count(css(".journal p")) == 56 and tab.count(css(".parting")) == 2
+  tab.click("Ride another week")
+  wait(3s)
+  expect tab.texts(css(".eyebrow")) == ["Day 1 · morning · Clear"]
+}
