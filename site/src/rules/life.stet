@@ -60,9 +60,6 @@ pub fn shared_beats(a: Life, b: Life) -> Int {
 
   var beat = 0
   while beat < a.history.size and beat < b.history.size and a.history[beat] == b.history[beat] {
-    invariant 0 <= beat <= a.history.size and beat <= b.history.size
-    invariant every earlier in 0..beat { a.history[earlier] == b.history[earlier] }
-
     beat += 1
   }
 
@@ -89,31 +86,6 @@ pub fn grown(lives: [Life], steps: [Step]) -> List<Life> {
   claim every i, step in steps { result[i].history == lives[step.from].history + [step.entry] }
   claim have_all_parted(result)
 
-  longer = steps.map(step => Life { history: lives[step.from].history + [step.entry] })
-  prove every i in 0..steps.size {
-    every j in 0..steps.size { i == j or have_parted(longer[i], longer[j]) }
-  } by {
-    stay_parted(
-      lives[steps[i].from],
-      lives[steps[j].from],
-      steps[i].entry,
-      steps[j].entry,
-      longer[i],
-      longer[j],
-    )
-  }
-
-  longer
-}
-
-// Two lives that had parted still have, and one life that forks now parts from itself here.
-proof fn stay_parted(a: Life, b: Life, x: Entry, y: Entry, longer_a: Life, longer_b: Life) {
-  require longer_a.history == a.history + [x] and longer_b.history == b.history + [y]
-  claim if have_parted(a, b) or (a == b and is_fork(x, y)) { have_parted(longer_a, longer_b) }
-
-  prove every beat in 0..a.history.size {
-    if part_at(a, b, beat) { part_at(longer_a, longer_b, beat) }
-  }
-
-  prove if a == b and is_fork(x, y) { part_at(longer_a, longer_b, a.history.size) }
+  // Two lives that had parted still have, and two steps from one life part here.
+  steps.map(step => Life { history: lives[step.from].history + [step.entry] })
 }

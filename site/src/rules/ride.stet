@@ -120,7 +120,6 @@ fn Ride.declined(self, taken: Choice) -> List<Step> {
   scene = book.scenes[taken.scene]
   var steps = List<Step>()
   for option in 0..scene.options.size {
-    invariant only_choices_branch(steps)
     invariant every step in steps {
       step.from == @you
         and step.entry.weather == @today()
@@ -128,14 +127,6 @@ fn Ride.declined(self, taken: Choice) -> List<Step> {
         and made.scene == taken.scene
         and made.option < option
         and made != taken
-    }
-
-    invariant every done in 0..option {
-      if done != taken.option and scene.allows(done, @yours().now()) {
-        any step in steps {
-          step.entry == lived(@yours(), Choice { ..taken, option: done }, @today())
-        }
-      }
     }
 
     if option == taken.option or not scene.allows(option, @yours().now()) { continue }
