@@ -9,11 +9,16 @@ import ./rules/ride { Ride }
 // postman.
 pub const week: u32 = 30
 
+// Saves a ride, as another tab would.
+pub fn save(tab: BrowserTab, moves: [Move], seed: u32 = week) {
+  tab.store(:local, "ride", "\{\"logbook\":{json.encode(Logbook { seed, moves })}}")
+}
+
 // Opens the page on a saved ride. Frames are few, since each has to be drawn.
 pub fn resume(moves: [Move], seed: u32 = week) -> BrowserTab {
   tab = open_blank_tab()
   tab.set_frame_rate(10)
-  tab.store(:local, "ride", "\{\"logbook\":{json.encode(Logbook { seed, moves })}}")
+  save(tab, moves, seed: seed)
   tab.visit("/")
   tab
 }

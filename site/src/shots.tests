@@ -47,3 +47,20 @@ test "the sky is the color of the day's weather" {
   (red, _, blue) = color(tab, 0.0, 60.0)
   expect (red > blue) == is_dust
 }
+
+test "another rider keeps as far off as they are different" {
+  tab = resume([:choose(1)])
+  wait(200ms)
+
+  // The one with the key is 6 apart, which puts their hoofs at 281. This is their horse's rump.
+  (red, _, blue) = color(tab, 188.0, 265.0)
+  expect blue > red
+}
+
+test "the visitor is drawn with their own companions" {
+  // You have the mule on both of these nights.
+  (beat, has_mule) = each((7, false), (19, true))
+  tab = resume(plod(beat))
+  wait(200ms)
+  expect (color(tab, 252.0, 283.0).2 > 170) == has_mule
+}

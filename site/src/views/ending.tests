@@ -1,6 +1,6 @@
 import test_tabs { BrowserTab, css, role, wait }
 
-import ../helpers { plod, resume }
+import ../helpers { plod, resume, save }
 
 with test_tabs
 
@@ -79,4 +79,12 @@ test "after a swap, the riders who share a parting still have names of their own
   tab = resume(plod(27) + [:meet(:swap)])
   tab.click(role(:tab, "Every rider"))
   expect Set.of(tab.texts(css("tbody button"))).size == 23
+}
+
+test "a pick is forgotten when another tab ends the week another way" {
+  tab = resume(plod(28))
+  tab.click(role(:tab, "Every rider"))
+  tab.click("The one who wrestled the calf free")
+  save(tab, plod(27) + [:meet(:swap)])
+  expect tab.texts(css(".fate.far-side h3")) == ["the one who took the postman's letter"]
 }

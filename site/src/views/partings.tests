@@ -38,3 +38,11 @@ test "after a swap on the last night, your trail comes in through the gate and t
   expect tab.has_text(css("figcaption"), "the life you ended in")
   expect tab.texts(css(".fate.far-side h3")) == ["the one who took the postman's letter"]
 }
+
+test "there's a fire below the road on each night" {
+  tab = resume(plod(28))
+  wait(500ms)
+  for night in 3..28 by 4 {
+    expect tab.color_at(css("#map"), x_of(night), 342.0).r == 0xf4
+  }
+}
