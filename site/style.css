@@ -39,8 +39,8 @@ main { max-width: 70rem; margin: 0 auto; padding: 0.6rem 1.25rem 1.5rem }
 
 .eyebrow { color: var(--side); font-size: 0.74rem; letter-spacing: 0.14em; text-transform: uppercase }
 
-button:not(.plain, .link, .primary, [role=tab], th *) { border: 1px solid var(--edge); background: #382a23; color: var(--cream) }
-button:not(.plain, .link, .primary, [role=tab], th *):enabled:hover { border-color: var(--amber) }
+button:not(.plain, .link, .primary, .danger, [role=tab], th *) { border: 1px solid var(--edge); background: #382a23; color: var(--cream) }
+button:not(.plain, .link, .primary, .danger, [role=tab], th *):enabled:hover { border-color: var(--amber) }
 button.primary:enabled { background: var(--amber); color: var(--earth) }
 button.primary:enabled:hover { background: #ffbb66 }
 

@@ -18,6 +18,7 @@ live logbook = @saved.value.logbook else Logbook { seed: 0 }
 
 pub live ride = @logbook.replay()
 
+// Whether the reader is still reading what came of their last move.
 var is_lingering = false
 
 // The rider whose journal the reader has asked for, at the end of the week.

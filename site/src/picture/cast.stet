@@ -21,34 +21,31 @@ pub fn draw(pen: Pen, camera: Camera, stage: Stage, shot: Shot, is_far_side: Boo
 }
 
 fn draw_one(pen: Pen, camera: Camera, stage: Stage, shot: Shot, who: Int) {
-  (rider, y) = (shot.cast[who].rider, stage.spots[who].y)
-  seconds = camera.seconds + F64(who) * 0.37
+  (rider, at, to) = (shot.cast[who].rider, stage.spots[who], shot.spot(who, camera.reach))
+  (look, seconds) = (look_at(camera, at.y), camera.seconds + F64(who) * 0.37)
   use_color(pen, camera.light.ink, 0.16)
   oval(pen, -4.0, 1.0, 52.0, 4.0)
 
-  is_at_wire = who == shot.you or who == shot.guest
-
   // A rider who is changing places has to walk there, even if the others have stopped.
-  to = shot.spot(who, camera.reach)
-  drift = min(((to.x - stage.spots[who].x).abs() + (to.y - y).abs()) / 60.0, 0.6)
-  if not shot.is_camp or not stage.has_stopped() or (is_at_wire and drift > 0.25) {
-    pace = min(stage.speed / 130.0, 1.0)
-    phase = if pace > drift { stage.steps + F64(who) } else { seconds * 7.0 }
-    if stage.has_stopped() and drift > 0.2 and to.x < stage.spots[who].x - 10.0 { pen.scale(-1, 1) }
-    people.mounted(
-      pen,
-      rider,
-      look_at(camera, y),
-      Gait { phase, stride: max(pace, drift) },
-      seconds,
-    )
+  drift = min(((to.x - at.x).abs() + (to.y - at.y).abs()) / 60.0, 0.6)
+  is_at_wire = who == shot.you or who == shot.guest
+  is_settled = shot.is_camp and stage.has_stopped() and not (is_at_wire and drift > 0.25)
+  if not is_settled {
+    if stage.has_stopped() and drift > 0.2 and to.x < at.x - 10.0 { pen.scale(-1, 1) }
+    people.mounted(pen, rider, look, gait_of(stage, who, drift), seconds)
   } else if is_at_wire {
     if who == shot.guest { pen.scale(-1, 1) }
-    people.camped(pen, rider, look_at(camera, y), seconds)
+    people.camped(pen, rider, look, seconds)
   } else {
     glow(pen, 0.0, -8.0, 70.0, amber, 0.5)
     people.flames(pen, seconds)
   }
+}
+
+fn gait_of(stage: Stage, who: Int, drift: F64) -> Gait {
+  pace = min(stage.speed / 130.0, 1.0)
+  steps = if pace > drift { stage.steps } else { stage.seconds * 7.0 }
+  Gait { phase: steps + F64(who), stride: max(pace, drift) }
 }
 
 // This is 0 for a rider at the wire, and 1 for any that's well beyond it.

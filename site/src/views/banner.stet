@@ -21,7 +21,9 @@ var is_reading = false
 
 pub fn open_journal() { @is_reading = true }
 
-fn start_over() {
+action start_over() {
+  skip if running
+
   if await dialog.confirm(
     "Give up this ride?",
     detail: "Every rider and journal from this week will be lost.",
@@ -57,12 +59,7 @@ pub view Banner() {
       <button class="plain" aria-label="Journal" on.click={open_journal()}>
         <Icon name={icons.book_open}/><span class="wide-only">"Journal"</span>
       </button>
-      <button
-        class="plain"
-        aria-label="Start over"
-        data-tip="Start over"
-        on.click={await start_over()}
-      >
+      <button class="plain" aria-label="Start over" data-tip="Start over" on.click={start_over()}>
         <Icon name={icons.rotate_ccw}/>
       </button>
     </nav>
