@@ -1,9 +1,9 @@
 // The night's meeting at the wire: who comes, and what can be done there.
 part of ride
 
-import ./kit { Thing }
+import ./kit { News, Thing }
 import ./life { Deal }
-import ./rider { Rider, can_trade, difference, trade }
+import ./rider { Rider, can_trade, difference, hears_one_piece, trade }
 
 // How much a rider's circumstances differ from yours.
 pub fn Ride.apart(self, who: Int) -> Int { difference(@yours().now(), @lives[who].now()) }
@@ -97,6 +97,34 @@ pub fn Ride.meet(edit self, deal: Deal) -> Bool {
   // Only things and news cross the wire.
   claim every who, life in old @lives { keeps_the_rest(life.now(), @lives[who].now()) }
 
+  // Whatever the deal, the two at the wire each hear a piece, and the night changes nobody else.
+  claim if result and old @visitor() is some(visitor) {
+    every who, life in old @lives {
+      if who == old @you {
+        hears_one_piece(life.now().news, @lives[who].now().news, (old @lives)[visitor].now().news)
+      } else if who == visitor {
+        hears_one_piece(life.now().news, @lives[who].now().news, (old @lives[@you]).now().news)
+      } else {
+        @lives[who].now() == life.now()
+      }
+    }
+  }
+
+  // Nobody forgets anything, or learns what neither of the two knew.
+  claim every who, life in old @lives {
+    every item in life.now().news { @lives[who].now().news.has(item) }
+  }
+
+  claim if old @visitor() is some(visitor) {
+    every who, life in old @lives {
+      every item in @lives[who].now().news {
+        life.now().news.has(item)
+          or (old @lives[@you]).now().news.has(item)
+          or (old @lives)[visitor].now().news.has(item)
+      }
+    }
+  }
+
   if not @permits(deal) { return false }
   visitor = @visitor() else panic("a deal is permitted only with a visitor")
   (mine, theirs) = dealt(@yours().now(), @lives[visitor].now(), deal)
@@ -124,6 +152,9 @@ fn dealt(take mine: Rider, take theirs: Rider, deal: Deal) -> (Rider, Rider) {
     result.0.count(thing) == old mine.count(thing) + gain(deal, thing)
       and result.1.count(thing) == old theirs.count(thing) - gain(deal, thing)
   }
+
+  claim hears_one_piece(old mine.news, result.0.news, old theirs.news)
+  claim hears_one_piece(old theirs.news, result.1.news, old mine.news)
 
   if deal is :trade(gave, got) { trade(edit mine, edit theirs, gave, got) }
   mine.hear_from(theirs)

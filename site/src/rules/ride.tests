@@ -80,6 +80,17 @@ test "the two at the wire each learn a piece of the other's news, and nobody els
   }
 }
 
+test "news crosses both ways at a talk, a trade and a swap alike" {
+  var ride = camped(30, day: 1)
+  expect ride.visitor() == 2
+  expect ride.lives[0].now().news == [:niece, :comet]
+  expect ride.lives[2].now().news == [:sold, :impostor, :ford]
+
+  expect ride.meet(each(Deal.talk, :trade(:key, :dollar), :swap))
+  expect ride.lives[0].now().news == [:niece, :comet, :ford]
+  expect ride.lives[2].now().news == [:sold, :impostor, :ford, :comet]
+}
+
 test "places can be swapped only on the second, fifth and last nights" {
   day = each(0..7)
   var ride = camped(30, day)

@@ -95,10 +95,20 @@ pub fn trade(edit mine: Rider, edit theirs: Rider, gave: Thing, got: Thing) {
   theirs.things.push(gave)
 }
 
+// Whether a rider has kept their news and added one piece of the teller's, if any was new to them.
+pub spec fn hears_one_piece(before: [News], after: [News], teller: [News]) -> Bool {
+  if every item in teller { before.has(item) } { return after == before }
+  after.size == before.size + 1
+    and after[..before.size] == before
+    and teller.has(after[before.size])
+    and not before.has(after[before.size])
+}
+
 // Learns the latest thing that the teller has heard and this rider hasn't. News isn't an object, so
 // the teller keeps it too.
 pub fn Rider.hear_from(edit self, teller: Rider) {
   claim identical(self, Rider { ..old self, news: @news })
+  claim hears_one_piece(old @news, @news, teller.news)
 
   if teller.news.last_where(item => not @news.has(item)) is some(item) { @news.push(item) }
 }
