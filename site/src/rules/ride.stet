@@ -4,7 +4,7 @@ import ../stories/book
 import ./calendar { Hour }
 import ./effect { applied }
 import ./life {
-  Event, Choice, Entry, Event, Life, Step, grown, have_all_parted, is_fork, only_choices_branch,
+  Choice, Entry, Event, Life, Step, grown, have_all_parted, is_fork, only_choices_branch,
 }
 import ./trail
 import ./weather { Weather, forecast }
@@ -50,6 +50,7 @@ pub fn Ride.scene(self) -> Int? {
 // Whether each of the earlier ride's lives has gained one entry, with its past left as it was.
 pub spec fn goes_on(earlier: Ride, later: Ride) -> Bool {
   later.beat == earlier.beat + 1
+    and later.seed == earlier.seed
     and later.week == earlier.week
     and later.lives.size >= earlier.lives.size
     and every i, life in earlier.lives { later.lives[i].history[..earlier.beat] == life.history }
@@ -68,6 +69,16 @@ spec fn follows(life: Life, earlier: Ride, option: Int) -> Bool {
         + [lived(earlier.yours(), Choice { scene, option }, earlier.today())]
 }
 
+// Whether an entry answers the scene that this life's own past leads to, by an option that's open
+// to it, and leaves its rider with that option's effects.
+spec fn answers(entry: Entry, life: Life, seed: u32) -> Bool {
+  entry.event is :chose(choice)
+    and choice.scene == trail.next_scene(seed, life)
+    and 0 <= choice.scene < book.scenes.size
+    and book.scenes[choice.scene].allows(choice.option, life.now())
+    and entry.after == applied(life.now(), book.scenes[choice.scene].options[choice.option].effects)
+}
+
 // Takes an option, and makes a new rider for each one that you could have taken instead.
 pub fn Ride.choose(edit self, option: Int) -> Bool {
   claim result == old @offers(option)
@@ -83,6 +94,26 @@ pub fn Ride.choose(edit self, option: Int) -> Bool {
       if old @offers(other) {
         any life in @lives { follows(life, old self, other) }
       }
+    }
+  }
+
+  // Every rider meets a scene of their own, and those beyond the wire choose for themselves.
+  claim if result {
+    every who, life in old @lives { answers(@lives[who].history[old @beat], life, @seed) }
+  }
+
+  claim if result {
+    every who, life in old @lives {
+      who == @you
+        or @lives[who].history[old @beat].event == :chose(trail.own_choice(@seed, who, life))
+    }
+  }
+
+  // Nobody is made but those who took an open option that you declined. No two lives are the same,
+  // so there's just one for each.
+  claim every who in old @lives.size..@lives.size {
+    any other: Int {
+      other != option and old @offers(other) and follows(@lives[who], old self, other)
     }
   }
 
@@ -107,6 +138,8 @@ fn Ride.declined(self, taken: Choice) -> List<Step> {
       and step.entry.event is :chose(made)
       and made.scene == taken.scene
       and made != taken
+      and book.scenes[taken.scene].allows(made.option, @yours().now())
+      and step.entry == lived(@yours(), made, @today())
   }
 
   claim every option: Int {
@@ -127,6 +160,8 @@ fn Ride.declined(self, taken: Choice) -> List<Step> {
         and made.scene == taken.scene
         and made.option < option
         and made != taken
+        and scene.allows(made.option, @yours().now())
+        and step.entry == lived(@yours(), made, @today())
     }
 
     if option == taken.option or not scene.allows(option, @yours().now()) { continue }
@@ -138,6 +173,8 @@ fn Ride.declined(self, taken: Choice) -> List<Step> {
 
 fn lived(life: Life, choice: Choice, weather: Weather) -> Entry {
   claim result.weather == weather and result.event == :chose(choice)
+  claim result.after
+    == applied(life.now(), book.scenes[choice.scene].options[choice.option].effects)
 
   Entry {
     weather,

@@ -51,6 +51,23 @@ fn camped(seed: u32, day: Int) -> Ride {
   ride
 }
 
+test "on one afternoon, riders with different packs meet different scenes" {
+  ride = camped(30, day: 2)
+  afternoon = 9
+  expect ride.lives[..4].map(life => book.scenes[life.choices()[5].scene].title) == [
+    "Line shack number nine",
+    "The inspector",
+    "Ada Voss keeps bees",
+    "Word of your opal has spread",
+  ]
+
+  // You used your key on the shack. The rider who was robbed still has theirs.
+  (you, robbed) = (ride.lives[0], ride.lives[3])
+  expect you.before(afternoon).things.has(:key) and not you.now().things.has(:key)
+  expect robbed.before(afternoon).things.has(:opal) and not robbed.now().things.has(:opal)
+  expect robbed.now().things.has(:key)
+}
+
 test "a trade is written in both histories, each from its own side, and there's only one a night" {
   var ride = camped(30, day: 0)
   visitor = ride.visitor() else panic("there's no visitor")

@@ -68,7 +68,9 @@ pub data Option {
 // When a scene comes up: on any day, on a morning of some weather, or to a rider who has something.
 pub type Cue = chance | weather(Weather) | sequel(Need)
 
+// Two options need nothing, so nobody is ever stuck, and there's always one to decline.
 pub data Scene { title: Text, cue: Cue = :chance, sight: Sight, text: Text, options: List<Option> }
+  where options.count(option => option.needs == :nothing) >= 2
 
 pub fn Scene.allows(self, option: Int, rider: Rider) -> Bool {
   0 <= option < @options.size and @options[option].needs.is_met(rider)

@@ -63,6 +63,10 @@ fn deck(seed: u32) -> List<Int> {
 
 // What rider number `who` meets next, and does about it.
 pub fn own_choice(seed: u32, who: Int, life: Life) -> Choice {
+  claim result.scene == next_scene(seed, life)
+  claim 0 <= result.scene < book.scenes.size
+    and book.scenes[result.scene].allows(result.option, life.now())
+
   scene = next_scene(seed, life)
   Choice { scene, option: instinct(seed, who, life, scene) }
 }
@@ -70,12 +74,19 @@ pub fn own_choice(seed: u32, who: Int, life: Life) -> Choice {
 // The option that a rider takes on their own. They lean toward the temper of their last
 // choice, and toward using what they carry, and there's some whim in it.
 fn instinct(seed: u32, who: Int, life: Life, scene: Int) -> Int {
+  claim book.scenes[scene].allows(result, life.now())
+
   var rng = random.stream(seed, first_beat_stream + (who + 1) * calendar.beats + life.history.size)
   habit = life.choices().last().map(choice => option_of(choice).temper)
   rider = life.now()
-  appeals = book.scenes[scene].options.map(option => {
-    if option.needs.is_met(rider) { appeal(option, habit) + rng.below(5) } else { -1 }
-  })
+  options = book.scenes[scene].options
+  var appeals = List<Int>()
+  for at, option in options {
+    invariant appeals.size == at
+    invariant every i in 0..at { (appeals[i] >= 0) == options[i].needs.is_met(rider) }
+
+    appeals.push(if option.needs.is_met(rider) { appeal(option, habit) + rng.below(5) } else { -1 })
+  }
 
   appeals.find_max_by(it => it) else panic("every scene has options")
 }

@@ -35,3 +35,19 @@ test "a rider's instinct is always an option that they can take" (
     expect scene.allows(instinct(seed, who, idle(1, rider), index), rider)
   }
 }
+
+test "most riders go on in the temper of their last choice, but not all" {
+  // Ada's scene has an option of each temper, and none of them needs anything.
+  ada = book.scenes.find_where(scene => scene.title == "Ada Voss keeps bees") else panic("no Ada")
+  (first, last) = each((1, 0), (2, 1), (0, 2))
+  life = Life {
+    history: [first, last].map(option => Entry {
+      weather: :clear,
+      event: :chose(Choice { scene: ada, option }),
+      after: Rider {},
+    }),
+  }
+
+  taken = List.filled_by(100, who => instinct(30, who, life, ada))
+  expect 60 < taken.count(option => option == last) < 100
+}
