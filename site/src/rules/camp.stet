@@ -11,6 +11,7 @@ pub fn Ride.apart(self, who: Int) -> Int { difference(@yours().now(), @lives[who
 // The other rider who differs most from you. Of several, it's the one who has been riding longest.
 pub fn Ride.visitor(self) -> Int? {
   claim (result is none) == (@lives.size == 1)
+  claim if @beat > 0 { result is not none }
   claim if result is some(visitor) {
     0 <= visitor < @lives.size and visitor != @you and every who in 0..@lives.size {
       who == @you
@@ -47,6 +48,18 @@ pub fn Ride.visitor(self) -> Int? {
 
 // Whether you could make this deal now.
 pub fn Ride.permits(self, deal: Deal) -> Bool {
+  claim result
+    == (@beat % 4 == 3 and @visitor() is some(visitor) and match deal {
+      :talk => true
+      :trade(gave, got) => gave != got
+        and @lives[@you].now().things.has(gave)
+        and @lives[visitor].now().things.has(got)
+      :swap => @beat / 4 + 1 is 2 | 5 | 7
+    })
+
+  // No night leaves you stuck.
+  claim if @beat % 4 == 3 and deal == :talk { result }
+
   if @hour() != :night { return false }
   visitor = @visitor() else return false
   match deal {
@@ -75,6 +88,20 @@ pub fn Ride.meet(edit self, deal: Deal) -> Bool {
   claim @lives.size == old @lives.size
   claim if result and old @visitor() is some(visitor) {
     @you == if deal == :swap { visitor } else { old @you }
+  }
+
+  // The two at the wire record the deal, each from their own side, and the rest sleep through it.
+  claim if result and old @visitor() is some(visitor) {
+    every who, life in @lives {
+      life.history[old @beat].event
+        == if who == old @you {
+          :met(visitor, deal)
+        } else if who == visitor {
+          :met(old @you, if deal is :trade(gave, got) { :trade(got, gave) } else { deal })
+        } else {
+          :slept
+        }
+    }
   }
 
   // What your pack gains the visitor's loses, and no other pack changes.

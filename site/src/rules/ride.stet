@@ -23,6 +23,9 @@ pub type Ride {
   // Every rider keeps pace.
   claim every life in @lives { life.history.size == @beat }
 
+  // From the first choice on, there's someone beyond the wire.
+  claim @beat == 0 or @lives.size >= 2
+
   // Any two riders have exactly the same history up to one scene, which they answered differently.
   claim have_all_parted(@lives)
 
@@ -88,7 +91,10 @@ pub fn Ride.choose(edit self, option: Int) -> Bool {
     identical(self, old self)
   }
 
-  claim if result { follows(@yours(), old self, option) }
+  claim if result {
+    follows(@yours(), old self, option) and @lives.size > old @lives.size
+  }
+
   claim if result {
     every other: Int {
       if old @offers(other) {
@@ -131,7 +137,7 @@ pub fn Ride.choose(edit self, option: Int) -> Bool {
 
 // A step from your life for each of the other options that are open to you.
 fn Ride.declined(self, taken: Choice) -> List<Step> {
-  claim only_choices_branch(result)
+  claim only_choices_branch(result) and result.size >= 1
   claim every step in result {
     step.from == @you
       and step.entry.weather == @today()
@@ -153,6 +159,8 @@ fn Ride.declined(self, taken: Choice) -> List<Step> {
   scene = book.scenes[taken.scene]
   var steps = List<Step>()
   for option in 0..scene.options.size {
+    invariant steps.size + Int(taken.option < option and taken.option >= 0)
+      >= scene.options[..option].count(it => it.needs == :nothing)
     invariant every step in steps {
       step.from == @you
         and step.entry.weather == @today()
@@ -211,7 +219,8 @@ fn Ride.today(self) -> Weather { @week[calendar.day_of(@beat)] }
 
 // Moves everyone on by a beat. The first steps carry on the lives that there are, in their order.
 fn Ride.advance(edit self, steps: [Step]) {
-  proved require @beat < calendar.beats and steps.size >= @lives.size and only_choices_branch(steps)
+  proved require @beat < calendar.beats and steps.size >= max(@lives.size, 2)
+  proved require only_choices_branch(steps)
   proved require every i, step in steps {
     step.entry.weather == @today() and step.from == if i < @lives.size { i } else { @you }
   }
