@@ -10,9 +10,19 @@ pub const beats: Int = days * beats_a_day
 pub type Hour = morning | afternoon | dusk | night
 
 // Days count from 0.
-pub fn day_of(beat: Int) -> Int { beat / beats_a_day }
+pub fn day_of(beat: Int) -> Int {
+  claim if beat >= 0 { 4 * result <= beat < 4 * (result + 1) }
 
-pub fn hour_of(beat: Int) -> Hour { Hour.all[beat.floor_mod(beats_a_day)] }
+  beat / beats_a_day
+}
+
+pub fn hour_of(beat: Int) -> Hour {
+  claim if beat >= 0 {
+    result == [Hour.morning, :afternoon, :dusk, :night][beat % 4]
+  }
+
+  Hour.all[beat.floor_mod(beats_a_day)]
+}
 
 // The last camp has a gate, so that a reader can choose which life to finish in.
 pub table has_gate(day: Int) -> Bool {

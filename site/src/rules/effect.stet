@@ -13,6 +13,9 @@ pub type Effect =
   | strength(i8)
 
 pub fn applied(before: Rider, effects: [Effect]) -> Rider {
+  // Only a trade can leave a rider with two of a thing.
+  claim every thing: Thing { result.count(thing) <= max(before.count(thing), 1) }
+
   var after = before
   for effect in effects { apply(edit after, effect) }
 

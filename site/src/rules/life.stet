@@ -22,7 +22,11 @@ pub fn Life.before(self, beat: Int) -> Rider {
   if beat == 0 { outset } else { @history[beat - 1].after }
 }
 
-pub fn Life.now(self) -> Rider { @before(@history.size) }
+pub fn Life.now(self) -> Rider {
+  claim result == if @history.last() is some(entry) { entry.after } else { outset }
+
+  @before(@history.size)
+}
 
 pub fn Life.choices(self) -> List<Choice> {
   @history.filter_map(entry => if entry.event is :chose(choice) { some(choice) } else { none })

@@ -35,6 +35,9 @@ pub type Ride {
   }
 
 pub fn Ride.new(seed: u32) -> Ride {
+  claim result.seed == seed and result.week == forecast(seed)
+  claim result.beat == 0 and result.lives.size == 1
+
   Ride { seed, week: forecast(seed), lives: [Life {}], you: 0, beat: 0 }
 }
 
@@ -42,11 +45,16 @@ pub fn Ride.yours(self) -> read Life { @lives[@you] }
 
 // The hour that comes next, or none once the week is over.
 pub fn Ride.hour(self) -> Hour? {
+  claim if @beat == 7 * 4 { result is none } else { result == calendar.hour_of(@beat) }
+
   if @beat < calendar.beats { calendar.hour_of(@beat) } else { none }
 }
 
 // The scene that you have to answer, if it's time for one.
 pub fn Ride.scene(self) -> Int? {
+  claim (result is not none) == (@beat < calendar.beats and @beat % 4 < 2)
+  claim if result is some(scene) { scene == trail.next_scene(@seed, @lives[@you]) }
+
   if @hour() is some(:morning | :afternoon) { trail.next_scene(@seed, @yours()) } else { none }
 }
 
@@ -61,6 +69,12 @@ pub spec fn goes_on(earlier: Ride, later: Ride) -> Bool {
 
 // Whether you could take this option now.
 pub fn Ride.offers(self, option: Int) -> Bool {
+  claim result
+    == (@scene() is some(scene)
+      and 0 <= scene < book.scenes.size
+      and book.scenes[scene].options.get(option) is some(it)
+      and it.needs.is_met(@lives[@you].now()))
+
   @scene() is some(scene) and book.scenes[scene].allows(option, @yours().now())
 }
 
@@ -203,6 +217,10 @@ pub fn Ride.make_camp(edit self) -> Bool {
   claim if result {
     @lives.size == old @lives.size
       and every who, life in old @lives { @lives[who].now() == (old @today()).endured(life.now()) }
+  }
+
+  claim if result {
+    every life in @lives { life.history[old @beat].event == :endured }
   }
 
   if @hour() != :dusk { return false }

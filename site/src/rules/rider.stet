@@ -19,6 +19,11 @@ pub const outset = Rider { water: 5, strength: 5, things: [:rope, :pliers, :watc
 
 pub fn Rider.count(self, thing: Thing) -> Int { @things.count(it => it == thing) }
 
+// The claims on trades go by `count`, so it mustn't overlook anything in a pack.
+pub proof fn counts_the_whole_pack(rider: Rider, thing: Thing) {
+  claim rider.count(thing) == rider.things.size - rider.things.filter(it => it != thing).size
+}
+
 // Takes away one of a thing, and leaves the rest of the pack as it was.
 pub fn Rider.part_with(edit self, thing: Thing) {
   proved require @things.has(thing)
@@ -59,6 +64,7 @@ spec fn are_alike(a: Rider, b: Rider) -> Bool {
 pub fn difference(a: Rider, b: Rider) -> Int {
   claim result >= 0
   claim (result == 0) == are_alike(a, b)
+  claim result == gap(a, b).total()
 
   points = gap(a, b)
   prove points.things >= 0

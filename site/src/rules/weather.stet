@@ -34,6 +34,10 @@ pub fn Weather.parches(self, rider: Rider) -> Bool { rider.water + @water < 0 }
 
 // The rider at the end of a day of this weather.
 pub fn Weather.endured(self, rider: Rider) -> Rider {
+  claim result
+    == Rider { ..rider, water: result.water, strength: result.strength, scars: result.scars }
+  claim if rider.water + @water < 0 { result.scars.has(:cracked_lips) }
+
   var effects: List<Effect> = [:water(@water)]
   if @spares(rider) {
     if not @parches(rider) { effects.push(:strength(1)) }
