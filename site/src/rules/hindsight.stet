@@ -1,4 +1,5 @@
 // Questions about a ride's past, which the journals and the map ask.
+import ./calendar
 import ./life { Choice, Life, have_parted, part_at, shared_beats }
 import ./ride { Ride }
 import ./rider { difference }
@@ -6,6 +7,9 @@ import ./trail
 
 // The one choice at which two lives parted, with what each of them did there.
 pub data Parting { beat: Int, ours: Choice, theirs: Choice }
+
+// The day as a reader counts it, from 1.
+pub fn Parting.day(self) -> Int { calendar.day_of(@beat) + 1 }
 
 pub fn parting(ours: Life, theirs: Life) -> Parting? {
   claim if have_parted(ours, theirs) {
@@ -15,6 +19,8 @@ pub fn parting(ours: Life, theirs: Life) -> Parting? {
       and theirs.history[found.beat].event == :chose(found.theirs)
   }
 
+  claim if ours == theirs { result is none }
+
   beat = shared_beats(ours, theirs)
   :chose(our_choice) = (try ours.history.get(beat)).event else return none
   :chose(their_choice) = (try theirs.history.get(beat)).event else return none
@@ -23,6 +29,10 @@ pub fn parting(ours: Life, theirs: Life) -> Parting? {
 
 // What `theirs` is called by `ours`, as in "the one who took the letter".
 pub fn name(ours: Life, theirs: Life) -> Text {
+  claim if parting(ours, theirs) is some(fork) {
+    result == "the one who {trail.option_of(fork.theirs).deed}"
+  }
+
   found = parting(ours, theirs) else return "you"
   "the one who {trail.option_of(found.theirs).deed}"
 }

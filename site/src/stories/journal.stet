@@ -92,9 +92,12 @@ pub fn declined(ride: Ride, beat: Int) -> Text? {
 
 // Where two lives parted, from the side of `ours`.
 pub fn parting_line(ours: Life, theirs: Life) -> Text {
+  claim hindsight.parting(ours, theirs) is some(fork)
+    and result
+      == "You were one person until the {calendar.hour_of(fork.beat).name} of day {fork.beat / 4 + 1}, when you {trail.option_of(fork.ours).deed}."
+
   parting = hindsight.parting(ours, theirs) else panic("any two riders have parted")
-  day = calendar.day_of(parting.beat) + 1
-  "You were one person until the {calendar.hour_of(parting.beat).name} of day {day}, when you {trail.option_of(parting.ours).deed}."
+  "You were one person until the {calendar.hour_of(parting.beat).name} of day {parting.day()}, when you {trail.option_of(parting.ours).deed}."
 }
 
 // The two choices that a rider made on a day, as in "swam the wash, and roped the gray mule".

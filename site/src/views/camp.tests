@@ -30,6 +30,14 @@ test "the camp names the visitor, and says where you parted and how far apart yo
   expect tab.is_visible("Tomorrow: Rain. You'll want an oilskin slicker.")
 }
 
+test "a visitor who parted from you on a later day is told of by that day, and not by tonight's" {
+  tab = resume(plod(19, seed: 29), seed: 29)
+  expect tab.texts(css("h2")) == ["At the wire is the one who went round the fire"]
+  expect tab.texts(css(".why")) == [
+    "You were one person until the morning of day 3, when you beat out the grass fire. Of the 17 riders out there, none is farther from you tonight: 26 apart.",
+  ]
+}
+
 test "each side shows its own rider, and marks what the other lacks" {
   tab = resume(first_camp)
   expect tab.texts(css(".near-side dd li:not(.shared)")) == ["Letter for Ada", "Wire-cut palm"]

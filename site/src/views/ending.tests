@@ -1,6 +1,7 @@
 import test_tabs { BrowserTab, css, role, wait }
 
 import ../helpers { plod, resume, save }
+import ../rules/life { Deal }
 
 with test_tabs
 
@@ -32,6 +33,41 @@ test "the two journals have the same weather, and are word for word the same up 
     "Day 7 · Hard wind",
   ]
   expect tab.texts(css(".journal h4")) == days + days
+}
+
+test "the file tells the parting from your side, and then has each journal in order" {
+  (last_deal, name, parting) = each(
+    (
+      Deal.talk,
+      "The one who burned a fence post",
+      "the morning of day 3, when you gave the prospector the blanket",
+    ),
+    (
+      Deal.swap,
+      "The one who took the postman's letter",
+      "the afternoon of day 1, when you walked so the postman could ride",
+    ),
+  )
+  tab = resume(plod(27) + [:meet(last_deal)])
+  tab.click(role(:tab, "Every rider"))
+  tab.click(name)
+  tab.click("Keep both journals")
+  expect tab.downloads()[0].text().lines().filter(line => not line.is_empty()).join("\n")
+    == [
+      "ACROSS THE LONG FENCE",
+      "You were one person until {parting}.",
+      "== Your journal ==",
+      as_shown(tab, "near-side"),
+      "== The journal of {name.replace("The", "the")} ==",
+      as_shown(tab, "far-side"),
+    ].join("\n")
+}
+
+// One side's days, entries and fate, read off the page.
+fn as_shown(tab: BrowserTab, side: Str) -> Text {
+  (
+    tab.texts(css(".journal.{side} :is(h4, p)")) + ["Afterward"] + tab.texts(css(".fate.{side} p"))
+  ).join("\n")
 }
 
 test "the file has both journals and both fates, as the page shows them" {
