@@ -99,6 +99,24 @@ test "every other rider is listed, farthest first, and the seven visits are shar
   expect tab.texts(css("tbody tr"))[0] == "The one who walked so the postman could ride 1 49 2"
 }
 
+test "each rider is listed with the day on which they parted from you" {
+  tab = resume(plod(28))
+  tab.click(role(:tab, "Every rider"))
+  expect List.filled_by(7, day => column(tab, 2).count(it => it == day + 1))
+    == [4, 3, 4, 4, 3, 2, 3]
+
+  rows = tab.texts(css("tbody tr"))
+  expect rows.has("The one who waited out the flood 2 46 0")
+  expect rows.has("The one who saved the apricot stones 7 5 0")
+}
+
+test "after a swap, the day is when a rider parted from your new life, and not when they set out" {
+  tab = resume(plod(27) + [:meet(:swap)])
+  tab.click(role(:tab, "Every rider"))
+  expect column(tab, 2) == List.filled(23, 1)
+  expect tab.is_visible("The one who took the postman's letter, and later saved the apricot stones")
+}
+
 fn column(tab: BrowserTab, number: Int) -> List<Int> {
   tab.texts(css("tbody td:nth-child({number})")).filter_map(text => text.to_int())
 }
