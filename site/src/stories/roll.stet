@@ -1,6 +1,7 @@
 // What's said of each other rider in the table at the end of the week.
 import fields
 
+import ../rules/calendar
 import ../rules/hindsight
 import ../rules/ride { Ride }
 import ../rules/rider { difference }
@@ -28,10 +29,10 @@ fn line_for(ride: Ride, who: Int) -> Line? {
   var name = "The one who {option_of(parting.theirs).deed}"
 
   // After a swap, all who came from your old life share one parting, so their own choices tell them
-  // apart.
+  // apart. That takes the day too, since you can meet the same scene in two lives.
   birth = hindsight.birth(ride, who) else 0
   if birth > parting.beat and ride.lives[who].history[birth].event is :chose(choice) {
-    name.add(", and later {option_of(choice).deed}")
+    name.add(", and on day {calendar.day_of(birth) + 1} {option_of(choice).deed}")
   }
 
   Line {

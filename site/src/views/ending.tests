@@ -114,7 +114,9 @@ test "after a swap, the day is when a rider parted from your new life, and not w
   tab = resume(plod(27) + [:meet(:swap)])
   tab.click(role(:tab, "Every rider"))
   expect column(tab, 2) == List.filled(23, 1)
-  expect tab.is_visible("The one who took the postman's letter, and later saved the apricot stones")
+  expect tab.is_visible(
+    "The one who took the postman's letter, and on day 7 saved the apricot stones"
+  )
 }
 
 fn column(tab: BrowserTab, number: Int) -> List<Int> {

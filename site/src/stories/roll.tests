@@ -1,0 +1,18 @@
+import ../rules/wander { wander }
+
+fn has_distinct_names(ride: Ride) -> Bool {
+  Set.of(lines(ride).map(line => line.name)).size == ride.lives.size - 1
+}
+
+test "every other rider is in the table, under a name of their own" (seed: u32, picks: [u8; 28]) {
+  expect has_distinct_names(wander(seed, picks).replay())
+}
+
+test "riders have their own names even if you declined the same option in two lives" {
+  // You go through every gate, and so meet the wedding or the robber twice.
+  var picks = [u8(0); 28]
+  for night in [7, 19, 27] { picks[night] = 1 }
+
+  ride = wander(each(48, 288, 511), picks).replay()
+  expect has_distinct_names(ride)
+}
