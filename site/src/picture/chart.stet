@@ -2,8 +2,9 @@
 // side of the fence, and each other life is as far beyond it as it then differed from the reader's.
 import ../rules/calendar
 import ../rules/hindsight
-import ../rules/life { shared_beats }
+import ../rules/life { part_at, shared_beats }
 import ../rules/ride { Ride }
+import ../rules/trail { option_of }
 import ./color { mix }
 import ./stage { Spot }
 
@@ -51,6 +52,28 @@ pub fn Chart.fence(self) -> F64 { @height - bottom_margin }
 pub fn Chart.y(self, distance: Int?) -> F64 {
   apart = distance else return @fence() + road_offset
   mix(@fence() - 8.0, top_margin, F64(apart) / F64(max(@farthest, 1)))
+}
+
+// Where you parted from another rider, and what each of you did there.
+pub data Signpost { beat: Int, spot: Spot, yours: Text, theirs: Text }
+
+pub fn Chart.signpost(self, ride: Ride, other: Int) -> Signpost? {
+  claim (result is none) == (other == ride.you)
+  claim if result is some(post) {
+    part_at(ride.lives[ride.you], ride.lives[other], post.beat)
+      and ride.lives[ride.you].history[post.beat].event is :chose(your_choice)
+      and ride.lives[other].history[post.beat].event is :chose(their_choice)
+      and post.yours == "You {option_of(your_choice).deed}"
+      and post.theirs == "They {option_of(their_choice).deed}"
+  }
+
+  parting = try hindsight.parting(ride.yours(), ride.lives[other])
+  Signpost {
+    beat: parting.beat,
+    spot: @trails[ride.you].points[parting.beat],
+    yours: "You {option_of(parting.ours).deed}",
+    theirs: "They {option_of(parting.theirs).deed}",
+  }
 }
 
 // The rider whose own trail passes nearest to a point, if any is close.

@@ -22,3 +22,13 @@ test "each night's visitor is the farthest out on the map" (seed: u32, picks: [u
 
   expect chart.trails.count(trail => trail.points[28].y > chart.fence()) == 1
 }
+
+test "the signpost stands at the parting, and gives each side its own choice" {
+  ride = wander(30, [0; 28]).replay()
+  expect Chart(ride, 1200.0, 400.0).signpost(ride, 8) == Signpost {
+    beat: 8,
+    spot: Spot { x: 360.0, y: 330.0 },
+    yours: "You gave the prospector the blanket",
+    theirs: "They burned a fence post",
+  }
+}

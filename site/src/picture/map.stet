@@ -4,8 +4,7 @@ import browser
 import ../rules/calendar
 import ../rules/hindsight
 import ../rules/ride { Ride }
-import ../rules/trail { option_of }
-import ./chart { Chart }
+import ./chart { Chart, Signpost }
 import ./color { Color, hex }
 import ./pen { Pen, disc, lines, placed, segment, use_color }
 import ./people
@@ -33,21 +32,13 @@ pub fn draw(pen: Pen, chart: Chart, ride: Ride, other: Int, hovered: Int?) {
 
   fence(pen, chart)
   road(pen, chart)
-  parting = hindsight.parting(ride.yours(), ride.lives[other]) else return
+  post = chart.signpost(ride, other) else return
   use_color(pen, their_ink)
-  trace(pen, chart.trails[other].points[parting.beat..], 3.0)
+  trace(pen, chart.trails[other].points[post.beat..], 3.0)
   use_color(pen, your_ink)
   trace(pen, chart.trails[ride.you].points, 4.0)
   visits(pen, chart, ride)
-
-  fork = chart.trails[ride.you].points[parting.beat]
-  signpost(
-    pen,
-    chart,
-    fork,
-    "You {option_of(parting.ours).deed}",
-    "They {option_of(parting.theirs).deed}",
-  )
+  signpost(pen, chart, post)
 }
 
 fn days(pen: Pen, chart: Chart, ride: Ride) {
@@ -119,7 +110,8 @@ fn visits(pen: Pen, chart: Chart, ride: Ride) {
 }
 
 // Rings the parting, and writes below the road what each rider did there.
-fn signpost(pen: Pen, chart: Chart, fork: Spot, yours: Str, theirs: Str) {
+fn signpost(pen: Pen, chart: Chart, post: Signpost) {
+  fork = post.spot
   use_color(pen, ink)
   segment(pen, fork.x, fork.y, fork.x, chart.height - 44.0, 1.0)
   disc(pen, fork.x, fork.y, 7.0)
@@ -127,10 +119,10 @@ fn signpost(pen: Pen, chart: Chart, fork: Spot, yours: Str, theirs: Str) {
   disc(pen, fork.x, fork.y, 4.5)
 
   pen.font = "italic 15px {typeface}"
-  half = max(pen.measure_text(yours).width, pen.measure_text(theirs).width) / 2.0 + 8.0
+  half = max(pen.measure_text(post.yours).width, pen.measure_text(post.theirs).width) / 2.0 + 8.0
   x = max(min(fork.x, chart.width - half), half)
-  caption(pen, yours, x, chart.height - 29.0, your_ink.toward(ink, 0.3))
-  caption(pen, theirs, x, chart.height - 11.0, their_ink)
+  caption(pen, post.yours, x, chart.height - 29.0, your_ink.toward(ink, 0.3))
+  caption(pen, post.theirs, x, chart.height - 11.0, their_ink)
 }
 
 fn caption(pen: Pen, text: Str, x: F64, y: F64, color: Color) {

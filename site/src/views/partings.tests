@@ -1,4 +1,4 @@
-import test_tabs { BrowserTab, TestColor, css, wait }
+import test_tabs { BrowserTab, TestColor, css, role, wait }
 
 import ../helpers { plod, resume }
 
@@ -45,4 +45,26 @@ test "there's a fire below the road on each night" {
   for night in 3..28 by 4 {
     expect tab.color_at(css("#map"), x_of(night), 342.0).r == 0xf4
   }
+}
+
+// How far a line of the signpost reaches to the right of its beat, and its darkest pixel.
+fn lettering(tab: BrowserTab, beat: Int, y: F64) -> (Int, TestColor) {
+  pixels = List.filled_by(170, step => tab.color_at(css("#map"), x_of(beat) + F64(step), y))
+  reach = pixels.find_last_where(pixel => pixel.g < 180) else panic("nothing is written there")
+  (reach, pixels.min_by(pixel => pixel.g) else panic("there are pixels"))
+}
+
+test "the signpost has your choice above in amber, and theirs below in blue" {
+  // A test can't read a canvas's words, so these choices have names of very different lengths.
+  tab = resume(plod(28))
+  tab.click(role(:tab, "Every rider"))
+  tab.click("The one who burned a fence post")
+  wait(500ms)
+  expect tab.name_of(css("#map"))
+    == "A map of every rider's trail. You were one person until the morning of day 3, when you gave the prospector the blanket."
+
+  (your_reach, your_ink) = lettering(tab, 8, 367.0)
+  (their_reach, their_ink) = lettering(tab, 8, 385.0)
+  expect your_reach > their_reach + 15
+  expect your_ink.r > your_ink.b and their_ink.b > their_ink.r
 }
