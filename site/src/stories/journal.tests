@@ -1,5 +1,6 @@
 import ../helpers { plod }
-import ../rules/logbook { Logbook, Move }
+import ../rules/logbook { Logbook, Move, play }
+import ../rules/wander { wander }
 
 test "a trade reads from each rider's own side" {
   moves: List<Move> = [:choose(1), :choose(0), :make_camp, :meet(:trade(:watch, :rope))]
@@ -11,6 +12,64 @@ test "a trade reads from each rider's own side" {
   visitor = hindsight.visitors(ride)[0]
   expect line(ride, visitor, 3)
     == "Met the one who wrestled the calf free. Passed a rope over the wire, and got father's watch back."
+}
+
+const swap_words =
+  "We opened the gate and changed places. The handwriting from here on is much the same."
+
+test "a swap is in both journals, and doesn't read like a night of talk" {
+  (deal, words) =
+    each((Deal.swap, swap_words), (Deal.talk, "We both started to speak at once, several times."))
+  ride = Logbook { seed: 30, moves: plod(7) + [:meet(deal)] }.replay()
+  expect line(ride, 0, 7) == "Met the one who went for the calf's owner. {words}"
+  expect line(ride, 2, 7) == "Met the one who cut the wire for the calf. {words}"
+  expect line(ride, 1, 7) == "Camped alone. Counted the fires across the wire, and there were more."
+}
+
+// What a rider should write of a night, going by the ride as it was before the deal.
+fn night_line(ride: Ride, who: Int, deal: Deal) -> Text {
+  (day, visitor) = (ride.beat / 4, ride.visitor() else panic("nobody came"))
+  if who != ride.you and who != visitor { return lonely_nights[day] }
+
+  words: Text = match deal {
+    :talk => talks[day]
+    :swap => swap_words
+    :trade(yours, theirs) if who == ride.you =>
+      "Passed {yours.phrase} over the wire, and got {theirs.phrase} back."
+    :trade(yours, theirs) => "Passed {theirs.phrase} over the wire, and got {yours.phrase} back."
+  }
+
+  other = if who == visitor { ride.you } else { visitor }
+  "Met {hindsight.name(ride.lives[who], ride.lives[other])}. {words}"
+}
+
+test "at the end of any week, every journal tells each night as it happened" (
+  seed: u32,
+  picks: [u8; 28],
+) {
+  log = wander(seed, picks)
+  ended = log.replay()
+  var ride = Ride(seed)
+  for beat, move in log.moves {
+    if move is :meet(deal) {
+      for who in 0..ride.lives.size { expect line(ended, who, beat) == night_line(ride, who, deal) }
+    }
+
+    expect play(edit ride, move)
+  }
+}
+
+test "any rider's journal is yours word for word until the parting, and differs there" (
+  seed: u32,
+  picks: [u8; 28],
+) {
+  ride = wander(seed, picks).replay()
+  for who, life in ride.lives {
+    if who == ride.you { continue }
+    parting = hindsight.parting(ride.yours(), life) else panic("they never parted")
+    for beat in 0..parting.beat { expect line(ride, who, beat) == line(ride, ride.you, beat) }
+    expect line(ride, who, parting.beat) != line(ride, ride.you, parting.beat)
+  }
 }
 
 test "the line for dusk tells whether the rider had shelter and water" {

@@ -108,6 +108,26 @@ test "at a gate, you take the visitor's pack, company and scars" {
   expect tab.has_text(css(".declined"), "You are now {name},")
 }
 
+test "after a swap, the visitor's journal is yours, and both journals tell of the gate" {
+  tab = resume(plod(7))
+  tab.click("Read their journal")
+  (yours, visitors) =
+    (tab.texts(css(".journal.near-side p")), tab.texts(css(".journal.far-side p")))
+  tab.click("Close")
+  wait(1s)
+  tab.click("Swap places")
+
+  gate = "We opened the gate and changed places. The handwriting from here on is much the same."
+  entry = "Met the one who cut the wire for the calf. {gate}"
+  expect tab.texts(css(".entry")) == [entry]
+  expect tab.texts(css(".changes li")) == ["News: A comet is due, low in the west."]
+
+  tab.click("Journal")
+  expect tab.texts(css(".journal.near-side p")) == visitors + [entry]
+  expect tab.texts(css(".journal.far-side p"))
+    == yours + ["Met the one who went for the calf's owner. {gate}"]
+}
+
 test "each side tells of its own day, and the visitor's journal can be read" {
   tab = resume(first_camp)
   expect tab.texts(css(".today")) == [
