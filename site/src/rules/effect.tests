@@ -4,9 +4,15 @@ test "water and strength stop at empty and at full" {
 }
 
 test "the trail gives a rider nothing that they already have" {
-  effects: List<Effect> = [:gain(:key), :scar(:limp), :join(:dog)]
+  effects: List<Effect> = [:gain(:key), :scar(:limp), :join(:dog), :hear(:ford)]
   after = applied(Rider {}, effects + effects)
-  expect after == Rider { things: [:key], scars: [:limp], companions: [:dog] }
+  expect after == Rider { things: [:key], scars: [:limp], companions: [:dog], news: [:ford] }
+}
+
+test "a loss takes one thing of a pair, or one companion, and leaves the rest" {
+  before = Rider { things: [:rope, :key, :rope], companions: [:mule, :dog, :goat, :crow] }
+  expect applied(before, [:lose(:rope), :lose(:opal), :leave(:dog)])
+    == Rider { things: [:key, :rope], companions: [:mule, :goat, :crow] }
 }
 
 test "the changes are what really happened" {

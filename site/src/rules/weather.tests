@@ -24,3 +24,25 @@ test "the last of the water is enough, and less than that leaves a mark" {
   expect Weather.heat.endured(Rider { water: 1, strength: 5 })
     == Rider { strength: 2, scars: [:cracked_lips] }
 }
+
+// The water and strength that a day leaves, of three each, and the scars that it gives.
+fn toll(weather: Weather, things: [Thing]) -> (Int, Int, List<Scar>) {
+  after = weather.endured(Rider { water: 3, strength: 3, things })
+  (after.water, after.strength, after.scars)
+}
+
+test toll {
+  :clear, []         => (2, 4, [])
+  :wind, []          => (2, 2, [])
+  :wind, [:goggles]  => (2, 4, [])
+  :heat, []          => (1, 1, [])
+  :heat, [:parasol]  => (1, 4, [])
+  :dust, []          => (2, 2, [:cough])
+  :dust, [:goggles]  => (2, 4, [])
+  :rain, []          => (5, 2, [])
+  :rain, [:slicker]  => (5, 4, [])
+  :storm, []         => (4, 1, [])
+  :storm, [:slicker] => (4, 4, [])
+  :frost, []         => (2, 2, [:frostbite])
+  :frost, [:blanket] => (2, 4, [])
+}
