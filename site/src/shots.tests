@@ -32,6 +32,15 @@ test "at camp, the visitor stands at the wire in pale blue, and you stand dark o
   expect color(tab, -62.0, 312.0).2 < 30
 }
 
+test "at a swap, the rider that you were goes through the gate and stands at the wire" {
+  // You have the mule on this night, and the visitor doesn't.
+  tab = resume(plod(7))
+  tab.click("Swap places")
+  wait(8s)
+  expect color(tab, 72.0, 284.0).2 > 170 and color(tab, 252.0, 283.0).2 > 170
+  expect color(tab, -62.0, 312.0).2 < 30
+}
+
 test "a gate is drawn only on a night that has one" {
   (beat, has_gate) = each((3, false), (7, true))
   tab = resume(plod(beat))

@@ -128,6 +128,52 @@ test "after a swap, the visitor's journal is yours, and both journals tell of th
     == yours + ["Met the one who went for the calf's owner. {gate}"]
 }
 
+test "at a camp after a swap, it's your new life that's compared with the visitor's" {
+  tab = resume(plod(19) + [:meet(:swap), :choose(2), :choose(1), :make_camp])
+  expect tab.texts(css(".near-side dd li:not(.shared)")) == [
+    "Father's watch", "Oilskin slicker", "Yellow parasol", "Lantern", "Dust goggles", "Gray mule",
+    "Cracked rib", "Limp", "Frostbit ear", "Wire-cut palm",
+  ]
+  expect tab.texts(css(".far-side dd li:not(.shared)")) == [
+    "Wool blanket", "Silver dollar", "Letter for Ada", "Can of peaches", "Nanny goat", "Dust cough",
+    "Company sold", "The ford", "The comet", "Split rock",
+  ]
+
+  // Two companions, five scars, nine things, four pieces of news and seven supplies.
+  expect tab.texts(css(".apart")) == ["52 apart"]
+  expect tab.is_visible("Tomorrow: Hard wind. You have dust goggles for it.")
+  expect tab.is_visible("There's no gate until day 7.")
+}
+
+test "after a swap, new riders are named for the options that you declined in your new life" {
+  tab = resume(plod(19) + [:meet(:swap)])
+  tab.click("Mend it anyway")
+  expect tab.texts(css(".declined")) == [
+    "Across the wire ride the one who hid from the lightning, and the one who drove the cattle off the wire.",
+  ]
+}
+
+test "a scar that both riders have isn't marked as a difference" {
+  tab = resume(plod(19))
+  expect tab.texts(css(".far-side .scars .shared")) == ["Cracked rib", "Frostbit ear"]
+}
+
+test "the second of a pair is marked as a difference" {
+  tab = resume(plod(3) + [:meet(:trade(:watch, :rope))] + plod(11)[4..])
+  expect tab.texts(css(".far-side .things li")).count(it => it == "Rope") == 1
+  expect tab.texts(css(".near-side .things .shared")).has("Rope")
+  expect tab.texts(css(".near-side .things li:not(.shared)")).has("Rope")
+}
+
+test "the visitor stays after the deal, even if another rider has become more different" {
+  // The news that crosses on this night is enough to do that.
+  tab = resume(plod(7))
+  tab.click("Just talk")
+  tab.click("Journal")
+  expect tab.texts(css(".journal.far-side h3"))
+    == ["The journal of the one who went for the calf's owner"]
+}
+
 test "each side tells of its own day, and the visitor's journal can be read" {
   tab = resume(first_camp)
   expect tab.texts(css(".today")) == [

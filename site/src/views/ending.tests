@@ -80,6 +80,18 @@ test "the file has both journals and both fates, as the page shows them" {
   }
 }
 
+test "each fate has its own rider's company, and a swap on the last night exchanges them" {
+  tab = resume(plod(28))
+  goat: List<Text> = ["Gray mule", "Nanny goat"]
+  dog: List<Text> = ["Gray mule", "Yellow dog"]
+  expect tab.texts(css(".fate.near-side .companions li")) == goat
+  expect tab.texts(css(".fate.far-side .companions li")) == dog
+
+  save(tab, plod(27) + [:meet(:swap)])
+  expect tab.texts(css(".fate.near-side .companions li")) == dog
+  expect tab.texts(css(".fate.far-side .companions li")) == goat
+}
+
 test "the same week can be ridden again from its first morning" {
   tab = resume(plod(28))
   tab.click("Ride this week again")

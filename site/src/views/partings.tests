@@ -47,6 +47,36 @@ test "there's a fire below the road on each night" {
   }
 }
 
+test "each night's visitor has a dot, as far out as they were different" {
+  tab = resume(plod(28))
+  wait(500ms)
+
+  // From 0 to 50 apart runs from 308 up to 46.
+  for day, apart in [13.0, 23.0, 31.0, 28.0, 38.0, 46.0, 50.0] {
+    expect tab.color_at(css("#map"), x_of(day * 4 + 3), 308.0 - apart * 262.0 / 50.0).b < 100
+  }
+}
+
+test "the map has a gate on the second, fifth and last nights" {
+  tab = resume(plod(28))
+  wait(500ms)
+
+  // This is the top of a gate's left post, which is taller than the fence.
+  nights = [1, 2, 3, 4, 5, 6, 7].filter(
+    night => tab.color_at(css("#map"), x_of(night * 4 - 1) + 9.8, 309.0).g < 130
+  )
+  expect nights == [2, 5, 7]
+}
+
+test "a trail under the pointer is named from the life that you ended in" {
+  tab = resume(plod(27) + [:meet(:swap)])
+  wait(500ms)
+
+  // The road is now the trail of the life that you left.
+  tab.point_at(css("#map"), x_of(19), 330.0)
+  expect tab.texts(css("figcaption em")) == ["That's the one who took the postman's letter."]
+}
+
 // How far a line of the signpost reaches to the right of its beat, and its darkest pixel.
 fn lettering(tab: BrowserTab, beat: Int, y: F64) -> (Int, TestColor) {
   pixels = List.filled_by(170, step => tab.color_at(css("#map"), x_of(beat) + F64(step), y))
