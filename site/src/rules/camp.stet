@@ -6,7 +6,11 @@ import ./life { Deal }
 import ./rider { Rider, can_trade, difference, hears_one_piece, trade }
 
 // How much a rider's circumstances differ from yours.
-pub fn Ride.apart(self, who: Int) -> Int { difference(@yours().now(), @lives[who].now()) }
+pub fn Ride.apart(self, who: Int) -> Int {
+  claim result == difference(@lives[@you].now(), @lives[who].now())
+
+  difference(@yours().now(), @lives[who].now())
+}
 
 // The other rider who differs most from you. Of several, it's the one who has been riding longest.
 pub fn Ride.visitor(self) -> Int? {
