@@ -1,7 +1,7 @@
 // The night's meeting at the wire: who comes, and what can be done there.
 part of ride
 
-import ./kit { News, Thing }
+import ./kit { Thing }
 import ./life { Deal }
 import ./rider { Rider, can_trade, difference, hears_one_piece, trade }
 

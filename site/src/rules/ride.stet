@@ -173,6 +173,7 @@ fn Ride.declined(self, taken: Choice) -> List<Step> {
   scene = book.scenes[taken.scene]
   var steps = List<Step>()
   for option in 0..scene.options.size {
+    // Each option that needs nothing has made a step, unless it's the one that you took.
     invariant steps.size + Int(taken.option < option and taken.option >= 0)
       >= scene.options[..option].count(it => it.needs == :nothing)
     invariant every step in steps {
