@@ -13,28 +13,34 @@ It's written in Stet, whose pages are experimental. It needs Node 22.15 or later
 
 ## The rules that it keeps
 
-These are **proved**, for every week and every sequence of moves. The claims are in site/src/rules, and like all of Stet's, they're about calls that return.
+These are **proved**, for every week and every sequence of moves. Like all of Stet's claims, they're about calls that return. They're in site/src/rules, except for the last rule's.
 
-- **One choice apart.** Any two riders have exactly the same history up to one scene, which they answered differently. That holds after trades and swaps too, and no move rewrites the past. Each open option that you decline is lived by a rider with your past.
-- **The same weather.** Every rider's history has the same weather on the same day, and at dusk that weather's toll is applied to each of them.
-- **The visitor is the most different.** No rider's difference from you is greater than the visitor's, and a tie goes to the one who has been riding longest. The difference is zero only for riders who are alike in everything.
-- **A trade copies nothing.** What your pack gains the visitor's loses, and the other way round. No other pack changes, and nothing crosses the wire but things and news.
+| Proved | Where the proof stops, and only tests go on |
+|-|-|
+| **One choice apart.** Any two riders have exactly the same history up to one scene, which they answered differently. That holds after trades and swaps too, and no move rewrites the past. | |
+| **Declined choices are played out.** Each open option that you decline makes one rider, with your past, and nothing else makes one. Every rider then meets the scene that their own past leads to, takes an option that's open to them, and gets its effects. | Which scene a past leads to, whether a need is met, which open option a rider prefers, and what each effect does. |
+| **The same weather.** Every rider's history has the same weather on the same day, and at dusk its toll is applied to each of them. It changes only water, strength and scars, and scars a rider who hasn't the water for it. | The forecast, and the size of each toll. |
+| **The visitor is the most different.** Someone comes every night. No rider's difference from you is greater than theirs, and a tie goes to the one who has been riding longest. The difference is zero only for riders who are alike in everything. | The points that make up a difference. |
+| **What can be done at the wire.** You can always talk, can trade any thing of yours for a different one of theirs, and can swap on nights 2, 5 and 7 alone. Both histories record the deal, each from its own side. Only a swap changes which life is yours. | The journals' words for each deal. |
+| **A trade copies nothing.** What your pack gains the visitor's loses, and the other way round. No other pack changes, and nothing crosses the wire but things and news. No option or weather gives a rider a second of anything. | That the page sends the two things that you picked. |
+| **News crosses both ways.** At a talk, a trade or a swap, each of the two learns one piece that only the other knew, if there is one. A night makes nobody forget anything, and teaches nobody else. | That it's the latest such piece. |
+| **The parting is told as it happened.** A rider's name has their side of the choice, and "You were one person until…" has yours, with its day and hour (stories/journal.stet). A row of the table has its rider's choice, day and difference (stories/roll.stet). The signpost's "You…" and "They…" have the right choices (picture/chart.stet). | That the screens, the map and the download ask about the right two riders, and show the answer. That the table lists everyone, each under a name of their own. |
 
-These are **only tested**:
+These are **only tested** too:
 
-- The points that make up a difference, what each weather and option does, and which deals are allowed on which nights.
-- Which scene a rider meets, that the other riders take only options that are open to them, and that someone comes to the wire every night.
-- The name of each choice, the journals, the epilogues, and saving.
-- All that the page shows. The tests read back its figures and lists, the map's geometry, and some pixels of both canvases. Most of the artwork has only been looked at.
+- That a week can be ridden to its end without a panic, and that nobody's life has a scene twice.
+- The rest of the journals, the epilogues, the list of past visitors, and saving.
+- All that the page shows. The tests read back its figures and lists, before a swap and after one, the downloaded journals, the map's geometry, and some pixels of both canvases. They can't read words on a canvas, so they tell the signpost's two lines apart by length and color. Most of the artwork has only been looked at.
 
 ## What the brief left open
 
 - **Difference** is 4 points for each companion that only one of two riders has, 3 for a scar, 2 for a thing, 1 for a piece of news, and 1 for each measure of water or strength between them.
 - **Other riders choose for themselves** after they part from you, leaning toward the temper of their last choice. Only your choices make new riders, and an option that's closed to you makes none.
 - **What a rider has changes what they meet.** A letter leads to its addressee, and an opal to a robber, so a trade can change the days ahead.
-- **A trade is one thing for one different thing.** It's the only way to have two of something. News isn't an object: whatever else they do, the two at the wire each pass on one piece, and keep it too.
+- **A trade is one thing for one different thing.** It's the only way to have two of something. News isn't an object: whatever else they do, the two at the wire each pass on one piece, if they have one that the other hasn't heard, and keep it too.
 - **A swap moves you, and leaves both lives whole.** You take the other's pack, company, scars and journal. There are gates on nights 2, 5 and 7, and a swap takes the place of that night's trade.
-- **Nobody dies.** Running out of water leaves a scar, and low strength closes some options.
+- **Riders who share a parting,** as they can after a swap, are told apart in the table by the choice that made each of them, and its day.
+- **Nobody dies.** A day whose weather takes more water than a rider has leaves a scar, and low strength closes some options.
 - **Only the seed and your moves are saved.** Changing the stories changes how a saved ride plays back.
 
 ## The code
@@ -42,7 +48,7 @@ These are **only tested**:
 | In site/src | |
 |-|-|
 | rules/ | The ride and its claims, with no page in them. Begin with ride.stet |
-| stories/ | The scenes, and the words of the journals |
+| stories/ | The scenes, and the words of the journals and of the table of riders |
 | picture/ | The two canvases: the panorama and the map |
 | game.stet, shots.stet | The page's state, and what the panorama shows for it |
 | views/ | The screens |
