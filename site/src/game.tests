@@ -1,0 +1,42 @@
+// One ride, in several tabs.
+import test_tabs { css, open_tab, role, wait }
+
+import ./helpers { plod, resume, save }
+
+with test_tabs
+
+test "a question about giving up one week goes away when another tab begins the next" {
+  first = resume(plod(28))
+  first.click("Start over")
+  expect first.is_visible("Give up this ride?")
+
+  second = open_tab("/")
+  second.set_frame_rate(2)
+  second.click("Ride this week again")
+  wait(3s)
+  expect not first.is_visible("Give up this ride?")
+  expect first.is_visible("A calf in the wire") and second.is_visible("A calf in the wire")
+}
+
+test "a journal that was open on one ride doesn't open by itself on the next" {
+  tab = resume(plod(5))
+  tab.click("Journal")
+  expect tab.count(role(:dialog)) == 1
+
+  tab.store(:local, "ride", "\{}")
+  wait(1s)
+  tab.click("Saddle up")
+  expect tab.count(role(:dialog)) == 0
+}
+
+test "a hovered trail is forgotten when another tab ends a week with fewer riders" {
+  // This is where rider 23's trail ends. The other week has no such rider.
+  tab = resume(plod(28))
+  wait(500ms)
+  tab.point_at(css("#map"), 1040.0, 282.0)
+  expect tab.texts(css("figcaption em")) == ["That's the one who saved the apricot stones."]
+
+  save(tab, plod(28, seed: 9), seed: 9)
+  expect tab.is_visible("You set out alone, and 23 of you came in.")
+  expect tab.texts(css("figcaption em")) == ["Pick any trail to read its journal."]
+}
