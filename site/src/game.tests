@@ -1,7 +1,7 @@
 // One ride, in several tabs.
 import test_tabs { css, open_tab, role, wait }
 
-import ./helpers { plod, resume, save }
+import ./helpers { buttons, plod, resume, save }
 
 with test_tabs
 
@@ -39,4 +39,23 @@ test "a hovered trail is forgotten when another tab ends a week with fewer rider
   save(tab, plod(28, seed: 9), seed: 9)
   expect tab.is_visible("You set out alone, and 23 of you came in.")
   expect tab.texts(css("figcaption em")) == ["Pick any trail to read its journal."]
+}
+
+test "whatever was pressed, a tab that takes in another ride shows just what a new tab would" {
+  set_time_limit(120s)
+
+  // A scene, an afternoon's aftermath, a camp with a gate, and the end of the week.
+  moment = each(0, 2, 7, 28)
+  tab = resume(plod(moment, seed: 29), seed: 29)
+  tab.set_frame_rate(1)
+  fresh = tab.screen()
+
+  save(tab, plod(moment))
+  for name in buttons(tab) {
+    save(tab, plod(moment))
+    tab.reload()
+    tab.click(name)
+    save(tab, plod(moment, seed: 29), seed: 29)
+    expect (name, tab.screen()) == (name, fresh)
+  }
 }

@@ -23,6 +23,12 @@ pub fn resume(moves: [Move], seed: u32 = week) -> BrowserTab {
   tab
 }
 
+// The name of each button that can be pressed now, unless several have that name.
+pub fn buttons(tab: BrowserTab) -> List<Text> {
+  names = tab.screen().split('[').list()[1..].map(rest => "{rest.cut(']').0.cut(':').0}")
+  names.filter(name => tab.count(name) == 1 and tab.is_enabled(name))
+}
+
 // The moves up to a beat, by the first open option each time and no deals.
 pub fn plod(beat: Int, seed: u32 = week) -> List<Move> {
   var ride = Ride(seed), moves = List<Move>()
