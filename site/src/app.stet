@@ -40,8 +40,8 @@ view Page() {
     on.keydown={if @listener.press(event, @commands) is some(option) { game.make(:choose(option)) }}
   >
     <Panorama shot={shots.shot} label={shots.label}/>
-    if game.screen != :title { <Banner/> }
-    <main>
+    if game.screen != :title { <Banner key={game.fresh_starts}/> }
+    <main key={game.fresh_starts}>
       match game.screen {
         :title => <Title/>
         :camp => if game.ride.visitor() is some(visitor) {

@@ -24,6 +24,12 @@ var is_lingering = false
 // The rider whose journal the reader has asked for, at the end of the week.
 var picked: Int? = none
 
+// Whether the journal is open.
+pub var is_reading = false
+
+// The screens have this as their key, so no question, pick or hover outlasts the ride it was about.
+pub var fresh_starts = 0
+
 pub live screen: Screen = if @saved.value.logbook is none {
   :title
 } else if travel.running {
@@ -66,6 +72,8 @@ pub live guest: Int? = if @screen == :ending and @picked is not none {
 fn catch_up() {
   @is_lingering = false
   @picked = none
+  @is_reading = false
+  @fresh_starts += 1
   travel.stop()
 }
 
@@ -77,7 +85,14 @@ pub fn begin(seed: u32) {
 
 pub fn begin_new_week() { begin(u32.wrap(Random.below(1_000_000))) }
 
-pub fn abandon() { @saved.set(Saved {}) }
+pub fn abandon() {
+  @saved.set(Saved {})
+  catch_up()
+}
+
+pub fn open_journal() { @is_reading = true }
+
+pub fn close_journal() { @is_reading = false }
 
 pub fn pick(who: Int) { @picked = who }
 

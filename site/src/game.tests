@@ -53,7 +53,7 @@ test "whatever was pressed, a tab that takes in another ride shows just what a n
   save(tab, plod(moment))
   for name in buttons(tab) {
     save(tab, plod(moment))
-    tab.reload()
+    wait(1s)
     tab.click(name)
     save(tab, plod(moment, seed: 29), seed: 29)
     expect (name, tab.screen()) == (name, fresh)

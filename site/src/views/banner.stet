@@ -17,26 +17,26 @@ table icon_for(weather: Weather) -> Drawing {
   :frost => icons.snowflake
 }
 
-var is_reading = false
-
-pub fn open_journal() { @is_reading = true }
-
-action start_over() {
-  skip if running
-
-  if await dialog.confirm(
-    "Give up this ride?",
-    detail: "Every rider and journal from this week will be lost.",
-    accept: "Give it up",
-    decline: "Keep riding",
-    is_destructive: true,
-  ) {
-    game.abandon()
-  }
-}
-
 pub view Banner() {
+  var is_asking = false
+
   live today = if game.screen == :ending { calendar.days } else { game.day }
+
+  // Unlike an action, a task stops when the banner's key changes, and takes its question with it.
+  task ask_to_give_up {
+    run while @is_asking
+
+    is_sure = await dialog.confirm(
+      "Give up this ride?",
+      detail: "Every rider and journal from this week will be lost.",
+      accept: "Give it up",
+      decline: "Keep riding",
+      is_destructive: true,
+    )
+
+    @is_asking = false
+    if is_sure { game.abandon() }
+  }
 
   <header class="banner">
     <h1>"Across the Long Fence"</h1>
@@ -56,22 +56,27 @@ pub view Banner() {
       }
     </ol>
     <nav>
-      <button class="plain" aria-label="Journal" on.click={open_journal()}>
+      <button class="plain" aria-label="Journal" on.click={game.open_journal()}>
         <Icon name={icons.book_open}/><span class="wide-only">"Journal"</span>
       </button>
-      <button class="plain" aria-label="Start over" data-tip="Start over" on.click={start_over()}>
+      <button
+        class="plain"
+        aria-label="Start over"
+        data-tip="Start over"
+        on.click={@is_asking = true}
+      >
         <Icon name={icons.rotate_ccw}/>
       </button>
     </nav>
   </header>
-  if @is_reading {
+  if game.is_reading {
     <dialog.Dialog
       class="reading"
       class.pair={game.guest is not none}
       aria-label="Journal"
-      on.close={@is_reading = false}
+      on.close={game.close_journal()}
     >
-      <button class="close" on.click={@is_reading = false}>"Close"</button>
+      <button class="close" on.click={game.close_journal()}>"Close"</button>
       <Journals other={game.guest}/>
     </dialog.Dialog>
   }

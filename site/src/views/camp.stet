@@ -7,7 +7,6 @@ import ../rules/life { Deal }
 import ../rules/rider { Rider, gap }
 import ../rules/weather { Weather }
 import ../stories/journal
-import ./banner { open_journal }
 import ./belongings { Changes, Circumstances }
 import ./trail { When }
 
@@ -52,7 +51,7 @@ view Side(title: Str, who: Int, other: Int, edit picked: Thing?, ...section) {
     <div class="title">
       <h3 class="eyebrow">{title}</h3>
       if who != game.ride.you {
-        <button class="link" on.click={open_journal()}>"Read their journal"</button>
+        <button class="link" on.click={game.open_journal()}>"Read their journal"</button>
       }
     </div>
     <p class="today">
