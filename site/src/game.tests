@@ -59,3 +59,14 @@ test "whatever was pressed, a tab that takes in another ride shows just what a n
     expect (name, tab.screen()) == (name, fresh)
   }
 }
+
+test "a choice in a tab that has fallen six days behind catches it up, and loses nothing" {
+  tab = resume([])
+  save(tab, plod(24), is_heard: false)
+  tab.click("Wrestle it free")
+  expect tab.texts(css(".story :is(.eyebrow, h2)"))
+    == ["Day 7 · morning · Hard wind", "Fire in the grass"]
+
+  tab.reload()
+  expect tab.texts(css(".eyebrow")) == ["Day 7 · morning · Hard wind"]
+}

@@ -9,9 +9,10 @@ import ./rules/ride { Ride }
 // postman.
 pub const week: u32 = 30
 
-// Saves a ride, as another tab would.
-pub fn save(tab: BrowserTab, moves: [Move], seed: u32 = week) {
-  tab.store(:local, "ride", "\{\"logbook\":{json.encode(Logbook { seed, moves })}}")
+// Saves a ride, as another tab would. A tab that's frozen may not hear of it.
+pub fn save(tab: BrowserTab, moves: [Move], seed: u32 = week, is_heard: Bool = true) {
+  text = "\{\"logbook\":{json.encode(Logbook { seed, moves })}}"
+  tab.store(:local, "ride", text, is_heard: is_heard)
 }
 
 // Opens the page on a saved ride. Frames are few, since each has to be drawn.
