@@ -1,5 +1,5 @@
 // One ride, in several tabs.
-import test_tabs { css, open_tab, role, wait }
+import test_tabs { BrowserTab, css, open_tab, role, wait }
 
 import ./helpers { buttons, plod, resume, save }
 
@@ -69,4 +69,29 @@ test "a choice in a tab that has fallen six days behind catches it up, and loses
 
   tab.reload()
   expect tab.texts(css(".eyebrow")) == ["Day 7 · morning · Hard wind"]
+}
+
+test "no button replaces a saved ride that its tab hasn't seen" {
+  set_time_limit(120s)
+
+  // None is the title screen.
+  moment: Int? = each(none, 0, 2, 7, 28)
+  tab = resume([])
+  tab.set_frame_rate(1)
+  go_to(tab, moment)
+  for name in buttons(tab) {
+    go_to(tab, moment)
+    wait(1s)
+    save(tab, plod(13, seed: 29), seed: 29, is_heard: false)
+    unseen = tab.stored(:local, "ride")
+    tab.click(name)
+    if tab.is_visible("Give it up") { tab.click("Give it up") }
+    expect (name, tab.stored(:local, "ride")) == (name, unseen)
+  }
+}
+
+// Goes by way of another ride, so that the tab starts afresh even if it was there already.
+fn go_to(tab: BrowserTab, moment: Int?) {
+  save(tab, plod(1))
+  if moment is some(it) { save(tab, plod(it)) } else { tab.store(:local, "ride", none) }
 }
