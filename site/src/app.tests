@@ -73,6 +73,10 @@ test "the ride goes on when nothing can be saved" {
   tab.click("Ride on")
   wait(3s)
   expect tab.is_visible("A postman on foot")
+
+  tab.click("Take the letter off his hands")
+  expect tab.texts(css(".changes li")) == ["+ Letter for Ada"]
+  expect tab.texts(css(".scars li")) == ["Wire-cut palm"]
 }
 
 test "a save that can't be read gives the title screen" {
@@ -80,6 +84,8 @@ test "a save that can't be read gives the title screen" {
   tab.store(:local, "ride", "\{\"logbook\":7}")
   tab.reload()
   expect tab.is_visible("Saddle up")
+  tab.click("Saddle up")
+  expect tab.is_visible("Riding the wire…")
 }
 
 test "a number key takes an open option, once, and only in a scene" {

@@ -77,8 +77,22 @@ fn catch_up() {
   travel.stop()
 }
 
+// Saves `next` in place of the ride that this tab shows. If another tab has saved something that
+// this one hasn't heard of, that stands, and this tab catches up with it and returns false.
+fn replace_ride(next: Logbook?) -> Bool {
+  shown = copy @saved.value.logbook
+  is_replaced = @saved.change(newest => {
+    if newest.logbook != shown { return false }
+    newest.logbook = copy next
+    true
+  })
+
+  if not is_replaced { catch_up() }
+  is_replaced
+}
+
 pub fn begin(seed: u32) {
-  @saved.set(Saved { logbook: Logbook { seed } })
+  if not replace_ride(Logbook { seed }) { return }
   catch_up()
   travel()
 }
@@ -86,8 +100,7 @@ pub fn begin(seed: u32) {
 pub fn begin_new_week() { begin(u32.wrap(Random.below(1_000_000))) }
 
 pub fn abandon() {
-  @saved.set(Saved {})
-  catch_up()
+  if replace_ride(none) { catch_up() }
 }
 
 pub fn open_journal() { @is_reading = true }
@@ -100,8 +113,7 @@ pub fn pick(who: Int) { @picked = who }
 pub fn make(move: Move) {
   var trial = copy @ride
   if not play(edit trial, move) { return }
-  @saved.set(Saved { logbook: Logbook { ..@logbook, moves: @logbook.moves + [move] } })
-  @is_lingering = true
+  @is_lingering = replace_ride(Logbook { ..@logbook, moves: @logbook.moves + [move] })
 }
 
 // Leaves the aftermath of a move, for whatever comes next.
