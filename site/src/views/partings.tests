@@ -98,3 +98,28 @@ test "the signpost has your choice above in amber, and theirs below in blue" {
   expect your_reach > their_reach + 15
   expect your_ink.r > your_ink.b and their_ink.b > their_ink.r
 }
+
+// Clicks the map, and returns the name of the rider whose fate is then shown.
+fn pick_at(tab: BrowserTab, x: F64, y: F64) -> Text {
+  tab.point_at(css("#map"), x, y)
+  tab.pointer_down()
+  tab.pointer_up()
+  wait(1s)
+  tab.texts(css(".fate.far-side h3"))[0]
+}
+
+test "a click on a bend picks the trail that's drawn there" {
+  tab = resume(plod(28))
+  wait(500ms)
+  expect pick_at(tab, 959.7, 165.1) == "the one who lay up by the dry tank"
+  expect tab.color_at(css("#map"), 959.7, 165.1) == blue
+}
+
+test "two trails that lie one on the other are picked in turn" {
+  tab = resume(plod(28, seed: 2), seed: 2)
+  wait(500ms)
+  expect pick_at(tab, 1040.0, 282.4) == "the one who walked so the postman could ride"
+  expect tab.texts(css("figcaption em")) == ["That's the one who asked the postman the way."]
+  expect pick_at(tab, 1040.0, 282.4) == "the one who asked the postman the way"
+  expect pick_at(tab, 1040.0, 282.4) == "the one who walked so the postman could ride"
+}
