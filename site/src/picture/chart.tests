@@ -32,3 +32,33 @@ test "the signpost stands at the parting, and gives each side its own choice" {
     theirs: "They burned a fence post",
   }
 }
+
+test "clicking anywhere on a rider's own trail comes round to that rider" (
+  seed: u32,
+  picks: [u8; 28],
+  leg: u8,
+  along: u8,
+) {
+  ride = wander(seed, picks).replay()
+  chart = Chart(ride, 1080.0, 400.0)
+  for who, trail in chart.trails {
+    if who == ride.you { continue }
+    beat = trail.birth + leg % (28 - trail.birth)
+    spot = on_bezier(trail.points[beat], trail.points[beat + 1], F64(along) / 255.0)
+
+    var picked = ride.you
+    for _ in ride.lives {
+      picked = chart.rider_near(spot, ride.you) else panic("the click picked nobody")
+      if picked == who { break }
+    }
+
+    expect picked == who
+  }
+}
+
+// A leg is the cubic curve that leaves one point level and reaches the next one level.
+fn on_bezier(from: Spot, to: Spot, t: F64) -> Spot {
+  (middle, u) = ((from.x + to.x) / 2.0, 1.0 - t)
+  (a, b, c, d) = (u * u * u, 3.0 * u * u * t, 3.0 * u * t * t, t * t * t)
+  Spot { x: a * from.x + (b + c) * middle + d * to.x, y: (a + b) * from.y + (c + d) * to.y }
+}
