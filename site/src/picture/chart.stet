@@ -11,6 +11,10 @@ import ./stage { Spot }
 const top_margin = 46.0
 const bottom_margin = 84.0
 const road_offset = 14.0
+const click_reach = 24.0
+const pieces_a_leg = 16
+
+pub const trail_width = 1.1
 
 // A trail has a point for the start of each beat, and one for the end of the ride.
 pub data Trail { points: List<Spot>, birth: Int }
@@ -76,21 +80,48 @@ pub fn Chart.signpost(self, ride: Ride, other: Int) -> Signpost? {
   }
 }
 
-// The rider whose own trail passes nearest to a point, if any is close.
-pub fn Chart.rider_near(self, point: Spot, except: Int) -> Int? {
-  var best: Int? = none, least = 24.0
-  for who, trail in @trails {
-    if who == except { continue }
-    for beat in trail.birth..trail.points.size - 1 {
-      away = distance_to_leg(point, trail.points[beat], trail.points[beat + 1])
-      if away < least { (best, least) = (who, away) }
+// The line through a trail's points, in short straight pieces. The map draws this very line, so a
+// click is measured against what the reader sees.
+pub fn curve(points: [Spot]) -> List<Spot> {
+  var line: List<Spot> = [points[0]]
+  for leg in 1..points.size {
+    (from, to) = (points[leg - 1], points[leg])
+    for piece in 1..=pieces_a_leg {
+      // This is a Bézier curve that's level at both ends.
+      t = F64(piece) / F64(pieces_a_leg)
+      (across, down) = (t * (1.5 - 1.5 * t + t * t), t * t * (3.0 - 2.0 * t))
+      line.push(Spot { x: mix(from.x, to.x, across), y: mix(from.y, to.y, down) })
     }
   }
 
-  best
+  line
 }
 
-fn distance_to_leg(point: Spot, from: Spot, to: Spot) -> F64 {
+// The rider whose own trail passes nearest to a point, if any is close. Where several run together,
+// it's the next of them after `picked`, so that more clicks reach them all.
+pub fn Chart.rider_near(self, point: Spot, except: Int, picked: Int) -> Int? {
+  var close = List<(Int, F64)>(), least = click_reach
+  for who, trail in @trails {
+    away = distance_to_line(point, curve(trail.points[trail.birth..]))
+    if who == except or away >= click_reach { continue }
+    close.push((who, away))
+    least = min(least, away)
+  }
+
+  nearest = close.filter(((_, away)) => away <= least + trail_width).map(((who, _)) => who)
+  if nearest.first_where(who => who > picked) is some(next) { next } else { nearest.first() }
+}
+
+fn distance_to_line(point: Spot, line: [Spot]) -> F64 {
+  var least = (line[0].x - point.x).hypot(line[0].y - point.y)
+  for end in 1..line.size {
+    least = min(least, distance_to_piece(point, line[end - 1], line[end]))
+  }
+
+  least
+}
+
+fn distance_to_piece(point: Spot, from: Spot, to: Spot) -> F64 {
   (across, down) = (to.x - from.x, to.y - from.y)
   along = ((point.x - from.x) * across + (point.y - from.y) * down)
     / max(across * across + down * down, 0.001)

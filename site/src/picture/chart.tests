@@ -8,8 +8,8 @@ test "a trail leaves the road at its parting, and goes out by how far apart it i
   expect chart.trails[0].points == [Spot { x: 40.0, y: 330.0 }, Spot { x: 80.0, y: 330.0 }]
   expect chart.trails[1].points == [Spot { x: 40.0, y: 330.0 }, Spot { x: 80.0, y: 111.5 }]
   expect chart.trails[2].points == [Spot { x: 40.0, y: 330.0 }, Spot { x: 80.0, y: 46.0 }]
-  expect chart.rider_near(Spot { x: 84.0, y: 112.0 }, 0) == 1
-  expect chart.rider_near(Spot { x: 600.0, y: 112.0 }, 0) is none
+  expect chart.rider_near(Spot { x: 84.0, y: 112.0 }, 0, 0) == 1
+  expect chart.rider_near(Spot { x: 600.0, y: 112.0 }, 0, 0) is none
 }
 
 test "each night's visitor is the farthest out on the map" (seed: u32, picks: [u8; 28]) {
@@ -48,7 +48,7 @@ test "clicking anywhere on a rider's own trail comes round to that rider" (
 
     var picked = ride.you
     for _ in ride.lives {
-      picked = chart.rider_near(spot, ride.you) else panic("the click picked nobody")
+      picked = chart.rider_near(spot, ride.you, picked) else panic("the click picked nobody")
       if picked == who { break }
     }
 

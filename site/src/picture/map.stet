@@ -4,7 +4,7 @@ import browser
 import ../rules/calendar
 import ../rules/hindsight
 import ../rules/ride { Ride }
-import ./chart { Chart, Signpost }
+import ./chart { Chart, Signpost, curve, trail_width }
 import ./color { Color, hex }
 import ./pen { Pen, disc, lines, placed, segment, use_color }
 import ./people
@@ -27,7 +27,7 @@ pub fn draw(pen: Pen, chart: Chart, ride: Ride, other: Int, hovered: Int?) {
   days(pen, chart, ride)
   for who, trail in chart.trails {
     use_color(pen, their_ink, if who == hovered { 0.9 } else { 0.26 })
-    trace(pen, trail.points[trail.birth..], if who == hovered { 2.0 } else { 1.1 })
+    trace(pen, trail.points[trail.birth..], if who == hovered { 2.0 } else { trail_width })
   }
 
   fence(pen, chart)
@@ -57,12 +57,7 @@ fn days(pen: Pen, chart: Chart, ride: Ride) {
 fn trace(pen: Pen, points: [Spot], width: F64) {
   pen.line_width = width
   pen.begin_path()
-  pen.move_to(points[0].x, points[0].y)
-  for index in 1..points.size {
-    (from, to) = (points[index - 1], points[index])
-    middle = (from.x + to.x) / 2.0
-    pen.bezier_curve_to(middle, from.y, middle, to.y, to.x, to.y)
-  }
+  for spot in curve(points) { pen.line_to(spot.x, spot.y) }
 
   pen.stroke()
   disc(pen, points[points.size - 1].x, points[points.size - 1].y, width + 1.5)

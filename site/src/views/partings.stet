@@ -11,19 +11,20 @@ import ../stories/journal
 
 pub view Partings(other: Int) {
   var size = (0.0, 0.0)
-  var hovered: Int? = none
+  var pointer: Spot? = none
 
   live chart = Chart(game.ride, @size.0, @size.1)
   live chosen = other
+
+  // This is who a click would pick.
+  live hovered = if @pointer is some(spot) { rider_at(spot) } else { none }
 
   fn watch(canvas: HTMLCanvasElement) {
     ResizeObserver(_ => @size = (F64(canvas.client_width), F64(canvas.client_height)))
       .observe(canvas)
   }
 
-  fn rider_at(event: PointerEvent) -> Int? {
-    @chart.rider_near(Spot { x: event.x, y: event.y }, game.ride.you)
-  }
+  fn rider_at(spot: Spot) -> Int? { @chart.rider_near(spot, game.ride.you, @chosen) }
 
   task paint {
     restart on @chart, @chosen, @hovered
@@ -36,15 +37,15 @@ pub view Partings(other: Int) {
   }
 
   <figure>
-    <div role="presentation" on.click={if rider_at(event) is some(who) { game.pick(who) }}>
+    <div role="presentation" on.click={if rider_at(spot_of(event)) is some(who) { game.pick(who) }}>
       <canvas
         id="map"
         role="img"
         aria-label="A map of every rider's trail. {journal.parting_line(game.ride.yours(), game.ride.lives[other])}"
         class.pointing={@hovered is not none}
         on.mount={watch(element)}
-        on.pointermove={@hovered = rider_at(event)}
-        on.pointerleave={@hovered = none}
+        on.pointermove={@pointer = spot_of(event)}
+        on.pointerleave={@pointer = none}
       ></canvas>
     </div>
     <figcaption>
@@ -64,3 +65,5 @@ pub view Partings(other: Int) {
     </figcaption>
   </figure>
 }
+
+fn spot_of(event: PointerEvent) -> Spot { Spot { x: event.x, y: event.y } }
