@@ -131,6 +131,13 @@ test "after a swap, the day is when a rider parted from your new life, and not w
   )
 }
 
+test "the life that you left at the last gate has been at the wire on all seven nights" {
+  tab = resume(plod(27) + [:meet(:swap)])
+  expect tab.texts(css(".journal.far-side p")).count(line => line.starts_with("Met ")) == 7
+  tab.click(role(:tab, "Every rider"))
+  expect tab.texts(css("tbody tr")).has("The one who took the postman's letter 1 49 7")
+}
+
 fn column(tab: BrowserTab, number: Int) -> List<Int> {
   tab.texts(css("tbody td:nth-child({number})")).filter_map(text => text.to_int())
 }
