@@ -1,3 +1,4 @@
+import ../rules/logbook { play }
 import ../rules/wander { wander }
 
 fn has_distinct_names(ride: Ride) -> Bool {
@@ -15,4 +16,20 @@ test "riders have their own names even if you declined the same option in two li
 
   ride = wander(each(48, 288, 511), picks).replay()
   expect has_distinct_names(ride)
+}
+
+test "each rider's nights at the wire agree with a tally that was kept at the time" (
+  seed: u32,
+  picks: [u8; 28],
+) {
+  var ride = Ride(seed), tally = List<Int>()
+  for move in wander(seed, picks).moves {
+    if move is :meet(_) {
+      tally.extend([ride.you, ride.visitor() else panic("nobody came")])
+    }
+
+    expect play(edit ride, move)
+  }
+
+  for line in lines(ride) { expect line.visits == tally.count(who => who == line.who) }
 }
