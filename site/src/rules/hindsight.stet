@@ -68,6 +68,13 @@ pub fn visitors(ride: Ride) -> List<Int> {
   found
 }
 
+// On how many nights a rider stood at the wire, on either side of it. The nights before they set
+// out belong to the rider that they came from.
+pub fn nights_at_wire(ride: Ride, who: Int) -> Int {
+  first_beat = birth(ride, who) else 0
+  ride.lives[who].history[first_beat..].count(entry => entry.event is :met(_, _))
+}
+
 pub fn has_swapped(ride: Ride) -> Bool {
   ride.yours().history.any(entry => entry.event is :met(_, :swap))
 }

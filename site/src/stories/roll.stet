@@ -7,7 +7,7 @@ import ../rules/ride { Ride }
 import ../rules/rider { difference }
 import ../rules/trail { option_of }
 
-pub data Line { who: Int, name: Text, day: Int, apart: Int, visits: Int }
+pub data Line { who: Int, name: Text, day: Int, apart: Int, nights: Int }
 
 pub Line is fields.Fields
 
@@ -40,6 +40,6 @@ fn line_for(ride: Ride, who: Int) -> Line? {
     name,
     day: parting.day(),
     apart: ride.apart(who),
-    visits: hindsight.visitors(ride).count(visitor => visitor == who),
+    nights: hindsight.nights_at_wire(ride, who),
   }
 }

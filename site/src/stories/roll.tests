@@ -31,5 +31,5 @@ test "each rider's nights at the wire agree with a tally that was kept at the ti
     expect play(edit ride, move)
   }
 
-  for line in lines(ride) { expect line.visits == tally.count(who => who == line.who) }
+  for line in lines(ride) { expect line.nights == tally.count(who => who == line.who) }
 }

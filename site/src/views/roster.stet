@@ -11,7 +11,7 @@ pub view Roster(other: Int, on.pick: Int) {
     data_table.column("name", "Rider"),
     data_table.column("day", "Parted on day", width: 170, numeric: true),
     data_table.column("apart", "Apart at the end", width: 170, numeric: true),
-    data_table.column("visits", "Nights at the wire", width: 170, numeric: true),
+    data_table.column("nights", "Nights at the wire", width: 170, numeric: true),
   ]
   live table = data_table.table(
     @lines,
