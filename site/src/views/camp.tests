@@ -194,3 +194,9 @@ test "the same weather falls differently on the two sides, and tomorrow's is for
   expect tab.has_text(css(".near-side .today"), "Today you went into the dust, and")
   expect tab.is_visible("Tomorrow: Thunderstorm. You have an oilskin slicker for it.")
 }
+
+test "the camp promises no news from a rider who has none" {
+  tab = resume(first_camp)
+  expect tab.count(css(".near-side .news li")) == 0
+  expect tab.texts(css(".deals small")).last() == "Either way, they pass on one piece of news."
+}
