@@ -109,6 +109,9 @@ pub fn gap_line(gap: Gap) -> Text {
   "Company {gap.companions}, scars {gap.scars}, pack {gap.things}, news {gap.news}, water and strength {gap.supplies}"
 }
 
+// What the camp says of the news that tonight's deal will pass on, whichever deal it is.
+pub fn news_line(_: Rider, _: Rider) -> Text { "Either way, you each pass on one piece of news." }
+
 fn dusk_line(weather: Weather, rider: Rider) -> Text {
   day = weather_line(weather, weather.spares(rider))
   if weather.parches(rider) { "{day} Ran out of water." } else { day }

@@ -32,7 +32,7 @@ pub view Camp(visitor: Int) {
       </p>
     </header>
     <Side title="You" class="near-side" who={game.ride.you} other={visitor} picked={edit @giving}/>
-    <Deals giving={@giving} getting={@getting}/>
+    <Deals visitor={visitor} giving={@giving} getting={@getting}/>
     <Side
       title="The other you"
       class="far-side"
@@ -70,7 +70,7 @@ view Side(title: Str, who: Int, other: Int, edit picked: Thing?, ...section) {
   </section>
 }
 
-view Deals(giving: Thing?, getting: Thing?) {
+view Deals(visitor: Int, giving: Thing?, getting: Thing?) {
   live trade: Deal? = if (giving, getting) is (some(gave), some(got)) {
     :trade(gave, got)
   } else {
@@ -95,7 +95,7 @@ view Deals(giving: Thing?, getting: Thing?) {
     </button>
     <small id="gate">{gate_line(game.day)}</small>
     <button on.click={game.make(:meet(:talk))}>"Just talk"</button>
-    <small>"Either way, you each pass on one piece of news."</small>
+    <small>{journal.news_line(game.ride.yours().now(), game.ride.lives[visitor].now())}</small>
     if game.ride.week.get(game.day + 1) is some(weather) {
       <p class="tomorrow">"Tomorrow: {weather.label}.{advice(weather, game.ride.yours().now())}"</p>
     }
