@@ -110,11 +110,15 @@ pub spec fn hears_one_piece(before: [News], after: [News], teller: [News]) -> Bo
     and not before.has(after[before.size])
 }
 
-// Learns the latest thing that the teller has heard and this rider hasn't. News isn't an object, so
-// the teller keeps it too.
+// The latest thing that this rider has heard and the listener hasn't.
+pub fn Rider.news_for(self, listener: Rider) -> News? {
+  @news.last_where(item => not listener.news.has(item))
+}
+
+// Learns the teller's news. That isn't an object, so the teller keeps it too.
 pub fn Rider.hear_from(edit self, teller: Rider) {
   claim identical(self, Rider { ..old self, news: @news })
   claim hears_one_piece(old @news, @news, teller.news)
 
-  if teller.news.last_where(item => not @news.has(item)) is some(item) { @news.push(item) }
+  if teller.news_for(self) is some(item) { @news.push(item) }
 }

@@ -110,7 +110,14 @@ pub fn gap_line(gap: Gap) -> Text {
 }
 
 // What the camp says of the news that tonight's deal will pass on, whichever deal it is.
-pub fn news_line(_: Rider, _: Rider) -> Text { "Either way, you each pass on one piece of news." }
+pub fn news_line(you: Rider, visitor: Rider) -> Text {
+  match (you.news_for(visitor), visitor.news_for(you)) {
+    (some(_), some(_)) => "Either way, you each pass on one piece of news."
+    (some(_), none) => "Either way, you pass on one piece of news."
+    (none, some(_)) => "Either way, they pass on one piece of news."
+    (none, none) => "Neither of you has any news for the other."
+  }
+}
 
 fn dusk_line(weather: Weather, rider: Rider) -> Text {
   day = weather_line(weather, weather.spares(rider))
