@@ -42,3 +42,12 @@ test "starting over asks first" {
   tab.reload()
   expect tab.is_visible("Saddle up")
 }
+
+test "the keyboard reaches the forecast, and shows a day's words" {
+  tab = resume([])
+  tab.focus("Journal")
+  for _ in 0..3 { tab.press("shift+tab") }
+
+  wait(1s)
+  expect tab.texts(role(:tooltip)) == ["Day 5: Dust, and a gate"]
+}
