@@ -111,6 +111,12 @@ test "a number key does nothing behind the open journal" {
   expect tab.is_visible("A calf in the wire")
 }
 
+test "on every screen, the keyboard can reach whatever has a tooltip" {
+  tab = resume(plod(each(0, 18, 19, 28)))
+  expect tab.count(css("[data-tip]")) > 0
+  expect tab.count(css("[data-tip]:not(button:enabled, [tabindex='0'])")) == 0
+}
+
 test "no screen is wider than a phone" {
   tab = resume(plod(each(0, 18, 19, 28)))
   tab.resize(360, 740)
