@@ -48,6 +48,7 @@ pub view Banner() {
           aria-label={words}
           data-tip={words}
           data-tip-side="bottom"
+          tabindex="0"
           aria-current={day == @today}
           class.past={day < @today}
         >
