@@ -158,11 +158,26 @@ test "a scar that both riders have isn't marked as a difference" {
   expect tab.texts(css(".far-side .scars .shared")) == ["Cracked rib", "Frostbit ear"]
 }
 
+// You come to the third camp with a rope in the first and the fourth place of your pack.
+fn two_ropes() -> List<Move> { plod(3) + [:meet(:trade(:watch, :rope))] + plod(11)[4..] }
+
 test "the second of a pair is marked as a difference" {
-  tab = resume(plod(3) + [:meet(:trade(:watch, :rope))] + plod(11)[4..])
+  tab = resume(two_ropes())
   expect tab.texts(css(".far-side .things li")).count(it => it == "Rope") == 1
   expect tab.texts(css(".near-side .things .shared")).has("Rope")
   expect tab.texts(css(".near-side .things li:not(.shared)")).has("Rope")
+}
+
+test "the second of a pair can be picked, and traded" {
+  tab = resume(two_ropes())
+  second = css(".near-side .things li:nth-child(4) button")
+  tab.click(second)
+  expect tab.attribute(second, "aria-pressed") == "true"
+
+  tab.click(theirs("Fence pliers"))
+  tab.click("Trade")
+  expect tab.texts(css(".changes li")).first_items(2) == ["+ Fence pliers", "− Rope"]
+  expect tab.texts(css(".things li")).count(it => it == "Rope") == 1
 }
 
 test "the visitor stays after the deal, even if another rider has become more different" {
