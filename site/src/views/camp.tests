@@ -180,6 +180,18 @@ test "the second of a pair can be picked, and traded" {
   expect tab.texts(css(".things li")).count(it => it == "Rope") == 1
 }
 
+test "in either pack, the thing that was clicked last is the one that's picked" {
+  side = each("near-side", "far-side")
+  tab = resume(two_ropes())
+  tab.set_frame_rate(1)
+  for place in 1..=tab.count(css(".{side} .things li")) {
+    button = css(".{side} .things li:nth-child({place}) button")
+    tab.click(button)
+    expect tab.attribute(button, "aria-pressed") == "true"
+    expect tab.count(css("[aria-pressed=true]")) == 1
+  }
+}
+
 test "the visitor stays after the deal, even if another rider has become more different" {
   // The news that crosses on this night is enough to do that.
   tab = resume(plod(7))
