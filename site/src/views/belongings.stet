@@ -1,11 +1,11 @@
 // A rider's circumstances, and changes to them.
 import ../rules/effect { Effect }
-import ../rules/kit { Thing }
 import ../rules/rider { Rider, full }
 import ../stories/journal
 
-// Next to another rider, what both have is dimmed, and things can be picked for a trade.
-pub view Circumstances(rider: Rider, beside: Rider? = none, picked: Thing? = none, on.pick: Thing) {
+// Next to another rider, what both have is dimmed, and things can be picked for a trade. A pick is
+// a place in the pack, since a rider can have two of a thing.
+pub view Circumstances(rider: Rider, beside: Rider? = none, picked: Int? = none, on.pick: Int) {
   live other = beside else Rider {}
 
   <dl class="circumstances" class.compared={beside is not none}>
@@ -22,8 +22,8 @@ pub view Circumstances(rider: Rider, beside: Rider? = none, picked: Thing? = non
             <button
               class="plain tag"
               data-tip={thing.use}
-              aria-pressed={thing == picked and rider.things.find(thing) == index}
-              on.click={on.pick(thing)}
+              aria-pressed={index == picked}
+              on.click={on.pick(index)}
             >
               {thing.label}
             </button>

@@ -11,11 +11,13 @@ import ./belongings { Changes, Circumstances }
 import ./trail { When }
 
 pub view Camp(visitor: Int) {
-  var giving: Thing? = none
-  var getting: Thing? = none
+  var your_pick: Int? = none
+  var their_pick: Int? = none
 
   live yours = game.ride.yours()
   live theirs = game.ride.lives[visitor]
+  live giving = @your_pick.map(place => @yours.now().things[place])
+  live getting = @their_pick.map(place => @theirs.now().things[place])
   live points = gap(@yours.now(), @theirs.now())
 
   <section class="camp">
@@ -31,19 +33,25 @@ pub view Camp(visitor: Int) {
         "."
       </p>
     </header>
-    <Side title="You" class="near-side" who={game.ride.you} other={visitor} picked={edit @giving}/>
+    <Side
+      title="You"
+      class="near-side"
+      who={game.ride.you}
+      other={visitor}
+      picked={edit @your_pick}
+    />
     <Deals visitor={visitor} giving={@giving} getting={@getting}/>
     <Side
       title="The other you"
       class="far-side"
       who={visitor}
       other={game.ride.you}
-      picked={edit @getting}
+      picked={edit @their_pick}
     />
   </section>
 }
 
-view Side(title: Str, who: Int, other: Int, edit picked: Thing?, ...section) {
+view Side(title: Str, who: Int, other: Int, edit picked: Int?, ...section) {
   live life = game.ride.lives[who]
   live dusk = game.ride.beat - 1
 

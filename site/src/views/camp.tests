@@ -1,6 +1,6 @@
 import test_tabs { css, role, wait }
 
-import ../helpers { plod, resume }
+import ../helpers { plod, resume, save }
 import ../rules/logbook { Move }
 
 with test_tabs
@@ -190,6 +190,15 @@ test "in either pack, the thing that was clicked last is the one that's picked" 
     expect tab.attribute(button, "aria-pressed") == "true"
     expect tab.count(css("[aria-pressed=true]")) == 1
   }
+}
+
+test "a pick from the end of your pack does no harm when a shorter pack takes its place" {
+  is_swap = each(true, false)
+  tab = resume(plod(19))
+  tab.click(css(".near-side .things li:nth-child(8) button"))
+  if is_swap { tab.click("Swap places") } else { save(tab, plod(19, seed: 29), seed: 29) }
+  expect tab.count(css(".things li:nth-child(8)")) == 0
+  expect tab.count(css("[aria-pressed=true]")) == 0
 }
 
 test "the visitor stays after the deal, even if another rider has become more different" {
