@@ -1,6 +1,6 @@
 # Across the Long Fence
 
-Ride seven days beside an endless fence, meeting storms, strays and stranded travelers. Each option that you decline goes on without you, as another rider on the far side of the wire. Every night the one least like you comes to your fire. You compare belongings, scars and news, and may trade one thing or, at a gate, swap places. You finish with two journals and a map of where you parted, on which any rider's trail can be picked.
+Ride seven days beside an endless fence, meeting storms, strays and stranded travelers. Each option that you decline goes on without you, as another rider on the far side of the wire. Every night the one least like you comes to your fire. You compare belongings, scars and news, and may trade one thing or, at a gate, swap places. You finish with two journals and a map of where you parted, on which any rider's trail can be picked. Where trails run together, click again for the next.
 
 Click an option, or press its number. At camp, pick one thing from each pack to trade. A week takes about ten minutes, and your place is kept in the browser.
 
@@ -40,8 +40,12 @@ These are **only tested** too:
 - **A trade is one thing for one different thing.** It's the only way to have two of something. News isn't an object: whatever else they do, the two at the wire each pass on one piece, if they have one that the other hasn't heard, and keep it too.
 - **A swap moves you, and leaves both lives whole.** You take the other's pack, company, scars and journal. There are gates on nights 2, 5 and 7, and a swap takes the place of that night's trade.
 - **Riders who share a parting,** as they can after a swap, are told apart in the table by the choice that made each of them, and its day.
+- **Nights at the wire,** in that table, count either side of it. So a life that you left keeps the nights on which it was yours.
 - **Nobody dies.** A day whose weather takes more water than a rider has leaves a scar, and low strength closes some options.
 - **Only the seed and your moves are saved.** Changing the stories changes how a saved ride plays back.
+- **All tabs share one ride.** When one moves, the others show that, and drop any open question, journal or pick. A tab that has missed a move catches up at its next one, and saves nothing over it.
+
+REVIEWS.md has some questions for the owner.
 
 ## The code
 

@@ -8,6 +8,8 @@
 
 ### Bugs, worst first
 
+All seven have since been fixed.
+
 1. **What was begun on one ride is done to the next.** At the end of a week, press "Start over" and leave the question open. In a second tab, press "Ride this week again" and make a choice. Now press "Give it up" in the first. The question was about the old week, so the new one should be kept. It was erased. Likewise an open journal came back by itself on the next ride, the camp offered a brass key that the new rider didn't have, and the map panicked when the hovered rider wasn't in the new week.
 2. **A tab that missed another's save writes over it.** Open week 30 at its first scene, save day 7 without the tab being told, and click an option. README.md says that your place is kept. The save went back to day 1, and "Saddle up" on a stale title erased it too. This was seen only with the test browser's `is_heard: false`: real Chromium told the tab when it thawed or came Back.
 3. **A click on a trail can pick someone else.** Plod week 30, and click the map at (960, 165), on the trail of the one who lay up by the dry tank and 6 pixels from any other. It opened the journal of the one who burned a fence post. In three weeks, 2 to 5% of such points did that. And though README.md says that any rider's trail can be picked, 70 of 1,000 weeks had one that no click reached: plod week 2, and try for the one who asked the postman the way, whose trail ends at (1040, 282).
