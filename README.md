@@ -13,24 +13,32 @@ It's written in Stet, whose pages are experimental. It needs Node 22.15 or later
 
 ## The rules that it keeps
 
-These are **proved**, for every week and every sequence of moves. Like all of Stet's claims, they're about calls that return. They're in site/src/rules, except for the last rule's.
+The rules in this table are **proved**, for every week and every sequence of moves. Two gaps go for all of them, and are only tested:
 
-| Proved | Where the proof stops, and only tests go on |
+- **The page around the rules.** It has to pass on the option, deal or things that you picked, ask about the right riders, and show the answer.
+- **That nothing crashes.** A proof says what a move does if it finishes, and not that it will.
+
+| Proved | Only tested |
 |-|-|
 | **One choice apart.** Any two riders have exactly the same history up to one scene, which they answered differently. That holds after trades and swaps too, and no move rewrites the past. | |
-| **Declined choices are played out.** Each open option that you decline makes one rider, with your past, and nothing else makes one. Every rider then meets the scene that their own past leads to, takes an option that's open to them, and gets its effects. | Which scene a past leads to, whether a need is met, which open option a rider prefers, and what each effect does. |
-| **The same weather.** Every rider's history has the same weather on the same day, and at dusk its toll is applied to each of them. It changes only water, strength and scars, and scars a rider who hasn't the water for it. | The forecast, and the size of each toll. |
-| **The visitor is the most different.** Someone comes every night. No rider's difference from you is greater than theirs, and a tie goes to the one who has been riding longest. The difference is zero only for riders who are alike in everything. | The points that make up a difference. |
-| **What can be done at the wire.** You can always talk, can trade any thing of yours for a different one of theirs, and can swap on nights 2, 5 and 7 alone. Both histories record the deal, each from its own side. Only a swap changes which life is yours. | The journals' words for each deal. |
-| **A trade copies nothing.** What your pack gains the visitor's loses, and the other way round. No other pack changes, and nothing crosses the wire but things and news. No option or weather gives a rider a second of anything. | That the page sends the two things that you picked. |
-| **News crosses both ways.** At a talk, a trade or a swap, each of the two learns one piece that only the other knew, if there is one. A night makes nobody forget anything, and teaches nobody else. | That it's the latest such piece. |
-| **The parting is told as it happened.** A rider's name has their side of the choice, and "You were one person until…" has yours, with its day and hour (stories/journal.stet). A row of the table has its rider's choice, day and difference (stories/roll.stet). The signpost's "You…" and "They…" have the right choices (picture/chart.stet). | That the screens, the map and the download ask about the right two riders, and show the answer. That the table lists everyone, each under a name of their own. |
+| **Declined choices are played out.** Each open option that you decline makes one rider, with your past, and nothing else makes one. Every rider then meets the scene that their own past leads to, takes an option that's open to them, and gets its effects. | Which scene a past leads to, which options are open, which of them a rider prefers, and what each effect does. |
+| **The same weather.** Every rider has the same weather on the same day, and it takes its toll of each at dusk. It changes only water, strength and scars. A rider who hasn't the water for it ends the day with cracked lips. | The forecast, the size of each toll, and that a stormy morning's scene fits its weather. |
+| **The visitor is the most different.** Someone comes every night, and no rider differs from you more than they do. A tie goes to the one who has been riding longest. The difference is zero only for riders who are alike in everything. | How many points each kind of difference is worth. |
+| **What can be done at the wire.** Each night you make one deal. You can always talk, or trade any thing of yours for a different one of theirs. You can swap only on nights 2, 5 and 7. Both histories record the deal, and only a swap changes which life is yours. | The journals' words for each deal. |
+| **A trade copies nothing.** What your pack gains the visitor's loses, and the other way round. No other pack changes, and scars, company, water and strength stay where they are. No option or weather puts a second of the same thing in a pack. | |
+| **News crosses both ways.** At a talk, a trade or a swap, each of the two learns one piece that only the other knew, if there is one. Nobody forgets anything that night, and nobody else learns anything. | That it's the latest such piece, and the camp's line about who has news. |
+| **The parting is told as it happened.** A rider is named for what they chose, and "You were one person until…" has what you chose, with its day and hour. The map's signpost says which choice was yours and which was theirs. A row of the final table has its rider's choice, day of parting and difference. | That the table lists everyone, each under a name of their own, and its "Nights at the wire". |
+
+The claims are in site/src/rules, and the last rule's are also in stories/journal.stet, stories/roll.stet and picture/chart.stet.
 
 These are **only tested** too:
 
-- That a week can be ridden to its end without a panic, and that nobody's life has a scene twice.
-- The rest of the journals, the epilogues, the list of past visitors, and saving.
-- All that the page shows. The tests read back its figures and lists, before a swap and after one, the downloaded journals, the map's geometry, and some pixels of both canvases. They can't read words on a canvas, so they tell the signpost's two lines apart by length and color. Most of the artwork has only been looked at.
+- That nobody's life has a scene twice.
+- The rest of the journals, the epilogues, and who visited on past nights.
+- Saving, and sharing a ride between tabs.
+- The map's trails, and which one a click picks.
+
+The page's tests read back its figures and lists, before a swap and after one, the downloaded journals, and some pixels of both canvases. They can't read words on a canvas, so they tell the signpost's two lines apart by length and color. Most of the artwork has only been looked at.
 
 ## What the brief left open
 
