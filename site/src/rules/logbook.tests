@@ -1,5 +1,9 @@
+import codec
+import sha256
+
 import ../helpers { plod }
 import ../stories/book
+import ./hindsight
 import ./wander { wander }
 
 test "any week can be ridden to its end, and saved, and read back" (seed: u32, picks: [u8; 28]) {
@@ -46,4 +50,34 @@ test "the riders of a saved week choose as they did when it was saved" {
 test "a move that can't be made is passed over" {
   damaged = Logbook { seed: 30, moves: [:make_camp, :choose(9), :choose(1), :meet(:swap)] }
   expect damaged.replay().lives == Logbook { seed: 30, moves: [:choose(1)] }.replay().lives
+}
+
+// Every rider's circumstances after every beat, and who came each night.
+fn outcomes(ride: Ride) -> Text {
+  var text = "{ride.you} {json.encode(hindsight.visitors(ride))}"
+  for life in ride.lives {
+    for entry in life.history {
+      rider = entry.after
+      names = rider.things.map(it => it.name)
+        + rider.scars.map(it => it.name)
+        + rider.companions.map(it => it.name)
+        + rider.news.map(it => it.name)
+      text.add("\n{rider.water} {rider.strength} {names.join(" ")}")
+    }
+  }
+
+  text
+}
+
+test "a hundred saved weeks, with trades and swaps, play back to the same riders and visitors" {
+  var all = ""
+  for seed in 0..u32(100) {
+    var picks = [u8(0); 28]
+    for beat in 0..28 { picks[beat] = u8.wrap(Int(seed) * (beat + 1) + beat / 3) }
+
+    all.add(outcomes(wander(seed, picks).replay()))
+  }
+
+  expect codec.hex(sha256.sha256(all))
+    == "bdcbee35573a75bb690d2fa3f68fce0be8a73d2cde74129b936f44e32346b52e"
 }
