@@ -99,6 +99,33 @@ test "the same week can be ridden again from its first morning" {
   expect tab.is_visible("A calf in the wire") and tab.count(css(".things li")) == 4
 }
 
+test "riding again asks first, and only a yes erases the finished week" {
+  tab = resume(plod(28))
+  tab.click(role(:tab, "Every rider"))
+  tab.click("The one who asked the postman the way")
+  ending = tab.screen()
+  expect tab.texts(css(".journal h3"))
+    == ["Your journal", "The journal of the one who asked the postman the way"]
+
+  tab.click("Ride another week")
+  expect tab.has_text(css("dialog"), "This week's journals and its map will be lost.")
+  tab.click("Keep this week")
+  expect tab.screen() == ending
+
+  wait(1s)
+  tab.click("Ride this week again")
+  expect tab.has_text(css("dialog"), "This week's journals and its map will be lost.")
+  tab.press("escape")
+  expect tab.screen() == ending
+
+  wait(1s)
+  tab.click("Ride this week again")
+  tab.click("Erase this week")
+  wait(3s)
+  expect tab.texts(css(".eyebrow")) == ["Day 1 · morning · Clear"]
+  expect tab.is_visible("A calf in the wire")
+}
+
 test "every other rider is listed, farthest first, and the seven visits are shared among them" {
   tab = resume(plod(28))
   expect tab.is_visible("You set out alone, and 24 of you came in.")
