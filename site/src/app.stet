@@ -4,12 +4,20 @@ import widgets/tooltips
 
 import ./game
 import ./picture/panorama { Panorama }
+import ./rules/logbook { loses_nothing }
 import ./shots
 import ./views/banner { Banner }
 import ./views/camp { Camp }
 import ./views/ending { Ending }
 import ./views/title { Title }
 import ./views/trail { Trail }
+
+// No week, finished or not, is erased unless the reader has just said yes.
+claim before game.replace_ride(shown, next) {
+  loses_nothing(shown, next) or dialog.confirm returned true
+}
+
+claim never uses Storage.set except [game.replace_ride]
 
 // In a scene, the number keys take its options.
 live commands: List<shortcuts.Command<Int>> = if game.screen == :scene {

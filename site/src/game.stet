@@ -77,10 +77,10 @@ fn catch_up() {
   travel.stop()
 }
 
-// Saves `next` in place of the ride that this tab shows. If another tab has saved something that
-// this one hasn't heard of, that stands, and this tab catches up with it and returns false.
-fn replace_ride(next: Logbook?) -> Bool {
-  shown = copy @saved.value.logbook
+// Saves `next` in place of `shown`, the ride that this tab shows. If another tab has saved
+// something that this one hasn't heard of, that stands, and this tab catches up with it and returns
+// false.
+fn replace_ride(shown: Logbook?, next: Logbook?) -> Bool {
   is_replaced = @saved.change(newest => {
     if newest.logbook != shown { return false }
     newest.logbook = copy next
@@ -92,7 +92,7 @@ fn replace_ride(next: Logbook?) -> Bool {
 }
 
 pub fn begin(seed: u32) {
-  if not replace_ride(Logbook { seed }) { return }
+  if not replace_ride(copy @saved.value.logbook, Logbook { seed }) { return }
   catch_up()
   travel()
 }
@@ -100,7 +100,7 @@ pub fn begin(seed: u32) {
 pub fn begin_new_week() { begin(u32.wrap(Random.below(1_000_000))) }
 
 pub fn abandon() {
-  if replace_ride(none) { catch_up() }
+  if replace_ride(copy @saved.value.logbook, none) { catch_up() }
 }
 
 pub fn open_journal() { @is_reading = true }
@@ -111,9 +111,10 @@ pub fn pick(who: Int) { @picked = who }
 
 // Does nothing if the move can't be made now.
 pub fn make(move: Move) {
+  shown = copy @saved.value.logbook else return
   var trial = copy @ride
   if not play(edit trial, move) { return }
-  @is_lingering = replace_ride(Logbook { ..@logbook, moves: @logbook.moves + [move] })
+  @is_lingering = replace_ride(shown, Logbook { ..shown, moves: shown.moves + [move] })
 }
 
 // Leaves the aftermath of a move, for whatever comes next.

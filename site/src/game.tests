@@ -90,6 +90,20 @@ test "no button replaces a saved ride that its tab hasn't seen" {
   }
 }
 
+test "no button erases a finished week by itself, or when its question is declined" {
+  set_time_limit(120s)
+  tab = resume(plod(28))
+  tab.set_frame_rate(1)
+  finished = tab.stored(:local, "ride")
+  for name in buttons(tab) {
+    go_to(tab, 28)
+    wait(1s)
+    tab.click(name)
+    tab.press("escape")
+    expect (name, tab.stored(:local, "ride")) == (name, finished)
+  }
+}
+
 // Goes by way of another ride, so that the tab starts afresh even if it was there already.
 fn go_to(tab: BrowserTab, moment: Int?) {
   save(tab, plod(1))

@@ -11,6 +11,12 @@ pub data Logbook { seed: u32, moves: List<Move> = [] }
 
 Logbook is Json
 
+// Whether saving `next` in place of `saved` keeps the week, and every move that was made in it.
+pub spec fn loses_nothing(saved: Logbook?, next: Logbook?) -> Bool {
+  earlier = saved else return true
+  next is some(later) and later.seed == earlier.seed and later.moves.starts_with(earlier.moves)
+}
+
 // Returns false, and changes nothing, if the move can't be made now.
 pub fn play(edit ride: Ride, move: Move) -> Bool {
   match move {
