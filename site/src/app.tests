@@ -171,6 +171,7 @@ test "a whole week can be ridden from the title to the two journals" {
 
   expect tab.count(css(".journal p")) == 56 and tab.count(css(".parting")) == 2
   tab.click("Ride another week")
+  tab.click("Erase this week")
   wait(3s)
   expect tab.texts(css(".eyebrow")) == ["Day 1 · morning · Clear"]
 }

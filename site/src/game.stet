@@ -91,13 +91,19 @@ fn replace_ride(shown: Logbook?, next: Logbook?) -> Bool {
   is_replaced
 }
 
-pub fn begin(seed: u32) {
-  if not replace_ride(copy @saved.value.logbook, Logbook { seed }) { return }
+fn begin(shown: Logbook?, seed: u32) {
+  if not replace_ride(shown, Logbook { seed }) { return }
   catch_up()
   travel()
 }
 
-pub fn begin_new_week() { begin(u32.wrap(Random.below(1_000_000))) }
+pub fn new_seed() -> u32 { u32.wrap(Random.below(1_000_000)) }
+
+// This is for the title screen, and never takes the place of a ride.
+pub fn saddle_up() { begin(none, new_seed()) }
+
+// These two erase the ride, so the claim in app.stet has their callers ask first.
+pub fn begin_again(seed: u32) { begin(copy @saved.value.logbook, seed) }
 
 pub fn abandon() {
   if replace_ride(copy @saved.value.logbook, none) { catch_up() }

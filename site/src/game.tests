@@ -13,9 +13,23 @@ test "a question about giving up one week goes away when another tab begins the 
   second = open_tab("/")
   second.set_frame_rate(2)
   second.click("Ride this week again")
+  second.click("Erase this week")
   wait(3s)
   expect not first.is_visible("Give up this ride?")
   expect first.is_visible("A calf in the wire") and second.is_visible("A calf in the wire")
+}
+
+test "a question about riding again is dropped when another tab moves" {
+  name = each("Ride another week", "Ride this week again")
+  tab = resume(plod(28))
+  tab.click(name)
+  expect tab.is_visible("{name}?")
+
+  // The other tab has finished a week too, so this one stays on the ending.
+  save(tab, plod(28, seed: 9), seed: 9)
+  wait(1s)
+  expect tab.count(css("dialog")) == 0
+  expect tab.is_visible("You set out alone, and 23 of you came in.")
 }
 
 test "a journal that was open on one ride doesn't open by itself on the next" {
@@ -76,6 +90,7 @@ test "no button replaces a saved ride that its tab hasn't seen" {
 
   // None is the title screen.
   moment: Int? = each(none, 0, 2, 7, 28)
+  yes = css("dialog.confirm .danger")
   tab = resume([])
   tab.set_frame_rate(1)
   go_to(tab, moment)
@@ -85,7 +100,7 @@ test "no button replaces a saved ride that its tab hasn't seen" {
     save(tab, plod(13, seed: 29), seed: 29, is_heard: false)
     unseen = tab.stored(:local, "ride")
     tab.click(name)
-    if tab.is_visible("Give it up") { tab.click("Give it up") }
+    if tab.is_visible(yes) { tab.click(yes) }
     expect (name, tab.stored(:local, "ride")) == (name, unseen)
   }
 }

@@ -1,6 +1,7 @@
 // The end of the week: what became of you and of another rider, and both journals.
 import browser
 import icons { Icon }
+import widgets/dialog
 import widgets/tabs
 
 import ../game
@@ -17,8 +18,14 @@ table Paper | label: Str {
   roster    | "Every rider"
 }
 
+table NextWeek | question: Str {
+  another      | "Ride another week?"
+  same         | "Ride this week again?"
+}
+
 pub view Ending(other: Int) {
   var paper = Paper.journals
+  var asking: NextWeek? = none
 
   live name = hindsight.name(game.ride.yours(), game.ride.lives[other])
 
@@ -26,6 +33,25 @@ pub view Ending(other: Int) {
     game.pick(who)
     @paper = :journals
     Window.scroll_to("map")
+  }
+
+  // As in the banner, this is a task so that its question goes when another tab moves.
+  task ask_to_ride_again {
+    run while @asking is not none
+
+    week = @asking else return
+    is_sure = await dialog.confirm(
+      week.question,
+      detail: "This week's journals and its map will be lost.",
+      accept: "Erase this week",
+      decline: "Keep this week",
+      is_destructive: true,
+    )
+
+    @asking = none
+    if is_sure {
+      game.begin_again(if week == :same { game.ride.seed } else { game.new_seed() })
+    }
   }
 
   <div class="ending">
@@ -55,8 +81,8 @@ pub view Ending(other: Int) {
       }
     </tabs.Panel>
     <footer>
-      <button class="primary" on.click={game.begin_new_week()}>"Ride another week"</button>
-      <button on.click={game.begin(game.ride.seed)}>"Ride this week again"</button>
+      <button class="primary" on.click={@asking = :another}>"Ride another week"</button>
+      <button on.click={@asking = :same}>"Ride this week again"</button>
       <button
         on.click={Files.download(File([journal.keepsake(game.ride, other)], "two-journals.txt"))}
       >

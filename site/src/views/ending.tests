@@ -95,6 +95,7 @@ test "each fate has its own rider's company, and a swap on the last night exchan
 test "the same week can be ridden again from its first morning" {
   tab = resume(plod(28))
   tab.click("Ride this week again")
+  tab.click("Erase this week")
   wait(3s)
   expect tab.is_visible("A calf in the wire") and tab.count(css(".things li")) == 4
 }
@@ -124,6 +125,31 @@ test "riding again asks first, and only a yes erases the finished week" {
   wait(3s)
   expect tab.texts(css(".eyebrow")) == ["Day 1 · morning · Clear"]
   expect tab.is_visible("A calf in the wire")
+}
+
+test "another week is a different one" {
+  tab = resume(plod(28))
+  tab.click("Ride another week")
+  tab.click("Erase this week")
+  wait(3s)
+  expect tab.texts(css(".eyebrow")) == ["Day 1 · morning · Clear"]
+  expect tab.stored(:local, "ride") is some(text) and not text.contains("\"seed\":30,")
+}
+
+test "a double click or a held Enter doesn't answer its own question" {
+  (name, is_key) = (each("Ride another week", "Ride this week again"), each(true, false))
+  tab = resume(plod(28))
+  finished = tab.stored(:local, "ride")
+  if is_key {
+    tab.focus(name)
+    tab.key_down("enter")
+    tab.key_repeat("enter")
+    tab.key_up("enter")
+  } else {
+    tab.double_click(name)
+  }
+
+  expect tab.stored(:local, "ride") == finished
 }
 
 test "every other rider is listed, farthest first, and the seven visits are shared among them" {

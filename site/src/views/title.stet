@@ -9,7 +9,7 @@ pub view Title() {
     <p>
       "Every night, the one least like you comes to your fire. You can trade one thing. Where there's a gate, you can trade everything."
     </p>
-    <button class="primary" autofocus on.click={game.begin_new_week()}>"Saddle up"</button>
+    <button class="primary" autofocus on.click={game.saddle_up()}>"Saddle up"</button>
     <small>"About ten minutes. Your place is kept in this browser."</small>
   </section>
 }
