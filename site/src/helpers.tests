@@ -2,6 +2,7 @@
 import json
 import test_tabs { BrowserTab, open_blank_tab }
 
+import ./rules/life { Deal }
 import ./rules/logbook { Logbook, Move, play }
 import ./rules/ride { Ride }
 
@@ -30,11 +31,13 @@ pub fn buttons(tab: BrowserTab) -> List<Text> {
   names.filter(name => tab.count(name) == 1 and tab.is_enabled(name))
 }
 
-// The moves up to a beat, by the first open option each time and no deals.
-pub fn plod(beat: Int, seed: u32 = week) -> List<Move> {
+// The moves up to a beat, by the first open option each time. You just talk at camp, but for the
+// nights in `swaps`, which count from 1.
+pub fn plod(beat: Int, seed: u32 = week, swaps: [Int] = []) -> List<Move> {
   var ride = Ride(seed), moves = List<Move>()
   while ride.beat < beat {
-    for move in [Move.choose(0), :choose(1), :choose(2), :make_camp, :meet(:talk)] {
+    deal: Deal = if swaps.has(ride.beat / 4 + 1) { :swap } else { :talk }
+    for move in [Move.choose(0), :choose(1), :choose(2), :make_camp, :meet(deal)] {
       if not play(edit ride, move) { continue }
       moves.push(move)
       break

@@ -236,3 +236,22 @@ test "the camp promises no news from a rider who has none" {
   expect tab.count(css(".near-side .news li")) == 0
   expect tab.texts(css(".deals small")).last() == "Either way, they pass on one piece of news."
 }
+
+const calf_cutter = "the one who cut the wire for the calf"
+
+test "two visitors from your old life have two names, at the wire and in the journals" {
+  (night, name) = each(
+    (3, "the one who wrestled the calf free"),
+    (4, "{calf_cutter}, and on day 1 walked so the postman could ride"),
+    (6, "{calf_cutter}, and on day 1 asked the postman the way"),
+  )
+  tab = resume(plod(night * 4 - 1, swaps: [2, 5]))
+  expect tab.texts(css("h2")) == ["At the wire is {name}"]
+  tab.click("Read their journal")
+  expect tab.texts(css(".journal.far-side h3")) == ["The journal of {name}"]
+
+  tab.click("Close")
+  wait(1s)
+  tab.click("Just talk")
+  expect tab.texts(css(".entry"))[0].starts_with("Met {name}. ")
+}

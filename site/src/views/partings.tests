@@ -1,6 +1,8 @@
 import test_tabs { BrowserTab, TestColor, css, role, wait }
 
-import ../helpers { plod, resume }
+import ../helpers { plod, resume, week }
+import ../rules/logbook { Logbook }
+import ../stories/roll
 
 with test_tabs
 
@@ -122,4 +124,32 @@ test "two trails that lie one on the other are picked in turn" {
   expect tab.texts(css("figcaption em")) == ["That's the one who asked the postman the way."]
   expect pick_at(tab, 1040.0, 282.4) == "the one who asked the postman the way"
   expect pick_at(tab, 1040.0, 282.4) == "the one who walked so the postman could ride"
+}
+
+test "after a swap, each trail has the name that's in its rider's row, and so does the file" {
+  set_time_limit(120s)
+  moves = plod(28, swaps: [7])
+  ride = Logbook { seed: week, moves }.replay()
+  chart = Chart(ride, 1080.0, 400.0)
+  tab = resume(moves)
+  tab.set_frame_rate(2)
+  tab.click(role(:tab, "Every rider"))
+  rows = tab.texts(css("tbody button"))
+  expect Set.of(rows).size == 23 and rows.sorted() == roll.lines(ride).map(it => it.name).sorted()
+
+  shown = hindsight.visitors(ride)[6]
+  for line in roll.lines(ride) {
+    trail = chart.trails[line.who]
+    spot = trail.points[trail.birth..].last_where(
+      it => chart.rider_near(it, ride.you, shown) == line.who
+    ) else panic("the trail is never by itself")
+    tab.point_at(css("#map"), spot.x, spot.y)
+    expect tab.texts(css("figcaption em")) == ["That's {line.name.replace("The one", "the one")}."]
+  }
+
+  name = "one who took the postman's letter, and on day 7 saved the apricot stones"
+  tab.click("The {name}")
+  expect tab.texts(css(".fate.far-side h3")) == ["the {name}"]
+  tab.click("Keep both journals")
+  expect tab.downloads()[0].text().lines().has("== The journal of the {name} ==")
 }
