@@ -1,3 +1,4 @@
+import ../helpers { plod }
 import ./logbook { Logbook, play }
 import ./wander { wander }
 
@@ -6,6 +7,22 @@ test "each of two riders is named for their own side of the choice" {
   expect name(ride.lives[0], ride.lives[1]) == "the one who cut the wire for the calf"
   expect name(ride.lives[1], ride.lives[0]) == "the one who wrestled the calf free"
   expect name(ride.lives[0], ride.lives[0]) == "you"
+}
+
+fn has_distinct_names(ride: Ride, teller: Int) -> Bool {
+  names = List.filled_by(ride.lives.size, who => name(ride.lives[teller], ride.lives[who]))
+  Set.of(names).size == names.size
+}
+
+test "no two riders have the same name from any one rider's side" (seed: u32, picks: [u8; 28]) {
+  ride = wander(seed, picks).replay()
+  for teller in 0..ride.lives.size { expect has_distinct_names(ride, teller) }
+}
+
+test "nor have they if you go through every gate, and so meet one scene in two lives" {
+  seed: u32 = each(48, 288, 511)
+  ride = Logbook { seed, moves: plod(28, seed: seed, swaps: [2, 5, 7]) }.replay()
+  for teller in 0..ride.lives.size { expect has_distinct_names(ride, teller) }
 }
 
 test "hindsight agrees with notes that were taken at the time" (seed: u32, picks: [u8; 28]) {

@@ -9,6 +9,14 @@ test "every other rider is in the table, under a name of their own" (seed: u32, 
   expect has_distinct_names(wander(seed, picks).replay())
 }
 
+test "the table calls each rider what the rest of the page does" (seed: u32, picks: [u8; 28]) {
+  ride = wander(seed, picks).replay()
+  for line in lines(ride) {
+    expect line.name.replace("The one", "the one")
+      == hindsight.name(ride.yours(), ride.lives[line.who])
+  }
+}
+
 test "riders have their own names even if you declined the same option in two lives" {
   // You go through every gate, and so meet the wedding or the robber twice.
   var picks = [u8(0); 28]
