@@ -124,6 +124,39 @@ test "no screen is wider than a phone" {
   expect not tab.overflows_horizontally(css("html"))
 }
 
+fn fits_a_phone(tab: BrowserTab, selector: Str) -> Bool {
+  box = tab.bounding_box(css(selector))
+  box.x >= 0.0
+    and box.x + box.width <= 390.0
+    and not tab.overflows_horizontally(css(selector))
+    and not tab.overflows_horizontally(css("html"))
+}
+
+test "a long name fits a phone wherever it's shown" {
+  set_time_limit(120s)
+  name = "one who walked so the postman could ride, and on day 4 drove the cattle off the wire"
+  tab = resume(plod(27, seed: 121, swaps: [2, 5]), seed: 121)
+  tab.set_frame_rate(2)
+  tab.resize(390, 800)
+  expect tab.has_text(css("h2"), name) and fits_a_phone(tab, "h2")
+
+  tab.click("Read their journal")
+  expect fits_a_phone(tab, "dialog") and fits_a_phone(tab, ".journal.far-side h3")
+  tab.click("Close")
+  wait(1s)
+  tab.click("Just talk")
+  expect tab.has_text(css(".entry"), name) and fits_a_phone(tab, ".entry")
+
+  wait(1s)
+  tab.click("Ride in")
+  for title in [".fate.far-side h3", ".journal.far-side h3"] {
+    expect tab.has_text(css(title), name) and fits_a_phone(tab, title)
+  }
+
+  tab.click(role(:tab, "Every rider"))
+  expect tab.is_visible("The {name}") and fits_a_phone(tab, "tbody [aria-current=true]")
+}
+
 test "the picture holds still for someone who has asked for less motion" {
   tab = open_tab("/")
   tab.set_frame_rate(4)

@@ -3,7 +3,7 @@ import ./calendar
 import ./life { Choice, Life, have_parted, part_at, shared_beats }
 import ./ride { Ride }
 import ./rider { difference }
-import ./trail
+import ./trail { option_of }
 
 // The one choice at which two lives parted, with what each of them did there.
 pub data Parting { beat: Int, ours: Choice, theirs: Choice }
@@ -27,14 +27,37 @@ pub fn parting(ours: Life, theirs: Life) -> Parting? {
   Parting { beat, ours: our_choice, theirs: their_choice }
 }
 
-// What `theirs` is called by `ours`, as in "the one who took the letter".
-pub fn name(ours: Life, theirs: Life) -> Text {
-  claim if parting(ours, theirs) is some(fork) {
-    result == "the one who {trail.option_of(fork.theirs).deed}"
+// What rider `who` is called by `teller`, as in "the one who took the letter".
+pub fn name(ride: Ride, teller: Int, who: Int) -> Text {
+  claim if known_for(ride, teller, who) is some(deeds) { result == "the one who {deeds}" }
+
+  deeds = known_for(ride, teller, who) else return "you"
+  "the one who {deeds}"
+}
+
+// The words of a name that follow "the one who". They begin with the rider's side of the parting.
+// All who were made from that life later share it, so each adds the choice that made them. That
+// takes the day too, since the reader can meet the same scene in two lives.
+pub fn known_for(ride: Ride, teller: Int, who: Int) -> Text? {
+  claim (result is none) == (who == teller)
+  claim if parting(ride.lives[teller], ride.lives[who]) is some(fork) {
+    if birth(ride, who) is some(born) and born > fork.beat {
+      ride.lives[who].history[born].event is :chose(own)
+        and result
+          == "{option_of(fork.theirs).deed}, and on day {born / 4 + 1} {option_of(own).deed}"
+    } else {
+      result == option_of(fork.theirs).deed
+    }
   }
 
-  found = parting(ours, theirs) else return "you"
-  "the one who {trail.option_of(found.theirs).deed}"
+  fork = try parting(ride.lives[teller], ride.lives[who])
+  var deeds = option_of(fork.theirs).deed
+  born = birth(ride, who) else 0
+  if born > fork.beat and ride.lives[who].history[born].event is :chose(choice) {
+    deeds.add(", and on day {calendar.day_of(born) + 1} {option_of(choice).deed}")
+  }
+
+  deeds
 }
 
 // The beat of the declined choice that made a rider. The first rider was there from the start.

@@ -4,13 +4,13 @@ import ./wander { wander }
 
 test "each of two riders is named for their own side of the choice" {
   ride = Logbook { seed: 30, moves: [:choose(1)] }.replay()
-  expect name(ride.lives[0], ride.lives[1]) == "the one who cut the wire for the calf"
-  expect name(ride.lives[1], ride.lives[0]) == "the one who wrestled the calf free"
-  expect name(ride.lives[0], ride.lives[0]) == "you"
+  expect name(ride, 0, 1) == "the one who cut the wire for the calf"
+  expect name(ride, 1, 0) == "the one who wrestled the calf free"
+  expect name(ride, 0, 0) == "you"
 }
 
 fn has_distinct_names(ride: Ride, teller: Int) -> Bool {
-  names = List.filled_by(ride.lives.size, who => name(ride.lives[teller], ride.lives[who]))
+  names = List.filled_by(ride.lives.size, who => name(ride, teller, who))
   Set.of(names).size == names.size
 }
 

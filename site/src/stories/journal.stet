@@ -48,18 +48,17 @@ pub fn line(ride: Ride, who: Int, beat: Int) -> Text {
     :endured => dusk_line(entry.weather, life.before(beat))
     :slept => lonely_nights[calendar.day_of(beat)]
     :met(other, deal) =>
-      "Met {hindsight.name(life, ride.lives[other])}. {deal_line(deal, calendar.day_of(beat))}"
+      "Met {hindsight.name(ride, who, other)}. {deal_line(deal, calendar.day_of(beat))}"
   }
 }
 
 // Your journal and another rider's as plain text, each with its epilogue.
 pub fn keepsake(ride: Ride, other: Int) -> Text {
-  theirs = ride.lives[other]
   [
     "ACROSS THE LONG FENCE",
-    parting_line(ride.yours(), theirs),
+    parting_line(ride.yours(), ride.lives[other]),
     whole(ride, ride.you, "Your journal"),
-    whole(ride, other, "The journal of {hindsight.name(ride.yours(), theirs)}"),
+    whole(ride, other, "The journal of {hindsight.name(ride, ride.you, other)}"),
   ].join("\n\n") + "\n"
 }
 
@@ -81,8 +80,8 @@ pub fn effects(life: Life, beat: Int) -> List<Effect> {
 // Tells of the riders that the reader's choice at this beat made, if it was a choice.
 pub fn declined(ride: Ride, beat: Int) -> Text? {
   var names = List<Text>()
-  for who, life in ride.lives {
-    if hindsight.birth(ride, who) == beat { names.push(hindsight.name(ride.yours(), life)) }
+  for who in 0..ride.lives.size {
+    if hindsight.birth(ride, who) == beat { names.push(hindsight.name(ride, ride.you, who)) }
   }
 
   if names.is_empty() { return none }

@@ -40,7 +40,7 @@ fn night_line(ride: Ride, who: Int, deal: Deal) -> Text {
   }
 
   other = if who == visitor { ride.you } else { visitor }
-  "Met {hindsight.name(ride.lives[who], ride.lives[other])}. {words}"
+  "Met {hindsight.name(ride, who, other)}. {words}"
 }
 
 test "at the end of any week, every journal tells each night as it happened" (
@@ -112,4 +112,13 @@ test "the camp promises just the news that then crosses the wire" (seed: u32, pi
 
 fn has_heard(before: Ride, after: Ride, who: Int) -> Bool {
   after.lives[who].now().news != before.lives[who].now().news
+}
+
+test "each journal names the other from its own writer's side" {
+  ride = Logbook { seed: 30, moves: plod(16, swaps: [2]) }.replay()
+  visitor = hindsight.visitors(ride)[3]
+  expect line(ride, ride.you, 15).starts_with(
+    "Met the one who cut the wire for the calf, and on day 1 walked so the postman could ride. "
+  )
+  expect line(ride, visitor, 15).starts_with("Met the one who went for the calf's owner. ")
 }

@@ -12,8 +12,7 @@ test "every other rider is in the table, under a name of their own" (seed: u32, 
 test "the table calls each rider what the rest of the page does" (seed: u32, picks: [u8; 28]) {
   ride = wander(seed, picks).replay()
   for line in lines(ride) {
-    expect line.name.replace("The one", "the one")
-      == hindsight.name(ride.yours(), ride.lives[line.who])
+    expect line.name.replace("The one", "the one") == hindsight.name(ride, ride.you, line.who)
   }
 }
 

@@ -23,7 +23,9 @@ pub view Camp(visitor: Int) {
   <section class="camp">
     <header>
       <When/>
-      <h2 tabindex="-1" autofocus>"At the wire is " <em>{hindsight.name(@yours, @theirs)}</em></h2>
+      <h2 tabindex="-1" autofocus>
+        "At the wire is " <em>{hindsight.name(game.ride, game.ride.you, visitor)}</em>
+      </h2>
       <p class="why">
         "{journal.parting_line(@yours, @theirs)} "
         "Of the {game.ride.lives.size - 1} riders out there, none is farther from you tonight: "

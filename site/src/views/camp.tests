@@ -255,3 +255,11 @@ test "two visitors from your old life have two names, at the wire and in the jou
   tab.click("Just talk")
   expect tab.texts(css(".entry"))[0].starts_with("Met {name}. ")
 }
+
+test "after a swap into a life with a long name, you're told that name" {
+  tab = resume(plod(27, swaps: [2, 5]))
+  tab.click("Swap places")
+  expect tab.texts(css(".declined")) == [
+    "You are now {calf_cutter}, and on day 1 asked the postman the way, with that pack, those scars and that journal.",
+  ]
+}

@@ -27,7 +27,7 @@ pub view Ending(other: Int) {
   var paper = Paper.journals
   var asking: NextWeek? = none
 
-  live name = hindsight.name(game.ride.yours(), game.ride.lives[other])
+  live name = hindsight.name(game.ride, game.ride.you, other)
 
   fn read_journal(who: Int) {
     game.pick(who)

@@ -13,7 +13,7 @@ pub view Journals(other: Int?) {
     <Journal title="Your journal" class="near-side" who={game.ride.you} parting={@parting}/>
     if other is some(who) {
       <Journal
-        title="The journal of {hindsight.name(@yours, game.ride.lives[who])}"
+        title="The journal of {hindsight.name(game.ride, game.ride.you, who)}"
         class="far-side"
         who={who}
         parting={@parting}

@@ -57,7 +57,7 @@ pub view Partings(other: Int) {
       </span>
       <em>
         if @hovered is some(who) {
-          "That's {hindsight.name(game.ride.yours(), game.ride.lives[who])}."
+          "That's {hindsight.name(game.ride, game.ride.you, who)}."
         } else {
           "Pick any trail to read its journal."
         }

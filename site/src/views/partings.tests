@@ -137,7 +137,9 @@ test "after a swap, each trail has the name that's in its rider's row, and so do
   rows = tab.texts(css("tbody button"))
   expect Set.of(rows).size == 23 and rows.sorted() == roll.lines(ride).map(it => it.name).sorted()
 
-  shown = hindsight.visitors(ride)[6]
+  // The ending opens beside the life that you left, and that settles who's next where trails
+  // overlap.
+  shown = 0
   for line in roll.lines(ride) {
     trail = chart.trails[line.who]
     spot = trail.points[trail.birth..].last_where(

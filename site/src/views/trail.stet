@@ -78,7 +78,7 @@ view Aftermath(beat: Int) {
     if @declined is some(sentence) { <p class="declined">{sentence}</p> }
     if game.ride.yours().history[beat].event is :met(other, :swap) {
       <p class="declined">
-        "You are now {hindsight.name(game.ride.lives[other], game.ride.yours())}, with that pack, those scars and that journal."
+        "You are now {hindsight.name(game.ride, other, game.ride.you)}, with that pack, those scars and that journal."
       </p>
     }
 
