@@ -17,8 +17,13 @@ pub fn save(tab: BrowserTab, moves: [Move], seed: u32 = week, is_heard: Bool = t
 }
 
 // Opens the page on a saved ride. Frames are few, since each has to be drawn.
-pub fn resume(moves: [Move], seed: u32 = week) -> BrowserTab {
+pub fn resume(moves: [Move], seed: u32 = week, is_phone: Bool = false) -> BrowserTab {
   tab = open_blank_tab()
+  if is_phone {
+    tab.add_touch_screen()
+    tab.resize(390, 800)
+  }
+
   tab.set_frame_rate(10)
   save(tab, moves, seed: seed)
   tab.visit("/")

@@ -263,3 +263,20 @@ test "after a swap into a life with a long name, you're told that name" {
     "You are now {calf_cutter}, and on day 1 asked the postman the way, with that pack, those scars and that journal.",
   ]
 }
+
+test "on a phone, a tap shows the words of a piece of news, a day or a thing, until the next" {
+  tab = resume(plod(15), is_phone: true)
+  tab.tap(css(".near-side .news li", text: "A niece"))
+  wait(5s)
+  expect tab.texts(role(:tooltip)) == ["Your sister has had a girl, and named her for you."]
+
+  tab.tap(css(".banner li:nth-child(5)"))
+  expect tab.texts(role(:tooltip)) == ["Day 5: Dust, and a gate"]
+
+  tab.tap(mine("Spyglass"))
+  expect tab.texts(css("[aria-pressed=true]")) == ["Spyglass"]
+  expect tab.texts(role(:tooltip)) == ["Shows trouble while it's still small"]
+
+  tab.tap(css("h2"))
+  expect tab.count(role(:tooltip)) == 0
+}
