@@ -1,6 +1,6 @@
 import test_tabs { BrowserTab, TestColor, css, open_tab, role, wait }
 
-import ./helpers { plod, resume }
+import ./helpers { is_on_phone_screen, plod, resume }
 
 with test_tabs
 
@@ -115,6 +115,37 @@ test "on every screen, the keyboard can reach whatever has a tooltip" {
   tab = resume(plod(each(0, 18, 19, 28)))
   expect tab.count(css("[data-tip]")) > 0
   expect tab.count(css("[data-tip]:not(button:enabled, [tabindex='0'])")) == 0
+}
+
+// A selector for each element that has a tooltip.
+fn tipped(tab: BrowserTab) -> List<Text> {
+  var found: List<Text> = [".apart"]
+  for list in [".banner", "aside", ".near-side", ".far-side"] {
+    for row in ["ol", ".things", ".news"] {
+      for place in 1..=tab.count(css("{list} {row} li")) {
+        item = "{list} {row} li:nth-child({place})"
+        found.push("{item}[data-tip], {item} [data-tip]")
+      }
+    }
+  }
+
+  // This comes last, since it opens a dialog.
+  found.push("nav [data-tip]")
+  found.filter(selector => tab.count(css(selector)) == 1)
+}
+
+test "on every screen, a tap shows whatever has a tooltip, wholly on a phone's screen" {
+  set_time_limit(120s)
+  tab = resume(plod(each(18, 19, 28)), is_phone: true)
+  tab.set_frame_rate(1)
+  selectors = tipped(tab)
+  expect selectors.size == tab.count(css("[data-tip]"))
+  for selector in selectors {
+    words = tab.attribute(css(selector), "data-tip") else panic("it has a tooltip")
+    tab.tap(css(selector))
+    expect tab.texts(css("[role=tooltip]")) == [words]
+    expect is_on_phone_screen(tab, css("[role=tooltip]"))
+  }
 }
 
 test "no screen is wider than a phone" {

@@ -30,6 +30,11 @@ pub fn resume(moves: [Move], seed: u32 = week, is_phone: Bool = false) -> Browse
   tab
 }
 
+pub fn is_on_phone_screen(tab: BrowserTab, target: Str) -> Bool {
+  box = tab.bounding_box(target)
+  box.x >= 0.0 and box.y >= 0.0 and box.x + box.width <= 390.0 and box.y + box.height <= 800.0
+}
+
 // The name of each button that can be pressed now, unless several have that name.
 pub fn buttons(tab: BrowserTab) -> List<Text> {
   names = tab.screen().split('[').list()[1..].map(rest => "{rest.cut(']').0.cut(':').0}")

@@ -1,6 +1,6 @@
 import test_tabs { BrowserTab, TestColor, css, role, wait }
 
-import ../helpers { plod, resume, week }
+import ../helpers { is_on_phone_screen, plod, resume, week }
 import ../rules/logbook { Logbook }
 import ../stories/roll
 
@@ -154,4 +154,21 @@ test "after a swap, each trail has the name that's in its rider's row, and so do
   expect tab.texts(css(".fate.far-side h3")) == ["the {name}"]
   tab.click("Keep both journals")
   expect tab.downloads()[0].text().lines().has("== The journal of the {name} ==")
+}
+
+test "a tap on a trail picks it, and shows the name that a mouse would find" {
+  moves = plod(28, swaps: [7])
+  tab = resume(moves, is_phone: true)
+  wait(500ms)
+  box = tab.bounding_box(css("#map"))
+
+  // Rider 23 is the last to be made.
+  chart = Chart(Logbook { seed: week, moves }.replay(), box.width, box.height)
+  end = chart.trails[23].points[27]
+  tab.finger_down(css("#map"), end.x, end.y)
+  tab.finger_up()
+
+  name = "the one who took the postman's letter, and on day 7 saved the apricot stones"
+  expect tab.texts(css(".fate.far-side h3")) == [name]
+  expect tab.texts(role(:tooltip)) == ["That's {name}."] and is_on_phone_screen(tab, role(:tooltip))
 }
