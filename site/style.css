@@ -44,4 +44,7 @@ button:not(.plain, .link, .primary, .danger, [role=tab], th *):enabled:hover { b
 button.primary:enabled { background: var(--amber); color: var(--earth) }
 button.primary:enabled:hover { background: #ffbb66 }
 
+/* A tap on these words goes through to the button that they cover. */
+.tapped { pointer-events: none }
+
 @keyframes appear { from { opacity: 0 } }

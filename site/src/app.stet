@@ -9,6 +9,7 @@ import ./shots
 import ./views/banner { Banner }
 import ./views/camp { Camp }
 import ./views/ending { Ending }
+import ./views/taps { TappedWords }
 import ./views/title { Title }
 import ./views/trail { Trail }
 
@@ -60,6 +61,7 @@ view Page() {
       }
     </main>
     <tooltips.Tooltips/>
+    <TappedWords/>
     <dialog.ConfirmDialog/>
   </div>
 }

@@ -8,6 +8,7 @@ import ../picture/pen { fit }
 import ../picture/stage { Spot }
 import ../rules/hindsight
 import ../stories/journal
+import ./taps
 
 pub view Partings(other: Int) {
   var size = (0.0, 0.0)
@@ -26,6 +27,14 @@ pub view Partings(other: Int) {
 
   fn rider_at(spot: Spot) -> Int? { @chart.rider_near(spot, game.ride.you, @chosen) }
 
+  fn introduce(who: Int) -> Text { "That's {hindsight.name(game.ride, game.ride.you, who)}." }
+
+  fn pick_at(event: PointerEvent) {
+    who = rider_at(spot_of(event)) else return
+    game.pick(who)
+    if event.touch or event.pen { taps.show(document.element("canvas#map"), introduce(who)) }
+  }
+
   task paint {
     restart on @chart, @chosen, @hovered
 
@@ -37,7 +46,7 @@ pub view Partings(other: Int) {
   }
 
   <figure>
-    <div role="presentation" on.click={if rider_at(spot_of(event)) is some(who) { game.pick(who) }}>
+    <div role="presentation" on.click={pick_at(event)}>
       <canvas
         id="map"
         role="img"
@@ -56,11 +65,7 @@ pub view Partings(other: Int) {
         }
       </span>
       <em>
-        if @hovered is some(who) {
-          "That's {hindsight.name(game.ride, game.ride.you, who)}."
-        } else {
-          "Pick any trail to read its journal."
-        }
+        if @hovered is some(who) { {introduce(who)} } else { "Pick any trail to read its journal." }
       </em>
     </figcaption>
   </figure>
