@@ -1,0 +1,26 @@
+import test_tabs { css }
+
+import ../helpers { plod, resume }
+
+with test_tabs
+
+test "with a mule beside you, the one on the trail is a second mule, which doesn't stay" {
+  tab = resume(plod(5, seed: 50), seed: 50)
+  expect tab.texts(css(".companions li")).has("Gray mule")
+  expect tab.texts(css(".story .text"))[0].starts_with("A second gray mule stands across the trail")
+
+  tab.click("Rope it and bring it along")
+  expect tab.texts(css(".entry")) == [
+    "Put my rope on a second mule. It ate the rope, saw how the first one lives, and didn't stay.",
+  ]
+  expect tab.texts(css(".changes li")) == ["− Rope"]
+  expect tab.texts(css(".companions li")).count(it => it == "Gray mule") == 1
+}
+
+test "a rider's first mule is just a mule, which follows them" {
+  tab = resume([], seed: 1)
+  expect tab.texts(css(".story .text"))[0].starts_with("A gray mule stands across the trail")
+  tab.click("Rope it and bring it along")
+  expect tab.texts(css(".entry"))
+    == ["Put my rope on a mule. It ate the rope, and then followed me anyway."]
+}
