@@ -1,6 +1,9 @@
 import ../helpers { plod }
+import ../rules/kit { Companion }
 import ../rules/logbook { Logbook, Move, play }
+import ../rules/scene { Option, Scene }
 import ../rules/wander { wander }
+import ./book
 
 test "a trade reads from each rider's own side" {
   moves: List<Move> = [:choose(1), :choose(0), :make_camp, :meet(:trade(:watch, :rope))]
@@ -69,6 +72,54 @@ test "any rider's journal is yours word for word until the parting, and differs 
     parting = hindsight.parting(ride.yours(), life) else panic("they never parted")
     for beat in 0..parting.beat { expect line(ride, who, beat) == line(ride, ride.you, beat) }
     expect line(ride, who, parting.beat) != line(ride, ride.you, parting.beat)
+  }
+}
+
+// A choice that some rider made, with what they had just before it and what they wrote.
+data Told { scene: Scene, option: Option, before: Rider, entry: Text }
+
+fn all_told(ride: Ride) -> List<Told> {
+  var found = List<Told>()
+  for who, life in ride.lives {
+    for beat, entry in life.history {
+      :chose(choice) = entry.event else continue
+      found.push(Told {
+        scene: book.scenes[choice.scene],
+        option: trail.option_of(choice),
+        before: life.before(beat),
+        entry: line(ride, who, beat),
+      })
+    }
+  }
+
+  found
+}
+
+test "an entry speaks of a second animal just when its rider had the first" (
+  seed: u32,
+  picks: [u8; 28],
+) {
+  for told in all_told(wander(seed, picks).replay()) {
+    for friend in Companion.all {
+      would_join = told.option.effects.has(:join(friend))
+      is_met = would_join or told.scene.sight.name == friend.name
+      has_one = told.before.companions.has(friend)
+      is_second = ["second", "second gray", "second yellow"].any(
+        it => told.entry.contains("{it} {friend.name}")
+      )
+      expect is_second == (is_met and has_one)
+      if would_join { expect told.entry.contains("didn't stay") == has_one }
+    }
+  }
+}
+
+test "no entry changes once it's written" (seed: u32, picks: [u8; 28]) {
+  log = wander(seed, picks)
+  ended = log.replay()
+  var ride = Ride(seed)
+  for beat, move in log.moves {
+    expect play(edit ride, move)
+    for who in 0..ride.lives.size { expect line(ride, who, beat) == line(ended, who, beat) }
   }
 }
 
