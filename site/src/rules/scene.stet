@@ -49,6 +49,23 @@ pub fn Need.is_met(self, rider: Rider) -> Bool {
   }
 }
 
+// What would make a story's usual words untrue of a rider.
+pub type Twist = has(Companion)
+
+fn Twist.fits(self, rider: Rider) -> Bool {
+  match self {
+    :has(friend) => rider.companions.has(friend)
+  }
+}
+
+// Other words, for a rider whom the twist fits. They change nothing of what happens.
+pub data Retelling { when: Twist, words: Text }
+
+fn told_to(rider: Rider, usual: Str, retelling: Retelling?) -> Text {
+  if retelling is some(other) and other.when.fits(rider) { other.words } else { usual }
+}
+
+// Nobody has two of an animal, so an option that brings one needs words for a rider who has one.
 pub data Option {
   label: Text,
 
@@ -57,20 +74,31 @@ pub data Option {
 
   // What the journal says of it.
   story: Text,
+  retelling: Retelling? = none,
 
   // What came of it in the years after, for the choices that had any such thing.
   legacy: Text? = none,
   temper: Temper,
   needs: Need = :nothing,
   effects: List<Effect> = [],
-}
+} where effects.all(effect => effect is not :join(friend) or retelling?.when == :has(friend))
+
+pub fn Option.story_for(self, rider: Rider) -> Text { told_to(rider, @story, @retelling) }
 
 // When a scene comes up: on any day, on a morning of some weather, or to a rider who has something.
 pub type Cue = chance | weather(Weather) | sequel(Need)
 
 // Two options need nothing, so nobody is ever stuck, and there's always one to decline.
-pub data Scene { title: Text, cue: Cue = :chance, sight: Sight, text: Text, options: List<Option> }
-  where options.count(option => option.needs == :nothing) >= 2
+pub data Scene {
+  title: Text,
+  cue: Cue = :chance,
+  sight: Sight,
+  text: Text,
+  retelling: Retelling? = none,
+  options: List<Option>,
+} where options.count(option => option.needs == :nothing) >= 2
+
+pub fn Scene.text_for(self, rider: Rider) -> Text { told_to(rider, @text, @retelling) }
 
 pub fn Scene.allows(self, option: Int, rider: Rider) -> Bool {
   0 <= option < @options.size and @options[option].needs.is_met(rider)

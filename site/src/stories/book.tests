@@ -1,5 +1,5 @@
 // What the rules take for granted about the stories.
-import ../rules/kit { Thing }
+import ../rules/kit { Companion, Thing }
 import ../rules/rider { Rider, outset }
 import ../rules/scene { Need }
 import ../rules/weather { Weather }
@@ -50,4 +50,25 @@ test "every thing can be come by, and is good for something" {
 
 test "no scene has more options than there are number keys for" {
   expect scenes.all(scene => scene.options.size <= 4)
+}
+
+test "a scene that's about an animal speaks of a second one just to a rider who has the first" {
+  for scene in scenes {
+    for friend in Companion.all {
+      is_about = scene.sight.name == friend.name
+      text = scene.text_for(Rider { companions: [friend] })
+      expect if is_about { text.contains(" second ") } else { text == scene.text }
+      expect scene.text_for(Rider {}) == scene.text
+    }
+  }
+}
+
+test "every animal that would join a rider who has one is told as a second that didn't stay" {
+  for option in scenes.flat_map(scene => scene.options) {
+    for effect in option.effects {
+      :join(friend) = effect else continue
+      story = option.story_for(Rider { companions: [friend] })
+      expect story.contains(" second ") and story.ends_with("didn't stay.")
+    }
+  }
 }

@@ -44,7 +44,7 @@ pub fn line(ride: Ride, who: Int, beat: Int) -> Text {
   life = ride.lives[who]
   entry = life.history[beat]
   match entry.event {
-    :chose(choice) => trail.option_of(choice).story
+    :chose(choice) => trail.option_of(choice).story_for(life.before(beat))
     :endured => dusk_line(entry.weather, life.before(beat))
     :slept => lonely_nights[calendar.day_of(beat)]
     :met(other, deal) =>

@@ -1,6 +1,6 @@
 // Scenes that come only to a rider who has some thing or companion. These are how one small choice
 // grows into another life, and why a trade can matter.
-import ../rules/scene { Option, Scene }
+import ../rules/scene { Option, Retelling, Scene }
 
 pub const scenes: List<Scene> = [ada, locked_shack, wedding, seep, holdup, walter, baby, old_owner]
 
@@ -158,6 +158,10 @@ const holdup = Scene {
       label: "Let him have it",
       deed: "gave up the opal",
       story: "Handed over a year's wages. He cried, and made me take his mule, so that it wouldn't be stealing.",
+      retelling: Retelling {
+        when: :has(:mule),
+        words: "Handed over a year's wages. He cried, and made me take his mule, so that it wouldn't be stealing. That made a second mule, which knew its way home and didn't stay.",
+      },
       temper: :kind,
       effects: [:lose(:opal), :join(:mule)],
     },

@@ -1,5 +1,5 @@
 // The mornings that the weather brings. Every rider meets these on the same day.
-import ../rules/scene { Option, Scene }
+import ../rules/scene { Option, Retelling, Scene }
 
 pub const scenes: List<Scene> = [grass_fire, dry_tank, dust_wall, flood, lightning, frozen_man]
 
@@ -86,6 +86,10 @@ const dust_wall = Scene {
       label: "Go in after them",
       deed: "went into the dust",
       story: "Found a girl in the dust by falling over her. She had been out looking for a goat, and says that I can keep it.",
+      retelling: Retelling {
+        when: :has(:goat),
+        words: "Found a girl in the dust by falling over her. She had been out looking for a goat, and said that I could keep it. That made a second goat, which met the first and didn't stay.",
+      },
       legacy: "A girl grew up who tells people that she was once tripped over by an angel.",
       temper: :bold,
       effects: [:scar(:cough), :strength(-1), :join(:goat)],
@@ -118,6 +122,10 @@ const flood = Scene {
       label: "Swim the horse across",
       deed: "swam the wash",
       story: "Swam the wash and met a tree halfway. There was a gray mule on it, who came ashore with me.",
+      retelling: Retelling {
+        when: :has(:mule),
+        words: "Swam the wash and met a tree halfway. There was a second gray mule on it, who came ashore with me and didn't stay.",
+      },
       temper: :bold,
       effects: [:scar(:cracked_rib), :strength(-2), :join(:mule)],
     },
@@ -155,6 +163,10 @@ const lightning = Scene {
       label: "Drive the cattle off the fence",
       deed: "drove the cattle off the wire",
       story: "Moved forty head off the wire a minute before it lit. A yellow dog turned up to help, and stayed.",
+      retelling: Retelling {
+        when: :has(:dog),
+        words: "Moved forty head off the wire a minute before it lit. A second yellow dog turned up to help mine, and didn't stay.",
+      },
       temper: :kind,
       needs: :strength(3),
       effects: [:strength(-2), :join(:dog)],

@@ -1,5 +1,5 @@
 // Animals that have got onto the wrong side of something.
-import ../rules/scene { Option, Scene }
+import ../rules/scene { Option, Retelling, Scene }
 
 pub const scenes: List<Scene> = [calf, dog, mule, goat, crow, ewes, colt]
 
@@ -38,11 +38,19 @@ const dog = Scene {
   title: "A yellow dog",
   sight: :dog,
   text: "She is standing in the shade of a fence post, which is not enough shade for a dog. There is no house for forty miles.",
+  retelling: Retelling {
+    when: :has(:dog),
+    words: "A second yellow dog is standing in the shade of a fence post, which is not enough shade for a dog. Yours looks the other way. There is no house for forty miles.",
+  },
   options: [
     Option {
       label: "Pour her a hatful of water",
       deed: "watered the yellow dog",
       story: "Gave a dog a drink out of my hat. It appears that I have a dog.",
+      retelling: Retelling {
+        when: :has(:dog),
+        words: "Gave a second dog a drink out of my hat. She saw that the position was filled, and didn't stay.",
+      },
       temper: :kind,
       needs: :water(1),
       effects: [:water(-1), :join(:dog)],
@@ -51,6 +59,10 @@ const dog = Scene {
       label: "Follow her tracks backward",
       deed: "followed the dog's tracks",
       story: "Followed a dog's tracks to a camp that nobody was coming back to. Did what was decent, and kept the lantern.",
+      retelling: Retelling {
+        when: :has(:dog),
+        words: "Followed a second dog's tracks to a camp that nobody was coming back to. Did what was decent, and kept the lantern.",
+      },
       temper: :bold,
       effects: [:gain(:lantern), :strength(-1)],
     },
@@ -58,6 +70,10 @@ const dog = Scene {
       label: "Keep your eyes on the wire",
       deed: "rode past the yellow dog",
       story: "Rode past a dog. Made good time. Looked back only twice.",
+      retelling: Retelling {
+        when: :has(:dog),
+        words: "Rode past a second dog. Made good time. Looked back only twice.",
+      },
       temper: :wary,
       effects: [:strength(1)],
     },
@@ -68,11 +84,19 @@ const mule = Scene {
   title: "A mule with no one",
   sight: :mule,
   text: "A gray mule stands across the trail under a full pack, with the air of someone who has resigned.",
+  retelling: Retelling {
+    when: :has(:mule),
+    words: "A second gray mule stands across the trail under a full pack, with the air of someone who has resigned. Yours looks interested.",
+  },
   options: [
     Option {
       label: "Rope it and bring it along",
       deed: "roped the gray mule",
       story: "Put my rope on a mule. It ate the rope, and then followed me anyway.",
+      retelling: Retelling {
+        when: :has(:mule),
+        words: "Put my rope on a second mule. It ate the rope, saw how the first one lives, and didn't stay.",
+      },
       temper: :kind,
       needs: :thing(:rope),
       effects: [:lose(:rope), :join(:mule)],
@@ -81,6 +105,10 @@ const mule = Scene {
       label: "See what's in the pack",
       deed: "went through the mule's pack",
       story: "Found a slicker and a can of peaches on a mule. The mule found my nose.",
+      retelling: Retelling {
+        when: :has(:mule),
+        words: "Found a slicker and a can of peaches on a second mule. That mule found my nose.",
+      },
       temper: :bold,
       effects: [:gain(:slicker), :gain(:peaches), :scar(:broken_nose)],
     },
@@ -88,6 +116,10 @@ const mule = Scene {
       label: "Watch where it goes",
       deed: "watched where the mule went",
       story: "Sat still until a mule got thirsty. It walked straight to a split rock and drank.",
+      retelling: Retelling {
+        when: :has(:mule),
+        words: "Sat still until a second mule got thirsty. It walked straight to a split rock and drank.",
+      },
       temper: :wary,
       effects: [:hear(:spring), :water(1)],
     },
@@ -98,11 +130,19 @@ const goat = Scene {
   title: "A goat down a well",
   sight: :goat,
   text: "The old well is dry, and it is bleating. Twelve feet down, a nanny goat looks up as though you were late.",
+  retelling: Retelling {
+    when: :has(:goat),
+    words: "The old well is dry, and it is bleating. Twelve feet down, a second nanny goat looks up as though you were late. Yours agrees.",
+  },
   options: [
     Option {
       label: "Haul her up",
       deed: "hauled the goat from the well",
       story: "Hauled a goat out of a well. She gives a cup of milk a day and no thanks.",
+      retelling: Retelling {
+        when: :has(:goat),
+        words: "Hauled a second goat out of a well. She gave one cup of milk and no thanks, and didn't stay.",
+      },
       temper: :kind,
       needs: :thing(:rope),
       effects: [:join(:goat), :water(1)],
@@ -111,6 +151,10 @@ const goat = Scene {
       label: "Climb down after her",
       deed: "climbed down the well",
       story: "Climbed down a well, the last part quickly. The goat left by way of my back. There was an opal in the wall.",
+      retelling: Retelling {
+        when: :has(:goat),
+        words: "Climbed down a well after a second goat, the last part quickly. She left by way of my back. There was an opal in the wall.",
+      },
       temper: :bold,
       effects: [:gain(:opal), :scar(:limp), :strength(-2)],
     },
@@ -118,6 +162,10 @@ const goat = Scene {
       label: "Tip in rubble till she can walk out",
       deed: "filled in the well",
       story: "Filled a well with stones until a goat walked out of it. The well digger had left his goggles under the last one.",
+      retelling: Retelling {
+        when: :has(:goat),
+        words: "Filled a well with stones until a second goat walked out of it. The well digger had left his goggles under the last one.",
+      },
       temper: :wary,
       effects: [:gain(:goggles), :water(-1)],
     },
@@ -128,11 +176,19 @@ const crow = Scene {
   title: "A crow that talks",
   sight: :crow,
   text: "A one-eyed crow on a dead tree says “Evening, Walter.” It is not evening, and you are not Walter. Something glints in its nest.",
+  retelling: Retelling {
+    when: :has(:crow),
+    words: "A second one-eyed crow, on a dead tree, says “Evening, Walter.” Yours says it back. Something glints in its nest.",
+  },
   options: [
     Option {
       label: "Answer to Walter",
       deed: "answered to Walter",
       story: "Told a crow good evening. I am Walter now, and it goes where I go.",
+      retelling: Retelling {
+        when: :has(:crow),
+        words: "Told a second crow good evening. It saw that this Walter was taken, and didn't stay.",
+      },
       temper: :kind,
       effects: [:join(:crow)],
     },
@@ -140,6 +196,10 @@ const crow = Scene {
       label: "Climb up to the nest",
       deed: "robbed the crow's nest",
       story: "Took a spyglass out of a crow's nest. The branch and I came down together.",
+      retelling: Retelling {
+        when: :has(:crow),
+        words: "Took a spyglass out of a second crow's nest. The branch and I came down together.",
+      },
       temper: :bold,
       needs: :strength(3),
       effects: [:gain(:spyglass), :scar(:cracked_rib), :strength(-1)],
@@ -148,6 +208,10 @@ const crow = Scene {
       label: "Listen to what else it knows",
       deed: "heard the crow out",
       story: "Listened to a crow for an hour. It does two men arguing about a railroad, and one of them crying.",
+      retelling: Retelling {
+        when: :has(:crow),
+        words: "Listened to a second crow for an hour. It does two men arguing about a railroad, and one of them crying.",
+      },
       temper: :wary,
       effects: [:hear(:railroad), :strength(1)],
     },

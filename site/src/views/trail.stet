@@ -41,7 +41,7 @@ view Encounter(index: Int) {
   <section class="story">
     <When/>
     <h2 tabindex="-1" autofocus>{@scene.title}</h2>
-    <p class="text">{@scene.text}</p>
+    <p class="text">{@scene.text_for(game.ride.yours().now())}</p>
     <div class="options" role="group" aria-label="What do you do?">
       for number, option in @scene.options key number { <Choice number={number} option={option}/> }
     </div>
