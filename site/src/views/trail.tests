@@ -1,4 +1,4 @@
-import test_tabs { css }
+import test_tabs { css, wait }
 
 import ../helpers { plod, resume }
 
@@ -23,4 +23,22 @@ test "a rider's first mule is just a mule, which follows them" {
   tab.click("Rope it and bring it along")
   expect tab.texts(css(".entry"))
     == ["Put my rope on a mule. It ate the rope, and then followed me anyway."]
+}
+
+test "an entry names the thing that you had already, and still does once it's traded away" {
+  tab = resume(plod(9))
+  tab.click("Try your key")
+  expect tab.texts(css(".changes li")).first_items(2) == ["+ Oilskin slicker", "− Brass key"]
+  entry = "The key fit. Inside were a slicker, a spyglass, and a map of the fence that is pasted end to end in a ring. I had a spyglass already."
+  expect tab.texts(css(".entry")) == [entry]
+
+  wait(1s)
+  tab.click("Make camp")
+  wait(3s)
+  tab.click(css(".near-side button", text: "Spyglass"))
+  tab.click(css(".far-side button", text: "Silver dollar"))
+  tab.click("Trade")
+  expect not tab.texts(css(".things li")).has("Spyglass")
+  tab.click("Journal")
+  expect tab.texts(css(".journal.near-side p"))[9] == entry
 }
