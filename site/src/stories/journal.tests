@@ -1,5 +1,5 @@
 import ../helpers { plod }
-import ../rules/kit { Companion }
+import ../rules/kit { Companion, Thing }
 import ../rules/logbook { Logbook, Move, play }
 import ../rules/scene { Option, Scene }
 import ../rules/wander { wander }
@@ -76,7 +76,7 @@ test "any rider's journal is yours word for word until the parting, and differs 
 }
 
 // A choice that some rider made, with what they had just before it and what they wrote.
-data Told { scene: Scene, option: Option, before: Rider, entry: Text }
+data Told { scene: Scene, option: Option, before: Rider, after: Rider, entry: Text }
 
 fn all_told(ride: Ride) -> List<Told> {
   var found = List<Told>()
@@ -87,6 +87,7 @@ fn all_told(ride: Ride) -> List<Told> {
         scene: book.scenes[choice.scene],
         option: trail.option_of(choice),
         before: life.before(beat),
+        after: entry.after,
         entry: line(ride, who, beat),
       })
     }
@@ -110,6 +111,21 @@ test "an entry speaks of a second animal just when its rider had the first" (
       expect is_second == (is_met and has_one)
       if would_join { expect told.entry.contains("didn't stay") == has_one }
     }
+  }
+}
+
+test "an entry ends by naming just the things that were given and never reached the pack" (
+  seed: u32,
+  picks: [u8; 28],
+) {
+  for told in all_told(wander(seed, picks).replay()) {
+    missed = Thing.all.filter(
+      it => told.option.effects.has(:gain(it)) and told.after.count(it) == told.before.count(it)
+    )
+    expect told.entry.ends_with(" already.") == not missed.is_empty()
+    if missed.is_empty() { continue }
+    last_sentence = told.entry.split_text(". ").list().last() else panic("it has a sentence")
+    expect Thing.all.filter(it => last_sentence.contains(it.phrase)) == missed
   }
 }
 
