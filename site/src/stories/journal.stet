@@ -5,7 +5,7 @@ import ../rules/hindsight
 import ../rules/life { Deal, Life }
 import ../rules/ride { Ride }
 import ../rules/rider { Gap, Rider }
-import ../rules/scene { Need }
+import ../rules/scene { Need, Option }
 import ../rules/trail
 import ../rules/weather { Weather }
 import ./epilogue { epilogue }
@@ -44,7 +44,7 @@ pub fn line(ride: Ride, who: Int, beat: Int) -> Text {
   life = ride.lives[who]
   entry = life.history[beat]
   match entry.event {
-    :chose(choice) => trail.option_of(choice).story_for(life.before(beat))
+    :chose(choice) => choice_line(trail.option_of(choice), life.before(beat))
     :endured => dusk_line(entry.weather, life.before(beat))
     :slept => lonely_nights[calendar.day_of(beat)]
     :met(other, deal) =>
@@ -116,6 +116,17 @@ pub fn news_line(you: Rider, visitor: Rider) -> Text {
     (none, some(_)) => "Either way, they pass on one piece of news."
     (none, none) => "Neither of you has any news for the other."
   }
+}
+
+// `rider` is as they were just before the choice. An option gives no second of a thing.
+fn choice_line(option: Option, rider: Rider) -> Text {
+  var held = List<Text>()
+  for effect in option.effects {
+    if effect is :gain(thing) and rider.things.has(thing) { held.push(thing.phrase) }
+  }
+
+  story = option.story_for(rider)
+  if held.is_empty() { story } else { "{story} I had {held.join(" and ")} already." }
 }
 
 fn dusk_line(weather: Weather, rider: Rider) -> Text {

@@ -129,6 +129,18 @@ test "an entry ends by naming just the things that were given and never reached 
   }
 }
 
+test "an entry names each thing that the rider had already" {
+  option = book.scenes
+      .flat_map(scene => scene.options)
+      .first_where(it => it.deed == "went through the mule's pack")
+    else panic("there's such an option")
+  expect choice_line(option, Rider {
+    things: [:peaches, :rope, :slicker, :peaches],
+    companions: [:mule],
+  })
+    == "Found a slicker and a can of peaches on a second mule. That mule found my nose. I had an oilskin slicker and a can of peaches already."
+}
+
 test "no entry changes once it's written" (seed: u32, picks: [u8; 28]) {
   log = wander(seed, picks)
   ended = log.replay()
