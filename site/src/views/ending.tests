@@ -216,3 +216,15 @@ test "a pick is forgotten when another tab ends the week another way" {
   save(tab, plod(27) + [:meet(:swap)])
   expect tab.texts(css(".fate.far-side h3")) == ["the one who took the postman's letter"]
 }
+
+test "a rider who cut cards with an empty canteen tells it as a bluff, on the page and in the file" {
+  tab = resume(plod(28, seed: 1), seed: 1)
+  tab.click(role(:tab, "Every rider"))
+  tab.click("The one who went through the mule's pack")
+  bluff = "Cut cards for a fiddle on a bluff, staking more water than I had, and won before he found out. It has three strings, which is two more than I can use."
+  expect tab.texts(css(".journal.far-side p"))[21] == bluff
+  expect tab.texts(css(".fate.far-side .things li")).has("Fiddle")
+
+  tab.click("Keep both journals")
+  expect tab.downloads()[0].text().lines().has(bluff)
+}
