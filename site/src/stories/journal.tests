@@ -141,6 +141,33 @@ test "an entry names each thing that the rider had already" {
     == "Found a slicker and a can of peaches on a second mule. That mule found my nose. I had an oilskin slicker and a can of peaches already."
 }
 
+test "with any amount of water, just the cards and the apricot stones are told otherwise" {
+  water = each(0..=6)
+  for option in book.scenes.flat_map(scene => scene.options) {
+    entry = choice_line(option, Rider { water })
+    if option.deed == "cut cards with the peddler" and water < 2 {
+      expect entry.contains("on a bluff") and not entry.contains("lost twice")
+    } else if option.deed == "planted the apricot stones" and water == 0 {
+      expect entry.contains("without a drink") and not entry.contains("gave them")
+    } else {
+      expect entry == option.story
+    }
+  }
+}
+
+test "every entry is told by the water that its rider had before the choice, and not after" (
+  seed: u32,
+  picks: [u8; 28],
+) {
+  for told in all_told(wander(seed, picks).replay()) {
+    spent = told.before.water - told.after.water
+    expect told.entry.contains("on a bluff")
+      == (told.option.deed == "cut cards with the peddler" and spent < 2)
+    expect told.entry.contains("without a drink")
+      == (told.option.deed == "planted the apricot stones" and spent == 0)
+  }
+}
+
 test "no entry changes once it's written" (seed: u32, picks: [u8; 28]) {
   log = wander(seed, picks)
   ended = log.replay()
