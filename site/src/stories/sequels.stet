@@ -109,6 +109,10 @@ const seep = Scene {
       label: "Plant them",
       deed: "planted the apricot stones",
       story: "Planted five apricot stones, and gave them a drink that I could have used.",
+      retelling: Retelling {
+        when: :water_below(1),
+        words: "Planted five apricot stones without a drink, having none for them or for me.",
+      },
       legacy: "There are apricots under a leaning rock now, and nobody knows why.",
       temper: :kind,
       effects: [:lose(:stones), :water(-1), :strength(2)],

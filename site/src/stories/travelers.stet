@@ -1,5 +1,5 @@
 // People who are stranded along the fence, or say that they are.
-import ../rules/scene { Option, Scene }
+import ../rules/scene { Option, Retelling, Scene }
 
 pub const scenes: List<Scene> = [postman, widow, motorist, aeronaut, inspector, peddler, telephone]
 
@@ -195,6 +195,10 @@ const peddler = Scene {
       label: "Cut cards with him: water against the fiddle",
       deed: "cut cards with the peddler",
       story: "Cut cards for a fiddle and lost twice before I won. It has three strings, which is two more than I can use.",
+      retelling: Retelling {
+        when: :water_below(2),
+        words: "Cut cards for a fiddle on a bluff, staking more water than I had, and won before he found out. It has three strings, which is two more than I can use.",
+      },
       temper: :bold,
       effects: [:water(-2), :gain(:fiddle)],
     },
