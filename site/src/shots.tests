@@ -73,3 +73,30 @@ test "the visitor is drawn with their own companions" {
   wait(200ms)
   expect (color(tab, 252.0, 283.0).2 > 170) == has_mule
 }
+
+// These are the trunk of the dead tree, the crow on its branch, and a crow that flies with you.
+fn crow_scene(tab: BrowserTab) -> (Bool, Bool, Bool) {
+  (
+    is_dark(tab, 129.0, 340.0),
+    is_dark(tab, 85.0, 242.0),
+    [234.0, 236.0, 238.0, 240.0, 242.0].any(y => is_dark(tab, -104.0, y)),
+  )
+}
+
+test "a crow that joins you is with you at once, and its tree stands empty" {
+  tab = resume([], seed: 2)
+  wait(200ms)
+  expect crow_scene(tab) == (true, true, false)
+  tab.click("Answer to Walter")
+  for _ in 0..5 {
+    wait(300ms)
+    expect crow_scene(tab) == (true, false, true)
+  }
+}
+
+test "a crow that doesn't join you stays in its tree" {
+  tab = resume([], seed: 2)
+  tab.click("Listen to what else it knows")
+  wait(2s)
+  expect crow_scene(tab) == (true, true, false)
+}
