@@ -2,6 +2,7 @@
 import test_tabs { BrowserTab, css, wait }
 
 import ./helpers { plod, resume }
+import ./rules/kit { Companion }
 
 with test_tabs
 
@@ -99,4 +100,27 @@ test "a crow that doesn't join you stays in its tree" {
   tab.click("Listen to what else it knows")
   wait(2s)
   expect crow_scene(tab) == (true, true, false)
+}
+
+// A week that opens with each animal, and a point on it. The goat is out of sight down her well.
+table found_at(friend: Companion) -> (u32, F64, F64)? {
+  :dog  => (11, 110.0, 346.0)
+  :mule => (1, 110.0, 326.0)
+  :crow => (2, 85.0, 242.0)
+  :goat => none
+}
+
+test "no animal that has joined you is still drawn where you found it" {
+  for friend in Companion.all {
+    (seed, x, y) = found_at(friend) else continue
+    tab = resume([], seed: seed)
+    wait(200ms)
+    expect (friend, is_dark(tab, x, y)) == (friend, true)
+
+    tab.press("1")
+    wait(2s)
+    expect tab.texts(css(".companions li")) == ["{friend.label}"]
+    expect (friend, is_dark(tab, x, y)) == (friend, false)
+    tab.close()
+  }
 }
