@@ -4,6 +4,7 @@ import ./picture/stage { Actor, Shot }
 import ./rules/calendar
 import ./rules/rider { Rider, outset }
 import ./rules/scene { Sight }
+import ./rules/trail { option_of }
 import ./stories/book
 
 const title_shot = Shot {
@@ -22,12 +23,16 @@ live cast = List.filled_by(game.ride.lives.size, who => Actor {
   apart: game.ride.apart(who),
 })
 
-// An animal is gone from the trail once it's been dealt with, and anything else stays.
+// An animal is gone from the trail once it's been dealt with, the crow leaves its tree if it joins
+// you, and anything else stays.
 live sight: Sight? = if game.event is none {
   game.ride.scene().map(scene => book.scenes[scene].sight)
 } else if game.event is some(:chose(choice)) {
-  answered = book.scenes[choice.scene].sight
-  if answered is :calf | :dog | :mule | :ewes | :colt { none } else { answered }
+  match book.scenes[choice.scene].sight {
+    :calf | :dog | :mule | :ewes | :colt => none
+    :crow if option_of(choice).effects.has(:join(:crow)) => some(:dead_tree)
+    answered => some(answered)
+  }
 } else {
   none
 }

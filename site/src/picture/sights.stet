@@ -21,6 +21,7 @@ pub fn draw(pen: Pen, camera: Camera, sight: Sight) {
     :mule => facing_you(pen, beasts.mule, 0.85)
     :goat => well(pen)
     :crow => crow_tree(pen)
+    :dead_tree => dead_tree(pen)
     :ewes => flock(pen, seconds)
     :colt => colt_and_snake(pen, seconds)
     :walker => person(pen, 0.0, 0.85)
@@ -58,11 +59,15 @@ fn well(pen: Pen) {
   lines(pen, "M0 -54 V-40 m-5 0 h10 l-1 9 h-8Z", 1.5)
 }
 
-fn crow_tree(pen: Pen) {
+fn dead_tree(pen: Pen) {
   shape(pen, "M8 0 Q16 -30 12 -72 L20 -76 Q26 -30 30 0Z")
   lines(pen, "M16 -70 L0 -104 L-34 -116 M17 -72 L36 -112 L34 -150 M20 -48 L54 -74", 5.0)
   lines(pen, "M0 -104 L4 -138 L-8 -154 M36 -112 L62 -130 M54 -74 L76 -78 M54 -74 L58 -96", 2.2)
   oval(pen, 38.0, -118.0, 12.0, 6.0)
+}
+
+fn crow_tree(pen: Pen) {
+  dead_tree(pen)
   placed(pen, -24.0, -116.0, 1.2, () => mirrored(pen, 0.0, 1.0, () => beasts.perched_crow(pen)))
 }
 

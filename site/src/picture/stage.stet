@@ -114,16 +114,17 @@ pub fn Stage.advance(edit self, shot: Shot, reach: F64, elapsed: F64) {
   }
 }
 
-// The last sight fades away before the next one fades in.
+// The last sight fades away before the next one fades in. One that changes where it stands, as the
+// tree does when the crow leaves it, changes at once.
 fn Stage.change_prop(edit self, shot: Shot, elapsed: F64) {
   prop = @prop else {
     @prop = shot.sight.map(sight => Prop { sight, at: @goal, opacity: 0.0 })
     return
   }
 
-  is_wanted = prop.sight == shot.sight and prop.at == @goal
-  opacity = min(prop.opacity + elapsed * if is_wanted { 2.0 } else { -2.0 }, 1.0)
-  @prop = if opacity < 0.0 { none } else { Prop { ..prop, opacity } }
+  wanted = if prop.at == @goal { shot.sight } else { none }
+  opacity = min(prop.opacity + elapsed * if wanted is none { -2.0 } else { 2.0 }, 1.0)
+  @prop = if opacity < 0.0 { none } else { Prop { ..prop, sight: wanted else prop.sight, opacity } }
 }
 
 fn Stage.move_riders(edit self, shot: Shot, reach: F64, elapsed: F64) {

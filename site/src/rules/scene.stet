@@ -11,6 +11,7 @@ pub type Sight =
   | mule
   | goat
   | crow
+  | dead_tree
   | ewes
   | colt
   | walker
