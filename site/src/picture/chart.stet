@@ -58,6 +58,32 @@ pub fn Chart.y(self, distance: Int?) -> F64 {
   mix(@fence() - 8.0, top_margin, F64(apart) / F64(max(@farthest, 1)))
 }
 
+// A day's stretch of the map, and the words at its head.
+pub data Column { left: F64, right: F64, heading: Text }
+
+pub fn Column.middle(self) -> F64 { (@left + @right) / 2.0 }
+
+pub fn Chart.columns(self, ride: Ride) -> List<Column> {
+  claim result.size == 7
+  claim every day, column in result {
+    column.heading
+      == if column.right - column.left < 125.0 {
+        "Day {day + 1}"
+      } else {
+        "Day {day + 1} · {ride.week[day].label}"
+      }
+  }
+
+  var columns = List<Column>()
+  for day, weather in ride.week {
+    (left, right) = (@x(day * calendar.beats_a_day), @x((day + 1) * calendar.beats_a_day))
+    heading = if right - left < 125.0 { "Day {day + 1}" } else { "Day {day + 1} · {weather.label}" }
+    columns.push(Column { left, right, heading })
+  }
+
+  columns
+}
+
 // Where you parted from another rider, and what each of you did there.
 pub data Signpost { beat: Int, spot: Spot, yours: Text, theirs: Text }
 

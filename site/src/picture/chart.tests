@@ -23,6 +23,15 @@ test "each night's visitor is the farthest out on the map" (seed: u32, picks: [u
   expect chart.trails.count(trail => trail.points[28].y > chart.fence()) == 1
 }
 
+test "each day's column runs from its own morning to the next" {
+  ride = Ride(30)
+  columns = Chart(ride, 1200.0, 400.0).columns(ride)
+  expect columns.map(column => column.left.round())
+    == [40.0, 200.0, 360.0, 520.0, 680.0, 840.0, 1000.0]
+  expect columns.map(column => column.middle().round())
+    == [120.0, 280.0, 440.0, 600.0, 760.0, 920.0, 1080.0]
+}
+
 test "the signpost stands at the parting, and gives each side its own choice" {
   ride = wander(30, [0; 28]).replay()
   expect Chart(ride, 1200.0, 400.0).signpost(ride, 8) == Signpost {

@@ -42,15 +42,18 @@ pub fn draw(pen: Pen, chart: Chart, ride: Ride, other: Int, hovered: Int?) {
 }
 
 fn days(pen: Pen, chart: Chart, ride: Ride) {
+  // No test can read a canvas's words, so this says what's written, and where.
+  claim caption.calls.size == 7
+  claim every column in chart.columns(ride) {
+    caption(text: column.heading, x: column.middle()) called
+  }
+
   pen.text_align = :center
   pen.font = "13px {typeface}"
-  for day, weather in ride.week {
-    (left, right) = (chart.x(day * calendar.beats_a_day), chart.x((day + 1) * calendar.beats_a_day))
+  for day, column in chart.columns(ride) {
     use_color(pen, ink, if day % 2 == 0 { 0.05 } else { 0.0 })
-    pen.fill_rect(left, 0, right - left, chart.height)
-    use_color(pen, ink, 0.75)
-    label = if right - left < 125.0 { "Day {day + 1}" } else { "Day {day + 1} · {weather.label}" }
-    pen.fill_text(label, (left + right) / 2.0, 22)
+    pen.fill_rect(column.left, 0, column.right - column.left, chart.height)
+    caption(pen, column.heading, column.middle(), 22.0, ink, 0.75)
   }
 }
 
@@ -120,7 +123,7 @@ fn signpost(pen: Pen, chart: Chart, post: Signpost) {
   caption(pen, post.theirs, x, chart.height - 11.0, their_ink)
 }
 
-fn caption(pen: Pen, text: Str, x: F64, y: F64, color: Color) {
-  use_color(pen, color)
+fn caption(pen: Pen, text: Str, x: F64, y: F64, color: Color, opacity: F64 = 1.0) {
+  use_color(pen, color, opacity)
   pen.fill_text(text, x, y)
 }

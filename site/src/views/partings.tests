@@ -41,6 +41,33 @@ test "after a swap on the last night, your trail comes in through the gate and t
   expect tab.texts(css(".fate.far-side h3")) == ["the one who took the postman's letter"]
 }
 
+test "each day is headed with its number, and with its weather where there's room" {
+  (width, headings): (Int, List<Text>) = each(
+    (
+      1280,
+      [
+        "Day 1 · Clear", "Day 2 · Rain", "Day 3 · Frost", "Day 4 · White heat", "Day 5 · Dust",
+        "Day 6 · Thunderstorm", "Day 7 · Hard wind",
+      ],
+    ),
+    (390, ["Day 1", "Day 2", "Day 3", "Day 4", "Day 5", "Day 6", "Day 7"]),
+  )
+  tab = resume(plod(28))
+  tab.resize(width, 800)
+  wait(500ms)
+  (box, ride) = (tab.bounding_box(css("#map")), Logbook { seed: week, moves: plod(28) }.replay())
+  columns = Chart(ride, box.width, box.height).columns(ride)
+  expect columns.map(column => column.heading) == headings
+
+  // A claim in map.stet says that those are the words. This sees that they leave a mark.
+  for column in columns {
+    start = column.middle() - 15.0
+    expect List
+      .filled_by(30, step => start + F64(step))
+      .any(x => tab.color_at(css("#map"), x, 19.0).g < 180)
+  }
+}
+
 test "there's a fire below the road on each night" {
   tab = resume(plod(28))
   wait(500ms)
