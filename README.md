@@ -2,7 +2,7 @@
 
 Ride seven days beside an endless fence, meeting storms, strays and stranded travelers. Each option that you decline goes on without you, as another rider on the far side of the wire. Every night the one least like you comes to your fire. You compare belongings, scars and news, and may trade one thing or, at a gate, swap places. You finish with two journals and a map of where you parted, on which any rider's trail can be picked. Where trails run together, click again for the next.
 
-Click an option, or press its number. At camp, pick one thing from each pack to trade. A week takes about ten minutes, and your place is kept in the browser.
+Click an option, or press its number. At camp, pick one thing from each pack to trade. Point at a thing, a piece of news or a day of the forecast, or tap it, to read about it. A week takes about ten minutes, and your place is kept in the browser.
 
     stet run --watch    # serves it at http://127.0.0.1:8080
     stet test           # runs the tests, most of the page's in Chromium
@@ -27,15 +27,19 @@ The rules in this table are **proved**, for every week and every sequence of mov
 | **What can be done at the wire.** Each night you make one deal. You can always talk, or trade any thing of yours for a different one of theirs. You can swap only on nights 2, 5 and 7. Both histories record the deal, and only a swap changes which life is yours. | The journals' words for each deal. |
 | **A trade copies nothing.** What your pack gains the visitor's loses, and the other way round. No other pack changes, and scars, company, water and strength stay where they are. No option or weather puts a second of the same thing in a pack. | |
 | **News crosses both ways.** At a talk, a trade or a swap, each of the two learns one piece that only the other knew, if there is one. Nobody forgets anything that night, and nobody else learns anything. | That it's the latest such piece, and the camp's line about who has news. |
-| **The parting is told as it happened.** A rider is named for what they chose, and "You were one person until…" has what you chose, with its day and hour. The map's signpost says which choice was yours and which was theirs. A row of the final table has its rider's choice, day of parting and difference. | That the table lists everyone, each under a name of their own, and its "Nights at the wire". |
+| **The parting is told as it happened.** A rider's name begins with what they chose at the parting, and adds the day and the choice that made them if that came later. "You were one person until…" has what you chose, with its day and hour. The map's signpost says which choice was yours and which was theirs. A row of the final table has that same name, and its rider's day of parting and difference. | Finding the choice that made a rider, and that no two riders have the same name from any one rider's side. That the table lists everyone, and its "Nights at the wire". |
+| **The map's days are headed truly.** Each of the seven is headed with its own number, and with its own weather where there's room. | Where each day's column lies, and that the words leave a mark there. |
+| **No week is erased without a yes.** The page saves in just one place. Unless the reader has just said yes to a question, what it saves keeps the week that the tab shows, and all its moves. | The question's words, that it's dropped when another tab moves, and that a tab saves nothing over a ride that it hasn't seen. |
 
-The claims are in site/src/rules, and the last rule's are also in stories/journal.stet, stories/roll.stet and picture/chart.stet.
+The claims are in site/src/rules. The parting's are also in stories/journal.stet, stories/roll.stet and picture/chart.stet, the map's are in picture/chart.stet and picture/map.stet, and those on erasing are in app.stet.
 
 These are **only tested** too:
 
 - That nobody's life has a scene twice.
+- That a story fits what its rider had, and that an entry never changes.
 - The rest of the journals, the epilogues, and who visited on past nights.
-- Saving, and sharing a ride between tabs.
+- Saving, that a saved week plays back as it did, and sharing a ride between tabs.
+- What a tap shows, and that long names fit a phone.
 - The map's trails, and which one a click picks.
 
 The page's tests read back its figures and lists, before a swap and after one, the downloaded journals, and some pixels of both canvases. They can't read words on a canvas, so they tell the signpost's two lines apart by length and color. Most of the artwork has only been looked at.
@@ -47,13 +51,19 @@ The page's tests read back its figures and lists, before a swap and after one, t
 - **What a rider has changes what they meet.** A letter leads to its addressee, and an opal to a robber, so a trade can change the days ahead.
 - **A trade is one thing for one different thing.** It's the only way to have two of something. News isn't an object: whatever else they do, the two at the wire each pass on one piece, if they have one that the other hasn't heard, and keep it too.
 - **A swap moves you, and leaves both lives whole.** You take the other's pack, company, scars and journal. There are gates on nights 2, 5 and 7, and a swap takes the place of that night's trade.
-- **Riders who share a parting,** as they can after a swap, are told apart in the table by the choice that made each of them, and its day.
-- **Nights at the wire,** in that table, count either side of it. So a life that you left keeps the nights on which it was yours.
+- **A rider has one name, everywhere.** Those who share a parting, as they can after a swap, are told apart by the choice that made each of them, and its day: "the one who cut the wire for the calf, and on day 1 asked the postman the way". A journal names others by that rule from its own writer's side. The map's signpost has just the two choices at the parting.
+- **Nights at the wire,** in the table of riders, count either side of it. So a life that you left keeps the nights on which it was yours.
 - **Nobody dies.** A day whose weather takes more water than a rider has leaves a scar, and low strength closes some options.
-- **Only the seed and your moves are saved.** Changing the stories changes how a saved ride plays back.
+- **A story goes by what its rider had just before the choice,** so an entry never changes, and reads the same on the screen, in any journal and in the file. Only the words differ, and not the outcome or the choice's name.
+  - To a rider who has the animal that a scene is about, the scene and each of its entries speak of a second one, which doesn't stay. The flood, the dust, the lightning and the robber bring an animal in just one entry, so only that one does.
+  - If an option gives things that the rider already holds, the entry ends by naming each.
+  - With less than 2 water, cutting cards with the peddler is a bluff. With none, the apricot stones are planted without a drink.
+- **An animal that has joined you** is no longer drawn where you found it.
+- **A tap shows the words that a mouse would find,** including a trail's name on the map, and still picks a thing or presses a button. They stay on the screen until the next tap or key, or until what they're about has gone.
+- **"Start over", "Ride another week" and "Ride this week again" ask first,** and say what will be lost. Declining, or Escape, changes nothing.
+- **Only the seed and your moves are saved.** Changing what the stories do changes how a saved ride plays back.
+- **A reload goes on to what's next,** and the journal has the last move's words. After an afternoon's choice, what's next is to make camp, so those words are still on the screen.
 - **All tabs share one ride.** When one moves, the others show that, and drop any open question, journal or pick. A tab that has missed a move catches up at its next one, and saves nothing over it.
-
-REVIEWS.md has some questions for the owner.
 
 ## The code
 
@@ -65,4 +75,4 @@ REVIEWS.md has some questions for the owner.
 | game.stet, shots.stet | The page's state, and what the panorama shows for it |
 | views/ | The screens |
 
-The page uses Stet's look, icons, dialog, tabs, tooltips, shortcuts and data table. It leaves extra/zoomable, since the map is redrawn to fit its width and the table of riders reaches any trail that's hard to tap. It leaves toasts, since what a move did stays on the screen until you ride on. The riders at camp are two cards and not a data table, since there's nothing to sort or filter and their things are buttons.
+The page uses Stet's look, icons, dialog, tabs, tooltips, shortcuts and data table. The tooltips don't answer to a finger, so views/taps.stet shows the same words in Stet's floating panel. It leaves extra/zoomable, since the map is redrawn to fit its width and the table of riders reaches any trail that's hard to tap. It leaves toasts, since what a move did stays on the screen until you ride on. The riders at camp are two cards and not a data table, since there's nothing to sort or filter and their things are buttons.

@@ -17,11 +17,3 @@ All seven have since been fixed.
 5. **The camp promises news that doesn't cross.** Plod week 30 to the first camp, where you have no news. It said "you each pass on one piece of news", and you passed on none. That line was false on 5,102 of 7,000 nights.
 6. **The forecast can't be read from the keyboard.** A mouse finds "Day 5: Dust, and a gate" on the banner's fifth icon. Tab never reached any of the seven.
 7. **Picking the second of a pair lights up the first.** Plod week 30, but trade the watch for a rope on night 1. On night 3, click the second rope, which is the one that's marked as yours alone. It should show as picked, and the other one did. A click on that other one then dropped the pick.
-
-### For the owner to decide
-
-- **Should "Ride another week" and "Ride this week again" ask first?** Each erases both journals and the map at one click, and sits beside "Keep both journals". "Start over" does ask.
-- **Should riders have their long names outside the table?** After a swap, all who came from your old life share one name everywhere else. In week 30 with a swap on night 7, that's 20 of the 23 trails on the map. In 321 of 1,000 weeks, your journal met two different riders under one name.
-- **Should a tap show a tooltip?** It doesn't, so a phone can't show the forecast's words, what a piece of news says, or the points behind "13 apart".
-- **Should a reload keep what came of the last move on the screen?** Except in the afternoon, it goes on to what's next. The move is kept, and the journal has its words.
-- **Should a story notice what a rider has?** An option can charge you for a thing that you already hold, and then gives no second. With an empty canteen, staking water against the fiddle costs nothing. You can meet the yellow dog with the yellow dog at your heel, and a crow that joins you is still drawn in its tree.

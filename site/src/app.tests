@@ -56,6 +56,16 @@ test "a reload keeps your place" {
   expect tab.is_visible("A postman on foot") and tab.texts(css(".things li")).has("Brass key")
 }
 
+test "a reload goes on to what's next, and the journal has the last move's words" {
+  tab = resume([])
+  tab.click("Wrestle it free")
+  words = tab.texts(css(".entry"))
+  tab.reload()
+  expect tab.is_visible("A postman on foot") and tab.count(css(".entry")) == 0
+  tab.click("Journal")
+  expect words.size == 1 and tab.texts(css(".journal p")) == words
+}
+
 test "two tabs ride the same ride" {
   first = resume([])
   second = open_tab("/")
