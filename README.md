@@ -47,7 +47,7 @@ The page's tests read back its figures and lists, before a swap and after one, t
 ## What the brief left open
 
 - **Difference** is 4 points for each companion that only one of two riders has, 3 for a scar, 2 for a thing, 1 for a piece of news, and 1 for each measure of water or strength between them.
-- **Other riders choose for themselves** after they part from you, leaning toward the temper of their last choice. Only your choices make new riders, and an option that's closed to you makes none.
+- **Other riders choose for themselves** after they part from you, unless they're repeating you (below), leaning toward the temper of their last choice. Only your choices make new riders, and an option that's closed to you makes none.
 - **What a rider has changes what they meet.** A letter leads to its addressee, and an opal to a robber, so a trade can change the days ahead.
 - **A trade is one thing for one different thing.** It's the only way to have two of something. News isn't an object: whatever else they do, the two at the wire each pass on one piece, if they have one that the other hasn't heard, and keep it too.
 - **A swap moves you, and leaves both lives whole.** You take the other's pack, company, scars and journal. There are gates on nights 2, 5 and 7, and a swap takes the place of that night's trade.
@@ -61,9 +61,21 @@ The page's tests read back its figures and lists, before a swap and after one, t
 - **An animal that has joined you** is no longer drawn where you found it.
 - **A tap shows the words that a mouse would find,** including a trail's name on the map, and still picks a thing or presses a button. They stay on the screen until the next tap or key, or until what they're about has gone.
 - **"Start over", "Ride another week" and "Ride this week again" ask first,** and say what will be lost. Declining, or Escape, changes nothing.
-- **Only the seed and your moves are saved.** Changing what the stories do changes how a saved ride plays back.
+- **Only the seed and your moves are saved,** for each ride, with which ride is open. Going back is a move, which holds the choices of the ride that it came from. A ride that was saved before there was any going back is ride 1. Changing what the stories do changes how a saved ride plays back.
 - **A reload goes on to what's next,** and the journal has the last move's words. After an afternoon's choice, what's next is to make camp, so those words are still on the screen.
-- **All tabs share one ride.** When one moves, the others show that, and drop any open question, journal or pick. A tab that has missed a move catches up at its next one, and saves nothing over it.
+- **All tabs share the rides, and which is open.** When one moves or opens a ride, the others show that, and drop any open question, journal or pick. A tab that has missed a move catches up at its next one, and saves nothing over it.
+
+## Going back to a turning
+
+- **"Your turnings"** at the ending lists your fourteen choices as you rode them, whichever life was yours then, with your trades and swaps between. Each open option that you declined is a button. "Ride their way", under the picked rider, takes the option that made them, so the rider who set out first has none.
+- **Going back** starts a new ride of the same week, and asks nothing. All that came before that scene is as it was, and the option is taken at once.
+- **The one you were** is the rider made by the option that you took before. When they meet the scene that you met at that day and hour, and your option is open to them, they take it. Otherwise they choose for themselves, that once. They don't repeat your trades or swaps, and visit only if they're the most different. Those made before a turning go on repeating their own rides. One made at that very turning, or after it, isn't carried over.
+- **They're marked** "as you rode in ride 1" at camp, in the table, and over their fate and their journal, in the file too. They're rose in the picture, and red on the map.
+- **After each later choice,** a line says what the newest of them did, and whether you did that at that hour in the ride you came from. The ending opens with that rider picked.
+- **While such a life is yours,** you choose for it, and it's neither marked nor colored. If it's the newest, there's no line, and the ending opens beside the last visitor, as in ride 1.
+- **The option that you took before is marked** when you meet the same scene at the same day and hour as in the ride you came from, even if it's closed now, and whichever life is yours.
+- **Every finished ride is kept,** numbered from 1. With two or more, the ending lists them, and any can be opened. A later ride's place in the list, and the head of its file, say which ride and turning it came from. Ride 1's file has no such line.
+- **"Start over" in a later ride** drops only that ride, and returns to the ending that it came from. That holds until its own ending shows, so also between the last night's deal and "Ride in". At an ending, all three buttons erase all the week's rides, and with two or more their questions say how many.
 
 ## The code
 
