@@ -2,9 +2,10 @@
 import json
 import test_tabs { BrowserTab, open_blank_tab }
 
+import ./rules/hindsight
 import ./rules/life { Deal }
 import ./rules/logbook { Logbook, Move, play }
-import ./rules/ride { Ride }
+import ./stories/book
 
 // Week 30 is clear, rain, frost, heat, dust, storm and wind. It opens with the calf and the
 // postman.
@@ -44,7 +45,12 @@ pub fn buttons(tab: BrowserTab) -> List<Text> {
 // The moves up to a beat, by the first open option each time. You just talk at camp, but for the
 // nights in `swaps`, which count from 1.
 pub fn plod(beat: Int, seed: u32 = week, swaps: [Int] = []) -> List<Move> {
-  var ride = Ride(seed), moves = List<Move>()
+  plod_on(Logbook { seed }, beat, swaps: swaps).moves
+}
+
+// The same, from wherever a ride has got to.
+pub fn plod_on(log: Logbook, beat: Int = 28, swaps: [Int] = []) -> Logbook {
+  var ride = log.replay(), moves = log.moves
   while ride.beat < beat {
     deal: Deal = if swaps.has(ride.beat / 4 + 1) { :swap } else { :talk }
     for move in [Move.choose(0), :choose(1), :choose(2), :make_camp, :meet(deal)] {
@@ -54,5 +60,13 @@ pub fn plod(beat: Int, seed: u32 = week, swaps: [Int] = []) -> List<Move> {
     }
   }
 
-  moves
+  Logbook { ..log, moves }
+}
+
+// Goes back to a beat of ride number `from`, and takes the option that has this label.
+pub fn turned(log: Logbook, beat: Int, label: Str, from: Int = 1) -> Logbook {
+  choice = hindsight.choices(log.replay())[beat] else panic("there's no scene at that beat")
+  option = book.scenes[choice.scene].options.find_where(it => it.label == label)
+    else panic("the scene has no such option")
+  log.gone_back(from, beat, option) else panic("that option wasn't declined")
 }

@@ -76,6 +76,14 @@ pub fn held_at(ride: Ride, beat: Int) -> Int {
   who
 }
 
+// What the reader chose at each beat, in whichever life was theirs then.
+pub fn choices(ride: Ride) -> List<Choice?> {
+  List.filled_by(ride.beat, beat => {
+    event = ride.lives[held_at(ride, beat)].history[beat].event
+    if event is :chose(choice) { some(choice) } else { none }
+  })
+}
+
 // How far a life was from the reader's when `beat` began.
 pub fn apart_at(ride: Ride, who: Int, beat: Int) -> Int {
   difference(ride.lives[held_at(ride, beat)].before(beat), ride.lives[who].before(beat))

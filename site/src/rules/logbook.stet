@@ -2,10 +2,12 @@
 // again.
 import json { Json }
 
+import ./hindsight
 import ./life { Deal }
 import ./ride { Ride }
+import ./turning { Turning }
 
-pub type Move = choose(Int) | make_camp | meet(Deal)
+pub type Move = choose(Int) | make_camp | meet(Deal) | turn(Turning)
 
 pub data Logbook { seed: u32, moves: List<Move> = [] }
 
@@ -23,6 +25,7 @@ pub fn play(edit ride: Ride, move: Move) -> Bool {
     :choose(option) => ride.choose(option)
     :make_camp => ride.make_camp()
     :meet(deal) => ride.meet(deal)
+    :turn(turning) => ride.turn(turning)
   }
 }
 
@@ -32,4 +35,17 @@ pub fn Logbook.replay(self) -> Ride {
   for move in @moves { _ = play(edit ride, move) }
 
   ride
+}
+
+// A new ride that has this one's moves up to `beat`, and takes `option` there instead. This one is
+// ride number `from`. There's none unless the reader declined that option there, and it was open.
+pub fn Logbook.gone_back(self, from: Int, beat: Int, option: Int) -> Logbook? {
+  turn = Move.turn(Turning { from, beat, option, choices: hindsight.choices(@replay()) })
+  var ride = Ride(@seed), kept = 0
+  while ride.beat < beat and kept < @moves.size {
+    _ = play(edit ride, @moves[kept])
+    kept += 1
+  }
+
+  if play(edit ride, turn) { Logbook { seed: @seed, moves: @moves[..kept] + [turn] } } else { none }
 }

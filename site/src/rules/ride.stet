@@ -7,9 +7,11 @@ import ./life {
   Choice, Entry, Event, Life, Step, grown, have_all_parted, is_fork, only_choices_branch,
 }
 import ./trail
+import ./turning { Turning }
 import ./weather { Weather, forecast }
 
 part camp
+part echo
 
 pub type Ride {
   pub readonly seed: u32,
@@ -17,6 +19,9 @@ pub type Ride {
   pub readonly lives: List<Life>,
   pub readonly you: Int,
   pub readonly beat: Int,
+
+  // The riders who repeat an earlier ride, each with the turning that made them.
+  pub readonly echoes: Map<Int, Turning> = Map(),
 }
   claim 0 <= @you < @lives.size and 0 <= @beat <= calendar.beats and @week.size == calendar.days
 
@@ -117,14 +122,27 @@ pub fn Ride.choose(edit self, option: Int) -> Bool {
     }
   }
 
-  // Every rider meets a scene of their own, and those beyond the wire choose for themselves.
+  // Every rider meets a scene of their own.
   claim if result {
     every who, life in old @lives { answers(@lives[who].history[old @beat], life, @seed) }
   }
 
+  // An echo beyond the wire takes your earlier option whenever they can.
+  claim if result {
+    every who in 0..old @lives.size {
+      every choice: Choice {
+        if who != @you and can_repeat(old self, who, choice) {
+          @lives[who].history[old @beat].event == :chose(choice)
+        }
+      }
+    }
+  }
+
+  // Otherwise, those beyond the wire choose for themselves.
   claim if result {
     every who, life in old @lives {
       who == @you
+        or (any choice: Choice { can_repeat(old self, who, choice) })
         or @lives[who].history[old @beat].event == :chose(trail.own_choice(@seed, who, life))
     }
   }
@@ -141,7 +159,12 @@ pub fn Ride.choose(edit self, option: Int) -> Bool {
   scene = @scene() else panic("an option is offered only in a scene")
   taken = Choice { scene, option }
   carried_on = List.filled_by(@lives.size, who => {
-    choice = if who == @you { taken } else { trail.own_choice(@seed, who, @lives[who]) }
+    choice = if who == @you {
+      taken
+    } else {
+      @repeated(who) else trail.own_choice(@seed, who, @lives[who])
+    }
+
     Step { from: who, entry: lived(@lives[who], choice, @today()) }
   })
 

@@ -20,9 +20,12 @@ pub fn open_moves(ride: Ride) -> List<Move> {
 }
 
 // A whole week, in which each number picks one of the open moves.
-pub fn wander(seed: u32, picks: [u8; 28]) -> Logbook {
-  var ride = Ride(seed), log = Logbook { seed }
-  for pick in picks {
+pub fn wander(seed: u32, picks: [u8; 28]) -> Logbook { wander_on(Logbook { seed }, picks) }
+
+// The same, from wherever a ride has got to.
+pub fn wander_on(take log: Logbook, picks: [u8; 28]) -> Logbook {
+  var ride = log.replay()
+  for pick in picks[copy ride.beat..] {
     moves = open_moves(ride)
     log.moves.push(moves[pick % moves.size])
     expect play(edit ride, moves[pick % moves.size])

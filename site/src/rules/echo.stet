@@ -1,0 +1,49 @@
+// An echo is the one that the reader was: a rider who repeats the choices of an earlier ride.
+part of ride
+
+// The reader's earlier choice, if this rider is an echo who now meets its scene and can take it.
+fn Ride.repeated(self, who: Int) -> Choice? {
+  claim if result is some(choice) { can_repeat(self, who, choice) }
+  claim if @echoes.get(who)?.chosen_at(@beat) is some(choice) and can_repeat(self, who, choice) {
+    result == choice
+  }
+
+  choice = try (try @echoes.get(who)).chosen_at(@beat)
+  scene = trail.next_scene(@seed, @lives[who])
+  if choice.scene != scene { return none }
+  if book.scenes[scene].allows(choice.option, @lives[who].now()) { choice } else { none }
+}
+
+// Whether a rider now meets the scene at which the reader made this choice, at the same day and
+// hour of the ride that they repeat, and the option is open to them.
+spec fn can_repeat(ride: Ride, who: Int, choice: Choice) -> Bool {
+  ride.echoes.get(who) is some(turning)
+    and turning.chosen_at(ride.beat) == choice
+    and choice.scene == trail.next_scene(ride.seed, ride.lives[who])
+    and book.scenes[choice.scene].allows(choice.option, ride.lives[who].now())
+}
+
+// Takes another option at a turning. The rider made by the one that was taken before is an echo.
+pub fn Ride.turn(edit self, turning: Turning) -> Bool {
+  before = turning.chosen_at(@beat) else return false
+  if turning.beat != @beat or @scene() != before.scene { return false }
+  if before.option == turning.option or not @offers(before.option) { return false }
+
+  elders = @lives.size
+  if not @choose(turning.option) { return false }
+  place = @lives[elders..].find_where(life => life.history[turning.beat].event == :chose(before))
+    else panic("each open option that's declined makes a rider")
+  @echoes[elders + place] = turning
+  true
+}
+
+// The echo that this ride's own turning made, who is the newest of them. Ride 1 has none.
+pub fn Ride.newest_echo(self) -> Int? { @echoes.keys().max() }
+
+// Where this ride left the one that it came from.
+pub fn Ride.origin(self) -> Turning? { @echoes.get(try @newest_echo()) }
+
+// The number of the ride that a rider repeats. Nobody repeats one while their life is the reader's.
+pub fn Ride.repeats(self, who: Int) -> Int? {
+  if who == @you { none } else { @echoes.get(who)?.from }
+}
