@@ -4,7 +4,7 @@ import widgets/tooltips
 
 import ./game
 import ./picture/panorama { Panorama }
-import ./rules/logbook { loses_nothing }
+import ./rules/shelf { loses_nothing }
 import ./shots
 import ./views/banner { Banner }
 import ./views/camp { Camp }
@@ -13,12 +13,12 @@ import ./views/taps { TappedWords }
 import ./views/title { Title }
 import ./views/trail { Trail }
 
-// No week, finished or not, is erased unless the reader has just said yes.
-claim before game.replace_ride(shown, next) {
+// No ride, finished or not, is erased unless the reader has just said yes.
+claim before game.replace_rides(shown, next) {
   loses_nothing(shown, next) or dialog.confirm returned true
 }
 
-claim never uses Storage.set except [game.replace_ride]
+claim never uses Storage.set except [game.replace_rides]
 
 // In a scene, the number keys take its options.
 live commands: List<shortcuts.Command<Int>> = if game.screen == :scene {

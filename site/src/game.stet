@@ -1,20 +1,19 @@
-// The page's state. Only the logbook is kept, and the ride and the screen follow from it.
-import json { Json }
+// The page's state. Only the logbooks are kept, and the ride and the screen follow from them.
 import storage
 
 import ./picture/stage { leg_time }
 import ./rules/calendar
 import ./rules/logbook { Logbook, Move, play }
-
-data Saved { logbook: Logbook? = none }
-
-Saved is Json
+import ./rules/shelf { Shelf }
 
 // `aftermath` tells what came of the last move, and `traveling` is the ride to the next halt.
 pub type Screen = title | traveling | scene | aftermath | camp | ending
 
-live saved = storage.slot("ride", Saved {}, on.outside_change: catch_up())
-live logbook = @saved.value.logbook else Logbook { seed: 0 }
+live saved = storage.slot("ride", Shelf {}, on.outside_change: catch_up())
+
+pub live rides = @saved.value
+
+live logbook = @rides.ride(@rides.open) else Logbook { seed: 0 }
 
 pub live ride = @logbook.replay()
 
@@ -30,7 +29,7 @@ pub var is_reading = false
 // The screens have this as their key, so no question, pick or hover outlasts the ride it was about.
 pub var fresh_starts = 0
 
-pub live screen: Screen = if @saved.value.logbook is none {
+pub live screen: Screen = if @rides.count() == 0 {
   :title
 } else if travel.running {
   :traveling
@@ -77,13 +76,13 @@ fn catch_up() {
   travel.stop()
 }
 
-// Saves `next` in place of `shown`, the ride that this tab shows. If another tab has saved
+// Saves `next` in place of `shown`, the rides that this tab has. If another tab has saved
 // something that this one hasn't heard of, that stands, and this tab catches up with it and returns
 // false.
-fn replace_ride(shown: Logbook?, next: Logbook?) -> Bool {
+fn replace_rides(shown: Shelf, next: Shelf) -> Bool {
   is_replaced = @saved.change(newest => {
-    if newest.logbook != shown { return false }
-    newest.logbook = copy next
+    if newest != shown { return false }
+    newest = copy next
     true
   })
 
@@ -91,8 +90,8 @@ fn replace_ride(shown: Logbook?, next: Logbook?) -> Bool {
   is_replaced
 }
 
-fn begin(shown: Logbook?, seed: u32) {
-  if not replace_ride(shown, Logbook { seed }) { return }
+fn begin(shown: Shelf, seed: u32) {
+  if not replace_rides(shown, Shelf { first: Logbook { seed } }) { return }
   catch_up()
   travel()
 }
@@ -100,13 +99,13 @@ fn begin(shown: Logbook?, seed: u32) {
 pub fn new_seed() -> u32 { u32.wrap(Random.below(1_000_000)) }
 
 // This is for the title screen, and never takes the place of a ride.
-pub fn saddle_up() { begin(none, new_seed()) }
+pub fn saddle_up() { begin(Shelf {}, new_seed()) }
 
-// These two erase the ride, so the claim in app.stet has their callers ask first.
-pub fn begin_again(seed: u32) { begin(copy @saved.value.logbook, seed) }
+// These two erase every ride, so the claim in app.stet has their callers ask first.
+pub fn begin_again(seed: u32) { begin(copy @rides, seed) }
 
 pub fn abandon() {
-  if replace_ride(copy @saved.value.logbook, none) { catch_up() }
+  if replace_rides(copy @rides, Shelf {}) { catch_up() }
 }
 
 pub fn open_journal() { @is_reading = true }
@@ -117,10 +116,11 @@ pub fn pick(who: Int) { @picked = who }
 
 // Does nothing if the move can't be made now.
 pub fn make(move: Move) {
-  shown = copy @saved.value.logbook else return
-  var trial = copy @ride
-  if not play(edit trial, move) { return }
-  @is_lingering = replace_ride(shown, Logbook { ..shown, moves: shown.moves + [move] })
+  shown = copy @rides
+  var trial = copy @ride, next = copy shown
+  if shown.count() == 0 or not play(edit trial, move) { return }
+  next.record(move)
+  @is_lingering = replace_rides(shown, next)
 }
 
 // Leaves the aftermath of a move, for whatever comes next.

@@ -13,10 +13,9 @@ pub data Logbook { seed: u32, moves: List<Move> = [] }
 
 Logbook is Json
 
-// Whether saving `next` in place of `saved` keeps the week, and every move that was made in it.
-pub spec fn loses_nothing(saved: Logbook?, next: Logbook?) -> Bool {
-  earlier = saved else return true
-  next is some(later) and later.seed == earlier.seed and later.moves.starts_with(earlier.moves)
+// Whether `later` has the same week as `earlier`, and every move that was made in it.
+pub spec fn carries_on(earlier: Logbook, later: Logbook) -> Bool {
+  later.seed == earlier.seed and later.moves.starts_with(earlier.moves)
 }
 
 // Returns false, and changes nothing, if the move can't be made now.
@@ -35,6 +34,11 @@ pub fn Logbook.replay(self) -> Ride {
   for move in @moves { _ = play(edit ride, move) }
 
   ride
+}
+
+// Where this ride left the one that it came from. Any turnings before that were that ride's own.
+pub fn Logbook.turning(self) -> Turning? {
+  if @moves.last_where(move => move is :turn(_)) is some(:turn(turning)) { turning } else { none }
 }
 
 // A new ride that has this one's moves up to `beat`, and takes `option` there instead. This one is
