@@ -123,6 +123,16 @@ pub fn make(move: Move) {
   @is_lingering = replace_rides(shown, next)
 }
 
+// Begins a new ride at a turning of the open one, with what came of taking `option` there.
+pub fn go_back(beat: Int, option: Int) {
+  shown = copy @rides
+  var next = copy shown
+  if not next.go_back(beat, option) or not replace_rides(shown, next) { return }
+  catch_up()
+  @is_lingering = true
+  Window.scroll_to("top")
+}
+
 // Leaves the aftermath of a move, for whatever comes next.
 pub fn ride_on() {
   if @ride.hour() == :dusk { make(:make_camp) }

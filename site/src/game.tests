@@ -1,7 +1,8 @@
 // One ride, in several tabs.
+import json
 import test_tabs { BrowserTab, css, open_tab, role, wait }
 
-import ./helpers { buttons, plod, resume, save }
+import ./helpers { buttons, plod, resume, save, turned, week }
 
 with test_tabs
 
@@ -110,12 +111,17 @@ test "no button erases a finished week by itself, or when its question is declin
   tab = resume(plod(28))
   tab.set_frame_rate(1)
   finished = tab.stored(:local, "ride")
+
+  // The ending opens beside the one who walked, and their way is a second ride.
+  first = Logbook { seed: week, moves: plod(28) }
+  both = Shelf { first, later: [turned(first, 1, "Put him on your horse and walk")], open: 2 }
   for name in buttons(tab) {
     go_to(tab, 28)
     wait(1s)
     tab.click(name)
     tab.press("escape")
-    expect (name, tab.stored(:local, "ride")) == (name, finished)
+    expected = if name == "Ride their way" { some(json.encode(both)) } else { copy finished }
+    expect (name, tab.stored(:local, "ride")) == (name, expected)
   }
 }
 

@@ -1,6 +1,6 @@
 // Ways into the page, for its tests.
 import json
-import test_tabs { BrowserTab, open_blank_tab }
+import test_tabs { BrowserTab, css, open_blank_tab, role, wait }
 
 import ./rules/hindsight
 import ./rules/life { Deal }
@@ -29,6 +29,13 @@ pub fn resume(moves: [Move], seed: u32 = week, is_phone: Bool = false) -> Browse
   save(tab, moves, seed: seed)
   tab.visit("/")
   tab
+}
+
+// From an ending, takes an option that was declined.
+pub fn go_back(tab: BrowserTab, label: Str) {
+  tab.click(role(:tab, "Your turnings"))
+  tab.click(css(".turnings button", text: label))
+  wait(1s)
 }
 
 pub fn is_on_phone_screen(tab: BrowserTab, target: Str) -> Bool {

@@ -65,6 +65,12 @@ pub fn birth(ride: Ride, who: Int) -> Int? {
   ride.lives[..who].map(elder => shared_beats(elder, ride.lives[who])).max()
 }
 
+// The beat and the option that made a rider.
+pub fn way_of(ride: Ride, who: Int) -> (Int, Int)? {
+  beat = try birth(ride, who)
+  if ride.lives[who].history[beat].event is :chose(choice) { (beat, choice.option) } else { none }
+}
+
 // Which life was the reader's when `beat` began. That's `ride.you` unless a gate has been used
 // since.
 pub fn held_at(ride: Ride, beat: Int) -> Int {

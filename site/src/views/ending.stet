@@ -12,10 +12,12 @@ import ./belongings { Circumstances }
 import ./journals { Journals }
 import ./partings { Partings }
 import ./roster { Roster }
+import ./turnings { Turnings }
 
 table Paper | label: Str {
   journals  | "Two journals"
   roster    | "Every rider"
+  turnings  | "Your turnings"
 }
 
 table NextWeek | question: Str {
@@ -78,6 +80,7 @@ pub view Ending(other: Int) {
       match @paper {
         :journals => <Journals other={other}/>
         :roster => <Roster other={other} on.pick={read_journal(value)}/>
+        :turnings => <Turnings/>
       }
     </tabs.Panel>
     <footer>
@@ -97,5 +100,8 @@ view Fate(title: Str, who: Int, ...section) {
     <h3 class="eyebrow">{title}</h3>
     <p>{epilogue(game.ride.lives[who])}</p>
     <Circumstances rider={game.ride.lives[who].now()}/>
+    if who != game.ride.you and hindsight.way_of(game.ride, who) is some((beat, option)) {
+      <button on.click={game.go_back(beat, option)}>"Ride their way"</button>
+    }
   </section>
 }
