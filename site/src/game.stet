@@ -55,6 +55,9 @@ pub live day = calendar.day_of(@beat)
 // What happened at the beat that's on the screen, unless it's still to come.
 pub live event = @ride.yours().history.get(@beat)?.event
 
+// In a later ride that hasn't reached its ending, this is the ride that it came from.
+pub live way_back: Int? = if @screen == :ending { none } else { @rides.way_back() }
+
 // Tonight's visitor stays at the wire after a deal, when someone else may have become more
 // different.
 pub live guest: Int? = if @screen == :ending and @picked is not none {
@@ -101,11 +104,25 @@ pub fn new_seed() -> u32 { u32.wrap(Random.below(1_000_000)) }
 // This is for the title screen, and never takes the place of a ride.
 pub fn saddle_up() { begin(Shelf {}, new_seed()) }
 
-// These two erase every ride, so the claim in app.stet has their callers ask first.
+// These three erase rides, so the claim in app.stet has their callers ask first.
 pub fn begin_again(seed: u32) { begin(copy @rides, seed) }
 
 pub fn abandon() {
   if replace_rides(copy @rides, Shelf {}) { catch_up() }
+}
+
+pub fn drop_ride() {
+  shown = copy @rides
+  var next = copy shown
+  next.drop_open()
+  if replace_rides(shown, next) { catch_up() }
+}
+
+pub fn open_ride(number: Int) {
+  shown = copy @rides
+  if 1 <= number <= shown.count() and replace_rides(shown, Shelf { ..shown, open: number }) {
+    catch_up()
+  }
 }
 
 pub fn open_journal() { @is_reading = true }

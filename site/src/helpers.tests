@@ -5,20 +5,41 @@ import test_tabs { BrowserTab, css, open_blank_tab, role, wait }
 import ./rules/hindsight
 import ./rules/life { Deal }
 import ./rules/logbook { Logbook, Move, play }
+import ./rules/shelf { Shelf }
 import ./stories/book
 
 // Week 30 is clear, rain, frost, heat, dust, storm and wind. It opens with the calf and the
 // postman.
 pub const week: u32 = 30
 
-// Saves a ride, as another tab would. A tab that's frozen may not hear of it.
+// Saves one ride, as another tab would have before there were several. A tab that's frozen may not
+// hear of it.
 pub fn save(tab: BrowserTab, moves: [Move], seed: u32 = week, is_heard: Bool = true) {
   text = "\{\"logbook\":{json.encode(Logbook { seed, moves })}}"
   tab.store(:local, "ride", text, is_heard: is_heard)
 }
 
-// Opens the page on a saved ride. Frames are few, since each has to be drawn.
+pub fn save_all(tab: BrowserTab, shelf: Shelf, is_heard: Bool = true) {
+  tab.store(:local, "ride", json.encode(shelf), is_heard: is_heard)
+}
+
+// Opens the page on a saved ride.
 pub fn resume(moves: [Move], seed: u32 = week, is_phone: Bool = false) -> BrowserTab {
+  tab = blank_tab(is_phone)
+  save(tab, moves, seed: seed)
+  tab.visit("/")
+  tab
+}
+
+pub fn resume_all(shelf: Shelf, is_phone: Bool = false) -> BrowserTab {
+  tab = blank_tab(is_phone)
+  save_all(tab, shelf)
+  tab.visit("/")
+  tab
+}
+
+// Frames are few, since each has to be drawn.
+fn blank_tab(is_phone: Bool) -> BrowserTab {
   tab = open_blank_tab()
   if is_phone {
     tab.add_touch_screen()
@@ -26,8 +47,6 @@ pub fn resume(moves: [Move], seed: u32 = week, is_phone: Bool = false) -> Browse
   }
 
   tab.set_frame_rate(10)
-  save(tab, moves, seed: seed)
-  tab.visit("/")
   tab
 }
 
@@ -70,10 +89,19 @@ pub fn plod_on(log: Logbook, beat: Int = 28, swaps: [Int] = []) -> Logbook {
   Logbook { ..log, moves }
 }
 
+pub fn plodded(seed: u32 = week) -> Logbook { plod_on(Logbook { seed }) }
+
 // Goes back to a beat of ride number `from`, and takes the option that has this label.
 pub fn turned(log: Logbook, beat: Int, label: Str, from: Int = 1) -> Logbook {
   choice = hindsight.choices(log.replay())[beat] else panic("there's no scene at that beat")
   option = book.scenes[choice.scene].options.find_where(it => it.label == label)
     else panic("the scene has no such option")
   log.gone_back(from, beat, option) else panic("that option wasn't declined")
+}
+
+// Week 30, then back to the yellow dog, and from that ride back to the peddler. Ride 3 is open.
+pub fn three_rides() -> Shelf {
+  second = plod_on(turned(plodded(), 13, "Follow her tracks backward"))
+  third = plod_on(turned(second, 21, "Cut cards with him: water against the fiddle", from: 2))
+  Shelf { first: plodded(), later: [second, third], open: 3 }
 }

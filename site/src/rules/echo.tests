@@ -1,9 +1,7 @@
-import ../helpers { plod, plod_on, turned }
+import ../helpers { plod, plod_on, plodded, turned }
 import ./hindsight
 import ./logbook { Logbook, play }
 import ./wander { wander, wander_on }
-
-fn plodded(seed: u32 = 30) -> Logbook { plod_on(Logbook { seed }) }
 
 fn named(ride: Ride, deeds: Str) -> Int {
   for who in 0..ride.lives.size {

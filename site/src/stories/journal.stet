@@ -7,7 +7,9 @@ import ../rules/ride { Ride }
 import ../rules/rider { Gap, Rider }
 import ../rules/scene { Need, Option }
 import ../rules/trail
+import ../rules/turning { Turning }
 import ../rules/weather { Weather }
+import ./book
 import ./epilogue { epilogue }
 
 // These two have a line for each night of the week.
@@ -52,10 +54,12 @@ pub fn line(ride: Ride, who: Int, beat: Int) -> Text {
   }
 }
 
-// Your journal and another rider's as plain text, each with its epilogue.
-pub fn keepsake(ride: Ride, other: Int) -> Text {
+// Your journal and another rider's as plain text, each with its epilogue. `number` is the ride's.
+pub fn keepsake(ride: Ride, number: Int, other: Int) -> Text {
+  var head = "ACROSS THE LONG FENCE"
+  if ride.origin() is some(turning) { head.add("\n\nRide {number}. {origin_line(turning)}") }
   [
-    "ACROSS THE LONG FENCE",
+    head,
     parting_line(ride.yours(), ride.lives[other]),
     whole(ride, ride.you, "Your journal"),
     whole(ride, other, "The journal of {hindsight.name(ride, ride.you, other)}"),
@@ -97,6 +101,24 @@ pub fn parting_line(ours: Life, theirs: Life) -> Text {
 
   parting = hindsight.parting(ours, theirs) else panic("any two riders have parted")
   "You were one person until the {calendar.hour_of(parting.beat).name} of day {parting.day()}, when you {trail.option_of(parting.ours).deed}."
+}
+
+// The ride and the turning that a later ride came from. A damaged save may not have the scene.
+pub fn origin_line(turning: Turning) -> Text {
+  if turning.chosen_at(turning.beat) is some(before)
+    and book.scenes.get(before.scene) is some(scene)
+    and scene.options.get(turning.option) is some(option) {
+    (hour, day) = (calendar.hour_of(turning.beat), calendar.day_of(turning.beat) + 1)
+    "From ride {turning.from}, at “{scene.title}” on the {hour.name} of day {day}, where you {option.deed}."
+  } else {
+    "From ride {turning.from}."
+  }
+}
+
+// What a question says will be lost, if erasing the week takes more than one ride.
+pub fn loss_line(rides: Int) -> Text? {
+  if rides < 2 { return none }
+  "This week's {rides} rides will be lost, with their journals and maps."
 }
 
 // The two choices that a rider made on a day, as in "swam the wash, and roped the gray mule".

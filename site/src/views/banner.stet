@@ -5,6 +5,7 @@ import widgets/dialog
 import ../game
 import ../rules/calendar
 import ../rules/weather { Weather }
+import ../stories/journal
 import ./journals { Journals }
 
 table icon_for(weather: Weather) -> Drawing {
@@ -26,16 +27,29 @@ pub view Banner() {
   task ask_to_give_up {
     run while @is_asking
 
+    way_back = copy game.way_back
+    (question, loss): (Text, Text) = if way_back is some(from) {
+      (
+        "Give up this ride?",
+        "Only ride {game.rides.open} will be lost. You'll return to the ending of ride {from}.",
+      )
+    } else if journal.loss_line(game.rides.count()) is some(all) {
+      ("Give up this week?", all)
+    } else {
+      ("Give up this ride?", "Every rider and journal from this week will be lost.")
+    }
+
     is_sure = await dialog.confirm(
-      "Give up this ride?",
-      detail: "Every rider and journal from this week will be lost.",
+      question,
+      detail: loss,
       accept: "Give it up",
       decline: "Keep riding",
       is_destructive: true,
     )
 
     @is_asking = false
-    if is_sure { game.abandon() }
+    if not is_sure { return }
+    if way_back is none { game.abandon() } else { game.drop_ride() }
   }
 
   <header class="banner">

@@ -11,6 +11,7 @@ import ../stories/journal
 import ./belongings { Circumstances }
 import ./journals { Journals }
 import ./partings { Partings }
+import ./rides { Rides }
 import ./roster { Roster }
 import ./turnings { Turnings }
 
@@ -37,6 +38,11 @@ pub view Ending(other: Int) {
     Window.scroll_to("map")
   }
 
+  fn download() {
+    text = journal.keepsake(game.ride, game.rides.open, other)
+    Files.download(File([text], "two-journals.txt"))
+  }
+
   // As in the banner, this is a task so that its question goes when another tab moves.
   task ask_to_ride_again {
     run while @asking is not none
@@ -44,7 +50,8 @@ pub view Ending(other: Int) {
     week = @asking else return
     is_sure = await dialog.confirm(
       week.question,
-      detail: "This week's journals and its map will be lost.",
+      detail: journal.loss_line(game.rides.count())
+        else "This week's journals and its map will be lost.",
       accept: "Erase this week",
       decline: "Keep this week",
       is_destructive: true,
@@ -62,6 +69,7 @@ pub view Ending(other: Int) {
       <h2 tabindex="-1" autofocus>"Your stretch is ridden. The fence goes on."</h2>
       <p class="tally">"You set out alone, and {game.ride.lives.size} of you came in."</p>
     </header>
+    if game.rides.count() > 1 { <Rides/> }
     <Partings other={other}/>
     <div class="fates">
       <Fate title="You" class="near-side" who={game.ride.you}/>
@@ -86,9 +94,7 @@ pub view Ending(other: Int) {
     <footer>
       <button class="primary" on.click={@asking = :another}>"Ride another week"</button>
       <button on.click={@asking = :same}>"Ride this week again"</button>
-      <button
-        on.click={Files.download(File([journal.keepsake(game.ride, other)], "two-journals.txt"))}
-      >
+      <button on.click={download()}>
         <Icon name={icons.download}/>"Keep both journals"
       </button>
     </footer>
