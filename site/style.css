@@ -9,10 +9,11 @@
   --font-size: 17px;
   --radius: 6px;
 
-  /* The canvas uses these three too, in picture/color.stet and picture/land.stet. */
+  /* The canvas uses these four too, in picture/color.stet and picture/land.stet. */
   --earth: #1b1412;
   --amber: #f2a444;
   --ghost: #a9dbe6;
+  --rose: #ff8fb1;
 
   --earth-raised: #281e1a;
   --edge: #4b3a30;

@@ -62,6 +62,8 @@ pub live way_back: Int? = if @screen == :ending { none } else { @rides.way_back(
 // different.
 pub live guest: Int? = if @screen == :ending and @picked is not none {
   @picked
+} else if @screen == :ending and @ride.newest_echo() is some(echo) and echo != @ride.you {
+  echo
 } else if calendar.hour_of(@beat) != :night {
   none
 } else if @event is some(:met(other, _)) {

@@ -43,6 +43,12 @@ pub fn Ride.newest_echo(self) -> Int? { @echoes.keys().max() }
 // Where this ride left the one that it came from.
 pub fn Ride.origin(self) -> Turning? { @echoes.get(try @newest_echo()) }
 
+// Whether the reader took this option of the scene that they're in, at the same day and hour of the
+// ride that they came from. It needn't be open now.
+pub fn Ride.took_before(self, option: Int) -> Bool {
+  @scene() is some(scene) and @origin()?.chosen_at(@beat) == Choice { scene, option }
+}
+
 // The number of the ride that a rider repeats. Nobody repeats one while their life is the reader's.
 pub fn Ride.repeats(self, who: Int) -> Int? {
   if who == @you { none } else { @echoes.get(who)?.from }

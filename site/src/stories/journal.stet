@@ -58,11 +58,13 @@ pub fn line(ride: Ride, who: Int, beat: Int) -> Text {
 pub fn keepsake(ride: Ride, number: Int, other: Int) -> Text {
   var head = "ACROSS THE LONG FENCE"
   if ride.origin() is some(turning) { head.add("\n\nRide {number}. {origin_line(turning)}") }
+  var title = "The journal of {hindsight.name(ride, ride.you, other)}"
+  if echo_mark(ride, other) is some(mark) { title.add(", {mark}") }
   [
     head,
     parting_line(ride.yours(), ride.lives[other]),
     whole(ride, ride.you, "Your journal"),
-    whole(ride, other, "The journal of {hindsight.name(ride, ride.you, other)}"),
+    whole(ride, other, title),
   ].join("\n\n") + "\n"
 }
 
@@ -91,6 +93,27 @@ pub fn declined(ride: Ride, beat: Int) -> Text? {
   if names.is_empty() { return none }
   verb = if names.size == 1 { "rides" } else { "ride" }
   "Across the wire {verb} {names.join(", and ")}."
+}
+
+// What's added to the name of a rider who repeats an earlier ride.
+pub fn echo_mark(ride: Ride, who: Int) -> Text? { "as you rode in ride {try ride.repeats(who)}" }
+
+// What the newest of those riders chose at this beat, if it's after their turning and their life
+// isn't the reader's.
+pub fn echo_line(ride: Ride, beat: Int) -> Text? {
+  (who, turning) = (try ride.newest_echo(), try ride.origin())
+  if who == ride.you or beat <= turning.beat { return none }
+  :chose(choice) = ride.lives[who].history[beat].event else return none
+
+  // A name in two parts needs a comma at each end of the second.
+  var known_for = try hindsight.known_for(ride, ride.you, who)
+  if known_for.has(',') { known_for.add(",") }
+  done = "The one who {known_for} {trail.option_of(choice).deed}"
+  if turning.chosen_at(beat) == choice {
+    "{done}, as you did before."
+  } else {
+    "{done}, which isn't what you did at this hour before."
+  }
 }
 
 // Where two lives parted, from the side of `ours`.

@@ -8,6 +8,7 @@ import ../rules/rider { Rider, gap }
 import ../rules/weather { Weather }
 import ../stories/journal
 import ./belongings { Changes, Circumstances }
+import ./echoes { EchoMark }
 import ./trail { When }
 
 pub view Camp(visitor: Int) {
@@ -26,6 +27,7 @@ pub view Camp(visitor: Int) {
       <h2 tabindex="-1" autofocus>
         "At the wire is " <em>{hindsight.name(game.ride, game.ride.you, visitor)}</em>
       </h2>
+      <EchoMark who={visitor}/>
       <p class="why">
         "{journal.parting_line(@yours, @theirs)} "
         "Of the {game.ride.lives.size - 1} riders out there, none is farther from you tonight: "

@@ -9,6 +9,7 @@ import ../rules/hindsight
 import ../stories/epilogue { epilogue }
 import ../stories/journal
 import ./belongings { Circumstances }
+import ./echoes { EchoMark }
 import ./journals { Journals }
 import ./partings { Partings }
 import ./rides { Rides }
@@ -104,6 +105,7 @@ pub view Ending(other: Int) {
 view Fate(title: Str, who: Int, ...section) {
   <section class="panel fate" ...>
     <h3 class="eyebrow">{title}</h3>
+    <EchoMark who={who}/>
     <p>{epilogue(game.ride.lives[who])}</p>
     <Circumstances rider={game.ride.lives[who].now()}/>
     if who != game.ride.you and hindsight.way_of(game.ride, who) is some((beat, option)) {

@@ -3,6 +3,7 @@
 /* The title and the seven days line up across the two pages. */
 .journal {
   --ink: #8a4a10;
+  --rose: #a82050;
 
   display: grid;
   grid-row: span 8;

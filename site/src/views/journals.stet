@@ -4,6 +4,7 @@ import ../rules/calendar
 import ../rules/hindsight
 import ../rules/life { shared_beats }
 import ../stories/journal
+import ./echoes { EchoMark }
 
 pub view Journals(other: Int?) {
   live yours = game.ride.yours()
@@ -24,7 +25,7 @@ pub view Journals(other: Int?) {
 
 view Journal(title: Str, who: Int, parting: Int?, ...article) {
   <article class="journal" ...>
-    <h3>{title}</h3>
+    <header><h3>{title}</h3><EchoMark who={who}/></header>
     if game.ride.beat == 0 { <p>"Nothing has happened yet."</p> }
     for day in 0..game.ride.beat.ceil_div(calendar.beats_a_day) {
       <section>

@@ -3,6 +3,7 @@ import extra/data_table
 
 import ../game
 import ../stories/roll
+import ./echoes { EchoMark }
 
 live lines = roll.lines(game.ride)
 
@@ -24,13 +25,12 @@ pub view Roster(other: Int, on.pick: Int) {
   <data_table.Table table={@table} label="The other riders">
     view cell(line, field) {
       match field {
-        "name" => <button
-          class="link"
-          aria-current={line.who == other}
-          on.click={on.pick(line.who)}
-        >
-          {line.name}
-        </button>
+        "name" => <div>
+          <button class="link" aria-current={line.who == other} on.click={on.pick(line.who)}>
+            {line.name}
+          </button>
+          <EchoMark who={line.who}/>
+        </div>
         else => "{@table.cell_text(line, field)}"
       }
     }

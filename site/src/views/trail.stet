@@ -61,6 +61,10 @@ view Choice(number: Int, option: Option) {
     <kbd class="wide-only">{number + 1}</kbd>
     <span>{option.label}</span>
     <small id="need-{number}">
+      if game.ride.took_before(number) and game.ride.origin() is some(turning) {
+        <em class="before">"you took this in ride {turning.from}"</em>
+      }
+
       if journal.need_label(option.needs) is some(need) {
         if @is_open { "with {need}" } else { "needs {need}" }
       }
@@ -76,6 +80,7 @@ view Aftermath(beat: Int) {
     <p class="entry" id="entry">{journal.line(game.ride, game.ride.you, beat)}</p>
     <Changes effects={journal.effects(game.ride.yours(), beat)}/>
     if @declined is some(sentence) { <p class="declined">{sentence}</p> }
+    if journal.echo_line(game.ride, beat) is some(sentence) { <p class="retraced">{sentence}</p> }
     if game.ride.yours().history[beat].event is :met(other, :swap) {
       <p class="declined">
         "You are now {hindsight.name(game.ride, other, game.ride.you)}, with that pack, those scars and that journal."
