@@ -21,6 +21,7 @@ const title_shot = Shot {
 live cast = List.filled_by(game.ride.lives.size, who => Actor {
   rider: game.ride.lives[who].now(),
   apart: game.ride.apart(who),
+  is_echo: game.ride.repeats(who) is not none,
 })
 
 // An animal is gone from the trail once it's been dealt with, the crow leaves its tree if it joins

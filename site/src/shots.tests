@@ -1,8 +1,9 @@
 // What the panorama is asked to show, read back from its pixels.
 import test_tabs { BrowserTab, css, wait }
 
-import ./helpers { plod, resume }
+import ./helpers { plod, plod_on, plodded, resume, resume_all, turned }
 import ./rules/kit { Companion }
+import ./rules/shelf { Shelf }
 
 with test_tabs
 
@@ -123,4 +124,21 @@ test "no animal that has joined you is still drawn where you found it" {
     expect (friend, is_dark(tab, x, y)) == (friend, false)
     tab.close()
   }
+}
+
+test "the one you were stands at the wire in rose" {
+  first = plodded(seed: 1)
+  second = plod_on(turned(first, 0, "See what's in the pack"), beat: 3)
+  tab = resume_all(Shelf { first, later: [second], open: 2 })
+  wait(200ms)
+  expect color(tab, 72.0, 284.0) == (0xff, 0x8f, 0xb1)
+}
+
+test "the one you were is rose out on the plain, where another rider is blue" {
+  // This is the same horse's rump as in "another rider keeps as far off as they are different".
+  first = plodded()
+  tab = resume_all(Shelf { first, later: [turned(first, 0, "Wrestle it free")], open: 2 })
+  wait(200ms)
+  (red, green, blue) = color(tab, 188.0, 265.0)
+  expect red > blue + 50 and blue > green
 }

@@ -3,7 +3,7 @@ import browser
 
 import ./beasts { Gait }
 import ./camera { Camera, fence_line, scale_at, trail_line }
-import ./color { amber, ghost, hex }
+import ./color { amber, ghost, hex, rose }
 import ./pen { Pen, glow, oval, placed, use_color }
 import ./people { Look }
 import ./stage { Shot, Stage }
@@ -22,9 +22,11 @@ pub fn draw(pen: Pen, camera: Camera, stage: Stage, shot: Shot, is_far_side: Boo
 
 fn draw_one(pen: Pen, camera: Camera, stage: Stage, shot: Shot, who: Int) {
   (rider, at, to) = (shot.cast[who].rider, stage.spots[who], shot.spot(who, camera.reach))
-  (look, seconds) = (look_at(camera, at.y), camera.seconds + F64(who) * 0.37)
+  is_echo = shot.cast[who].is_echo
+  (look, seconds) = (look_at(camera, at.y, is_echo), camera.seconds + F64(who) * 0.37)
   use_color(pen, camera.light.ink, 0.16)
   oval(pen, -4.0, 1.0, 52.0, 4.0)
+  if is_echo { glow(pen, 0.0, -50.0, 130.0, rose, 0.6 * beyond_wire(at.y)) }
 
   // A rider who is changing places has to walk there, even if the others have stopped.
   drift = min(((to.x - at.x).abs() + (to.y - at.y).abs()) / 60.0, 0.6)
@@ -37,7 +39,7 @@ fn draw_one(pen: Pen, camera: Camera, stage: Stage, shot: Shot, who: Int) {
     if who == shot.guest { pen.scale(-1, 1) }
     people.camped(pen, rider, look, seconds)
   } else {
-    glow(pen, 0.0, -8.0, 70.0, amber, 0.5)
+    glow(pen, 0.0, -8.0, 70.0, if is_echo { rose } else { amber }, 0.5)
     people.flames(pen, seconds)
   }
 }
@@ -51,15 +53,21 @@ fn gait_of(stage: Stage, who: Int, drift: F64) -> Gait {
 // This is 0 for a rider at the wire, and 1 for any that's well beyond it.
 fn beyond_wire(y: F64) -> F64 { ((fence_line - 10.0 - y) / 20.0).clamp(0.0, 1.0) }
 
-// Riders turn pale as they cross the fence, and fade into the haze beyond it.
-fn look_at(camera: Camera, y: F64) -> Look {
+// Riders turn pale as they cross the fence, and fade into the haze beyond it. One who repeats an
+// earlier ride turns rose instead, and never fades.
+fn look_at(camera: Camera, y: F64, is_echo: Bool) -> Look {
   light = camera.light
   crossed = ((trail_line - 14.0 - y) / (trail_line - 14.0 - fence_line)).clamp(0.0, 1.0)
   haze = beyond_wire(y) * (0.25 + (fence_line - y) / 280.0)
 
-  // On bright ground it takes a deeper blue to be seen.
+  // On bright ground it takes a deeper color to be seen.
   glare = ((light.ground.green - 112.0) / 14.0).clamp(0.0, 1.0)
-  pale = ghost.toward(hex(0x2f7396), glare).toward(light.ground, haze + 0.2 * light.dark)
+  pale = if is_echo {
+    rose.toward(hex(0xc21e5c), glare)
+  } else {
+    ghost.toward(hex(0x2f7396), glare).toward(light.ground, haze + 0.2 * light.dark)
+  }
+
   Look {
     body: light.ink.toward(pale, crossed),
     accent: amber.toward(hex(0xffffff), crossed).toward(light.ground, haze),

@@ -9,6 +9,9 @@ pub fn hex(code: Int) -> Color {
 pub const amber = hex(0xf2a444)
 pub const ghost = hex(0xa9dbe6)
 
+// This picks out a rider who repeats an earlier ride.
+pub const rose = hex(0xff8fb1)
+
 pub fn mix(from: F64, to: F64, amount: F64) -> F64 { from + (to - from) * amount }
 
 pub fn Color.toward(self, other: Color, amount: F64) -> Color {

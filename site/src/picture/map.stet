@@ -10,11 +10,12 @@ import ./pen { Pen, disc, lines, placed, segment, use_color }
 import ./people
 import ./stage { Spot }
 
-// The map is ink on paper, so its two colors are deeper than the panorama's.
+// The map is ink on paper, so its colors are deeper than the panorama's.
 const paper = hex(0xefe2c6)
 const ink = hex(0x2f231b)
 const your_ink = hex(0xc4660e)
 const their_ink = hex(0x1f5f7d)
+const echo_ink = hex(0xa82050)
 
 const typeface =
   "\"Iowan Old Style\", \"Palatino Linotype\", Palatino, Georgia, \"Liberation Serif\", serif"
@@ -30,15 +31,17 @@ pub fn draw(pen: Pen, chart: Chart, ride: Ride, other: Int, hovered: Int?) {
     trace(pen, trail.points[trail.birth..], if who == hovered { 2.0 } else { trail_width })
   }
 
+  echoes(pen, chart, ride, hovered)
   fence(pen, chart)
   road(pen, chart)
   post = chart.signpost(ride, other) else return
-  use_color(pen, their_ink)
+  other_ink = if ride.repeats(other) is none { their_ink } else { echo_ink }
+  use_color(pen, other_ink)
   trace(pen, chart.trails[other].points[post.beat..], 3.0)
   use_color(pen, your_ink)
   trace(pen, chart.trails[ride.you].points, 4.0)
   visits(pen, chart, ride)
-  signpost(pen, chart, post)
+  signpost(pen, chart, post, other_ink)
 }
 
 fn days(pen: Pen, chart: Chart, ride: Ride) {
@@ -64,6 +67,17 @@ fn trace(pen: Pen, points: [Spot], width: F64) {
 
   pen.stroke()
   disc(pen, points[points.size - 1].x, points[points.size - 1].y, width + 1.5)
+}
+
+// Those who repeat an earlier ride lie over the other trails, and each ends in a ring.
+fn echoes(pen: Pen, chart: Chart, ride: Ride, hovered: Int?) {
+  use_color(pen, echo_ink)
+  for who, trail in chart.trails {
+    if ride.repeats(who) is none { continue }
+    trace(pen, trail.points[trail.birth..], if who == hovered { 2.6 } else { 1.8 })
+    end = trail.points[ride.beat]
+    placed(pen, end.x, end.y, 1.0, () => lines(pen, "M-8 0 a8 8 0 1 0 16 0 a8 8 0 1 0 -16 0", 1.5))
+  }
 }
 
 fn fence(pen: Pen, chart: Chart) {
@@ -108,7 +122,7 @@ fn visits(pen: Pen, chart: Chart, ride: Ride) {
 }
 
 // Rings the parting, and writes below the road what each rider did there.
-fn signpost(pen: Pen, chart: Chart, post: Signpost) {
+fn signpost(pen: Pen, chart: Chart, post: Signpost, other_ink: Color) {
   fork = post.spot
   use_color(pen, ink)
   segment(pen, fork.x, fork.y, fork.x, chart.height - 44.0, 1.0)
@@ -120,7 +134,7 @@ fn signpost(pen: Pen, chart: Chart, post: Signpost) {
   half = max(pen.measure_text(post.yours).width, pen.measure_text(post.theirs).width) / 2.0 + 8.0
   x = max(min(fork.x, chart.width - half), half)
   caption(pen, post.yours, x, chart.height - 29.0, your_ink.toward(ink, 0.3))
-  caption(pen, post.theirs, x, chart.height - 11.0, their_ink)
+  caption(pen, post.theirs, x, chart.height - 11.0, other_ink)
 }
 
 fn caption(pen: Pen, text: Str, x: F64, y: F64, color: Color, opacity: F64 = 1.0) {

@@ -15,7 +15,7 @@ const leg_length = 400.0
 const trot = 200.0
 const amble = 85.0
 
-pub data Actor { rider: Rider, apart: Int }
+pub data Actor { rider: Rider, apart: Int, is_echo: Bool = false }
 
 pub data Shot {
   cast: List<Actor>,

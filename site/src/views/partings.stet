@@ -63,6 +63,10 @@ pub view Partings(other: Int) {
         if hindsight.has_swapped(game.ride) {
           " The dashes are the way you rode, and the amber trail is the life you ended in."
         }
+
+        if game.ride.echoes.any((who, _) => who != game.ride.you) {
+          " A red trail that ends in a ring is one who rides as you did before."
+        }
       </span>
       <em>
         if @hovered is some(who) { {introduce(who)} } else { "Pick any trail to read its journal." }

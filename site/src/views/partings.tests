@@ -1,6 +1,6 @@
 import test_tabs { BrowserTab, TestColor, css, role, wait }
 
-import ../helpers { is_on_phone_screen, plod, resume, week }
+import ../helpers { is_on_phone_screen, plod, resume, resume_all, three_rides, week }
 import ../rules/logbook { Logbook }
 import ../stories/roll
 
@@ -198,4 +198,24 @@ test "a tap on a trail picks it, and shows the name that a mouse would find" {
   name = "the one who took the postman's letter, and on day 7 saved the apricot stones"
   expect tab.texts(css(".fate.far-side h3")) == [name]
   expect tab.texts(role(:tooltip)) == ["That's {name}."] and is_on_phone_screen(tab, role(:tooltip))
+}
+
+test "the trail of each one that you were is red, picked or not, and no other is" {
+  shelf = three_rides()
+  ride = shelf.later[1].replay()
+  chart = Chart(ride, 1080.0, 400.0)
+  tab = resume_all(shelf)
+  wait(500ms)
+  red = TestColor { r: 0xa8, g: 0x20, b: 0x50, a: 255 }
+  ends = ride.echoes.keys().map(who => chart.trails[who].points[28])
+  expect ends.size == 2 and tab.has_text(css("figcaption"), "A red trail")
+  for trail in chart.trails {
+    end = trail.points[28]
+    if ends.has(end) or ends.all(it => (it.y - end.y).abs() > 10.0) {
+      expect (tab.color_at(css("#map"), end.x, end.y) == red) == ends.has(end)
+    }
+  }
+
+  tab.click("Ride 1")
+  expect not tab.has_text(css("figcaption"), "A red trail")
 }
