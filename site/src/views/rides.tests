@@ -1,7 +1,9 @@
 import json
 import test_tabs { BrowserTab, css, open_tab, role, wait }
 
-import ../helpers { go_back, plod, plodded, resume, resume_all, save_all, three_rides }
+import ../helpers {
+  go_back, is_on_phone_screen, plod, plod_on, plodded, resume, resume_all, save_all, three_rides,
+}
 import ../rules/shelf { Shelf }
 
 with test_tabs
@@ -155,4 +157,93 @@ test "a turning that was damaged in the save doesn't blank the list" {
   if edit shelf.later[0].moves[13] is :turn(turning) { turning.choices = [] }
   tab = resume_all(shelf)
   expect tab.texts(css(".rides small"))[1] == "From ride 1."
+}
+
+// Each ride goes back to a later scene of the one before, so ride 15 has all fourteen echoes. The
+// last five go back to the last scene again.
+fn twenty_rides() -> Shelf {
+  var log = plodded()
+  var shelf = Shelf { first: copy log }
+  for from in 1..20 {
+    stop = min(from - 1, 13)
+    beat = stop / 2 * 4 + stop % 2
+    back = [0, 1, 2].filter_map(option => log.gone_back(from, beat, option))[0]
+    log = plod_on(back, swaps: [2, 5])
+    shelf.later.push(log)
+  }
+
+  Shelf { ..shelf, open: 20 }
+}
+
+fn fits(tab: BrowserTab, selector: Str) -> Bool {
+  boxes = tab.bounding_boxes(css(selector))
+  not boxes.is_empty()
+    and boxes.all(box => box.x >= 0.0 and box.x + box.width <= 390.0)
+    and not tab.overflows_horizontally(css("html"))
+}
+
+test "twenty rides fit a phone, where a finger opens one and goes back from it" {
+  set_time_limit(120s)
+  tab = resume_all(twenty_rides(), is_phone: true)
+  tab.set_frame_rate(1)
+  expect tab.count(css(".rides button")) == 20 and fits(tab, ".rides button, [role=tab], .echo")
+
+  // The list begins at the open ride.
+  (list, open) = (tab.bounding_box(css(".rides")), tab.bounding_box("Ride 20"))
+  expect list.y <= open.y and open.y + open.height <= list.y + list.height + 1.0
+
+  tab.tap(role(:tab, "Every rider"))
+  expect fits(tab, "tbody .echo")
+  tab.tap("Ride 2")
+  wait(1s)
+  expect tab.texts(css(".rides [aria-current=true] span")) == ["Ride 2"]
+  tab.tap(role(:tab, "Your turnings"))
+  expect fits(tab, ".turnings :is(p, button)")
+  tab.tap(css(".turnings li:last-child button:first-child"))
+  wait(1s)
+  expect is_on_phone_screen(tab, css(".panorama")) and is_on_phone_screen(tab, css(".entry"))
+  tab.tap("Start over")
+  expect tab.has_text(css("dialog"), "Only ride 21 will be lost.") and fits(tab, "dialog")
+}
+
+test "the keyboard opens a ride, and rides the picked rider's way" {
+  tab = resume_all(three_rides())
+  for _ in 0..3 {
+    if not tab.is_focused("Ride 2") { tab.press("tab") }
+  }
+
+  tab.press("enter")
+  expect tab.texts(css(".rides [aria-current=true] span")) == ["Ride 2"]
+  expect tab.is_focused(css("h2"))
+
+  wait(1s)
+  tab.focus(role(:tab, "Two journals"))
+  tab.press("shift+tab")
+  expect tab.is_focused("Ride their way")
+  tab.press("space")
+  expect tab.texts(css(".changes li")).has("Yellow dog joins")
+}
+
+test "a later ride can be ridden from its turning to its ending, and is then kept" {
+  set_time_limit(120s)
+  tab = resume(plod(28))
+  tab.set_frame_rate(1)
+  go_back(tab, "Follow her tracks backward")
+  for _ in 0..11 {
+    tab.click(css(".story .primary"))
+    wait(3s)
+    if tab.is_visible("Just talk") {
+      tab.click("Just talk")
+    } else if tab.count(css(".option")) > 0 {
+      tab.click(css(".option", showing: tab.texts(css(".option:enabled span"))[0]))
+      expect tab.has_text(css(".retraced"), ", as you did before.")
+    }
+
+    wait(1s)
+  }
+
+  expect tab.texts(css(".fate.far-side h3")) == ["the one who watered the yellow dog"]
+  shelf = three_rides()
+  expect tab.stored(:local, "ride")
+    == json.encode(Shelf { ..shelf, later: shelf.later[..1], open: 2 })
 }

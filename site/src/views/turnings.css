@@ -6,6 +6,7 @@ li.deal { display: block; padding-left: 1rem; border-left: 2px solid var(--amber
 
 h3 { font-size: 1.15rem; font-weight: 400 }
 .taken { color: var(--amber); font-style: italic }
+li:not(.deal) .taken::before { content: "You chose: "; color: var(--faded); font-style: normal }
 
 .ways { display: flex; flex-wrap: wrap; gap: 0.4rem }
 .ways button { height: auto; min-height: 2.5rem; padding-block: 0.35rem; text-align: start; white-space: normal }
