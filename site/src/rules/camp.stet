@@ -89,7 +89,7 @@ spec fn keeps_the_rest(before: Rider, after: Rider) -> Bool {
 pub fn Ride.meet(edit self, deal: Deal) -> Bool {
   claim result == old @permits(deal)
   claim if result { goes_on(old self, self) } else { identical(self, old self) }
-  claim @lives.size == old @lives.size
+  claim @lives.size == old @lives.size and identical(@echoes, old @echoes)
   claim if result and old @visitor() is some(visitor) {
     @you == if deal == :swap { visitor } else { old @you }
   }

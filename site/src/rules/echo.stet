@@ -23,8 +23,41 @@ spec fn can_repeat(ride: Ride, who: Int, choice: Choice) -> Bool {
     and book.scenes[choice.scene].allows(choice.option, ride.lives[who].now())
 }
 
+// The ride as it would be after an ordinary choice.
+fn after_choosing(ride: Ride, option: Int) -> Ride {
+  var after = ride
+  _ = after.choose(option)
+  after
+}
+
 // Takes another option at a turning. The rider made by the one that was taken before is an echo.
 pub fn Ride.turn(edit self, turning: Turning) -> Bool {
+  claim result
+    == (turning.beat == old @beat
+      and turning.chosen_at(turning.beat) is some(before)
+      and old @scene() == before.scene
+      and before.option != turning.option
+      and old @offers(before.option)
+      and old @offers(turning.option))
+
+  // Everyone does just what they would at an ordinary choice, so all its rules hold here too.
+  claim if result {
+    goes_on(old self, self)
+      and @you == old @you
+      and @lives == after_choosing(old self, turning.option).lives
+  } else {
+    identical(self, old self)
+  }
+
+  // The one you were is the only new echo, and the others stay as they are.
+  claim if result and turning.chosen_at(turning.beat) is some(before) {
+    any echo in old @lives.size..@lives.size {
+      follows(@lives[echo], old self, before.option) and every who: Int {
+        @echoes.get(who) == if who == echo { some(turning) } else { (old @echoes).get(who) }
+      }
+    }
+  }
+
   before = turning.chosen_at(@beat) else return false
   if turning.beat != @beat or @scene() != before.scene { return false }
   if before.option == turning.option or not @offers(before.option) { return false }

@@ -28,6 +28,8 @@ pub type Ride {
   // Every rider keeps pace.
   claim every life in @lives { life.history.size == @beat }
 
+  claim every who, _ in @echoes { 0 <= who < @lives.size }
+
   // From the first choice on, there's someone beyond the wire.
   claim @beat == 0 or @lives.size >= 2
 
@@ -41,7 +43,7 @@ pub type Ride {
 
 pub fn Ride.new(seed: u32) -> Ride {
   claim result.seed == seed and result.week == forecast(seed)
-  claim result.beat == 0 and result.lives.size == 1
+  claim result.beat == 0 and result.lives.size == 1 and result.echoes.size == 0
 
   Ride { seed, week: forecast(seed), lives: [Life {}], you: 0, beat: 0 }
 }
@@ -70,6 +72,17 @@ pub spec fn goes_on(earlier: Ride, later: Ride) -> Bool {
     and later.week == earlier.week
     and later.lives.size >= earlier.lives.size
     and every i, life in earlier.lives { later.lives[i].history[..earlier.beat] == life.history }
+}
+
+// Whether all the earlier ride's riders are in the later one, each with the same past, and
+// repeating the same ride if they repeated one.
+pub spec fn grows_from(earlier: Ride, later: Ride) -> Bool {
+  later.beat >= earlier.beat
+    and later.lives.size >= earlier.lives.size
+    and every who, life in earlier.lives {
+      later.lives[who].history[..earlier.beat] == life.history
+        and later.echoes.get(who) == earlier.echoes.get(who)
+    }
 }
 
 // Whether you could take this option now.
@@ -104,6 +117,7 @@ spec fn answers(entry: Entry, life: Life, seed: u32) -> Bool {
 // Takes an option, and makes a new rider for each one that you could have taken instead.
 pub fn Ride.choose(edit self, option: Int) -> Bool {
   claim result == old @offers(option)
+  claim identical(@echoes, old @echoes)
   claim if result {
     goes_on(old self, self) and @you == old @you
   } else {
@@ -232,6 +246,7 @@ fn lived(life: Life, choice: Choice, weather: Weather) -> Entry {
 // Ends the day's riding, when its weather takes its toll of everyone.
 pub fn Ride.make_camp(edit self) -> Bool {
   claim result == (old @hour() == :dusk)
+  claim identical(@echoes, old @echoes)
   claim if result {
     goes_on(old self, self) and @you == old @you
   } else {
@@ -268,6 +283,7 @@ fn Ride.advance(edit self, steps: [Step]) {
   }
 
   claim goes_on(old self, self) and @you == old @you and @lives.size == steps.size
+  claim identical(@echoes, old @echoes)
   claim every i, step in steps {
     @lives[i].history == (old @lives)[step.from].history + [step.entry]
   }

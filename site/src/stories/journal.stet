@@ -129,8 +129,8 @@ pub fn parting_line(ours: Life, theirs: Life) -> Text {
 // The ride and the turning that a later ride came from. A damaged save may not have the scene.
 pub fn origin_line(turning: Turning) -> Text {
   if turning.chosen_at(turning.beat) is some(before)
-    and book.scenes.get(before.scene) is some(scene)
-    and scene.options.get(turning.option) is some(option) {
+      and book.scenes.get(before.scene) is some(scene)
+      and scene.options.get(turning.option) is some(option) {
     (hour, day) = (calendar.hour_of(turning.beat), calendar.day_of(turning.beat) + 1)
     "From ride {turning.from}, at “{scene.title}” on the {hour.name} of day {day}, where you {option.deed}."
   } else {

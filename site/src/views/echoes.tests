@@ -2,7 +2,6 @@
 import test_tabs { BrowserTab, css, role, wait }
 
 import ../helpers { go_back, plod, plod_on, plodded, resume, resume_all, three_rides, turned }
-import ../rules/logbook { Logbook }
 import ../rules/shelf { Shelf }
 
 with test_tabs
