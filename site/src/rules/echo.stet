@@ -23,7 +23,17 @@ spec fn can_repeat(ride: Ride, who: Int, choice: Choice) -> Bool {
     and book.scenes[choice.scene].allows(choice.option, ride.lives[who].now())
 }
 
-// The ride as it would be after an ordinary choice.
+// Whether the ride stands at the turning's scene, with the earlier option and another both open.
+pub spec fn can_turn(ride: Ride, turning: Turning) -> Bool {
+  turning.beat == ride.beat
+    and turning.chosen_at(turning.beat) is some(before)
+    and ride.scene() == before.scene
+    and before.option != turning.option
+    and ride.offers(before.option)
+    and ride.offers(turning.option)
+}
+
+// For the claim below, the ride as it would be after an ordinary choice.
 fn after_choosing(ride: Ride, option: Int) -> Ride {
   var after = ride
   _ = after.choose(option)
@@ -32,13 +42,7 @@ fn after_choosing(ride: Ride, option: Int) -> Ride {
 
 // Takes another option at a turning. The rider made by the one that was taken before is an echo.
 pub fn Ride.turn(edit self, turning: Turning) -> Bool {
-  claim result
-    == (turning.beat == old @beat
-      and turning.chosen_at(turning.beat) is some(before)
-      and old @scene() == before.scene
-      and before.option != turning.option
-      and old @offers(before.option)
-      and old @offers(turning.option))
+  claim result == can_turn(old self, turning)
 
   // Everyone does just what they would at an ordinary choice, so all its rules hold here too.
   claim if result {

@@ -4,7 +4,7 @@ import json { Json }
 
 import ./hindsight
 import ./life { Deal }
-import ./ride { Ride, grows_from }
+import ./ride { Ride, can_turn, grows_from }
 import ./turning { Turning }
 
 pub type Move = choose(Int) | make_camp | meet(Deal) | turn(Turning)
@@ -20,6 +20,13 @@ pub spec fn carries_on(earlier: Logbook, later: Logbook) -> Bool {
 
 // Returns false, and changes nothing, if the move can't be made now.
 pub fn play(edit ride: Ride, move: Move) -> Bool {
+  claim result == match move {
+    :choose(option) => old ride.offers(option)
+    :make_camp => old ride.hour() == :dusk
+    :meet(deal) => old ride.permits(deal)
+    :turn(turning) => can_turn(old ride, turning)
+  }
+
   claim if result { ride.beat == old ride.beat + 1 } else { identical(ride, old ride) }
   claim grows_from(old ride, ride)
   claim if old ride.hour() is none { not result }
@@ -90,7 +97,10 @@ pub proof fn going_back_keeps_the_past(
     fork.beat == beat and grows_from(fork, log.replay()) and grows_from(fork, ride)
   }
 
+  // The earlier logbook begins with the moves that led to that moment.
   keeps_what_was(log.up_to(beat), log)
+
+  // The later one begins with them too, since it carries on from the turning.
   keeps_what_was(log.up_to(beat), later)
 }
 
