@@ -1,6 +1,6 @@
 # Across the Long Fence
 
-Ride seven days beside an endless fence, meeting storms, strays and stranded travelers. Each option that you decline goes on without you, as another rider on the far side of the wire. Every night the one least like you comes to your fire. You compare belongings, scars and news, and may trade one thing or, at a gate, swap places. You finish with two journals and a map of where you parted, on which any rider's trail can be picked. Where trails run together, click again for the next.
+Ride seven days beside an endless fence, meeting storms, strays and stranded travelers. Each option that you decline goes on without you, as another rider on the far side of the wire. Every night the one least like you comes to your fire. You compare belongings, scars and news, and may trade one thing or, at a gate, swap places. You finish with two journals and a map of where you parted, on which any rider's trail can be picked. Where trails run together, click again for the next. From there you can go back to any turning, and ride on beside the one you were.
 
 Click an option, or press its number. At camp, pick one thing from each pack to trade. Point at a thing, a piece of news or a day of the forecast, or tap it, to read about it. A week takes about ten minutes, and your place is kept in the browser.
 
@@ -13,7 +13,7 @@ It's written in Stet, whose pages are experimental. It needs Node 22.15 or later
 
 ## The rules that it keeps
 
-The rules in this table are **proved**, for every week and every sequence of moves. Two gaps go for all of them, and are only tested:
+The rules in this table are **proved**, for every week and every sequence of moves, in a later ride as in the first. Two gaps go for all of them, and are only tested:
 
 - **The page around the rules.** It has to pass on the option, deal or things that you picked, ask about the right riders, and show the answer.
 - **That nothing crashes.** A proof says what a move does if it finishes, and not that it will.
@@ -29,17 +29,19 @@ The rules in this table are **proved**, for every week and every sequence of mov
 | **News crosses both ways.** At a talk, a trade or a swap, each of the two learns one piece that only the other knew, if there is one. Nobody forgets anything that night, and nobody else learns anything. | That it's the latest such piece, and the camp's line about who has news. |
 | **The parting is told as it happened.** A rider's name begins with what they chose at the parting, and adds the day and the choice that made them if that came later. "You were one person until…" has what you chose, with its day and hour. The map's signpost says which choice was yours and which was theirs. A row of the final table has that same name, and its rider's day of parting and difference. | Finding the choice that made a rider, and that no two riders have the same name from any one rider's side. That the table lists everyone, and its "Nights at the wire". |
 | **The map's days are headed truly.** Each of the seven is headed with its own number, and with its own weather where there's room. | Where each day's column lies, and that the words leave a mark there. |
-| **No week is erased without a yes.** The page saves in just one place. Unless the reader has just said yes to a question, what it saves keeps the week that the tab shows, and all its moves. | The question's words, that it's dropped when another tab moves, and that a tab saves nothing over a ride that it hasn't seen. |
+| **Going back keeps the past.** A later ride begins with the moves that came before its turning. However it goes on, every rider of that moment has the same history up to it in both rides, and repeats the same ride if they repeated one. The turning itself is an ordinary choice. | That each button in "Your turnings", and "Ride their way", leads to a ride, and to the right one. The words of that list. |
+| **The one you were repeats you.** The option that you took before makes one such rider, and no other move makes one. Beyond the wire, they take your earlier option whenever they meet its scene at its hour and it's open to them. Otherwise they choose as any rider would. | Finding what you chose at each hour of the earlier ride, through its swaps. Their marks and colors, the line about them, your earlier option's mark, and who's picked at the ending. |
+| **No ride is erased without a yes.** The page saves in just one place. Unless the reader has just said yes to a question, what it saves keeps every ride that the tab has, under its number and with all its moves, and no finished ride plays back any differently. Dropping a later ride leaves all the others as they were. | The question's words, that a yes erases just what it named, that it's dropped when another tab moves, and that a tab saves nothing over a ride that it hasn't seen. Which ride is open afterward, and the list of rides. |
 
-The claims are in site/src/rules. The parting's are also in stories/journal.stet, stories/roll.stet and picture/chart.stet, the map's are in picture/chart.stet and picture/map.stet, and those on erasing are in app.stet.
+The claims are in site/src/rules. The parting's are also in stories/journal.stet, stories/roll.stet and picture/chart.stet, the map's are in picture/chart.stet and picture/map.stet, the one on which options were declined is in stories/itinerary.stet, and those on erasing are in app.stet.
 
 These are **only tested** too:
 
 - That nobody's life has a scene twice.
 - That a story fits what its rider had, and that an entry never changes.
 - The rest of the journals, the epilogues, and who visited on past nights.
-- Saving, that a saved week plays back as it did, and sharing a ride between tabs.
-- What a tap shows, and that long names fit a phone.
+- Saving, that a saved week plays back as it did, and sharing the rides between tabs.
+- What a tap shows, and that long names and twenty rides fit a phone.
 - The map's trails, and which one a click picks.
 
 The page's tests read back its figures and lists, before a swap and after one, the downloaded journals, and some pixels of both canvases. They can't read words on a canvas, so they tell the signpost's two lines apart by length and color. Most of the artwork has only been looked at.
@@ -81,10 +83,10 @@ The page's tests read back its figures and lists, before a swap and after one, t
 
 | In site/src | |
 |-|-|
-| rules/ | The ride and its claims, with no page in them. Begin with ride.stet |
-| stories/ | The scenes, and the words of the journals and of the table of riders |
+| rules/ | The ride and its claims, with no page in them. Begin with ride.stet. Going back is in echo.stet, logbook.stet and shelf.stet |
+| stories/ | The scenes, and the words of the journals, the table of riders and your turnings |
 | picture/ | The two canvases: the panorama and the map |
 | game.stet, shots.stet | The page's state, and what the panorama shows for it |
 | views/ | The screens |
 
-The page uses Stet's look, icons, dialog, tabs, tooltips, shortcuts and data table. The tooltips don't answer to a finger, so views/taps.stet shows the same words in Stet's floating panel. It leaves extra/zoomable, since the map is redrawn to fit its width and the table of riders reaches any trail that's hard to tap. It leaves toasts, since what a move did stays on the screen until you ride on. The riders at camp are two cards and not a data table, since there's nothing to sort or filter and their things are buttons.
+The page uses Stet's look, icons, dialog, tabs, tooltips, shortcuts and data table. The tooltips don't answer to a finger, so views/taps.stet shows the same words in Stet's floating panel. It leaves extra/zoomable, since the map is redrawn to fit its width and the table of riders reaches any trail that's hard to tap. It leaves toasts, since what a move did stays on the screen until you ride on. The riders at camp are two cards and not a data table, since there's nothing to sort or filter and their things are buttons. For the same reason your turnings and the rides are plain lists. The rides leave extra/tree_view too, since they're listed by number, and each says where it came from.
