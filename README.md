@@ -1,6 +1,6 @@
 # Across the Long Fence
 
-Ride seven days beside an endless fence, meeting storms, strays and stranded travelers. Each option that you decline goes on without you, as another rider on the far side of the wire. Every night the one least like you comes to your fire. You compare belongings, scars and news, and may trade one thing or, at a gate, swap places. You finish with two journals and a map of where you parted, on which any rider's trail can be picked. Where trails run together, click again for the next. From there you can go back to any turning, and ride on beside the one you were.
+Ride seven days beside an endless fence, meeting storms, strays and stranded travelers. Each option that you decline goes on without you, as another rider on the far side of the wire. Every night the one least like you comes to your fire. You compare belongings, scars and news, and may trade one thing or, at a gate, swap places. You finish with two journals and a map of where you parted, on which any rider's trail can be picked. Where trails run together, click again for the next. From there you can go back to any turning, and ride on beside the one you were, or send the week to a friend.
 
 Click an option, or press its number. At camp, pick one thing from each pack to trade. Point at a thing, a piece of news or a day of the forecast, or tap it, to read about it. A week takes about ten minutes, and your place is kept in the browser.
 
@@ -78,6 +78,19 @@ The page's tests read back its figures and lists, before a swap and after one, t
 - **The option that you took before is marked** when you meet the same scene at the same day and hour as in the ride you came from, even if it's closed now, and whichever life is yours.
 - **Every finished ride is kept,** numbered from 1. With two or more, the ending lists them, and any can be opened. A later ride's place in the list, and the head of its file, say which ride and turning it came from. Ride 1's file has no such line.
 - **"Start over" in a later ride** drops only that ride, and returns to the ending that it came from. That holds until its own ending shows, so also between the last night's deal and "Ride in". At an ending, all three buttons erase all the week's rides, and with two or more their questions say how many.
+
+## Sending a week
+
+- **A week's number** is its seed, from 0 to 999999, and heads the ending.
+- **"Send this week"** copies a link and shows it, under "Link copied", or under "Copy this link" if the browser won't. The link is the page's address with `?week=30` as its whole query, and no fragment. So it's the same from every ride, and tells nothing of what you chose.
+- **Whoever opens the link** sees the title screen with "Someone has sent you week 30.", and "Saddle up" begins that week as ride 1.
+- **The number** is one to six digits and nothing else, and leading zeros don't matter. With any other value the page opens as it would without a link, and a title screen adds "That link doesn't name a week." The rest of the address is ignored, and so is a second `week`.
+
+The ticket left these open:
+
+- **A link erases nothing by itself.** Someone who has a week saved, even the same one, gets that title screen too. "Saddle up" then asks first, and says which week and how many rides will be lost. "Back to your week" leaves the link, and returns to where they were.
+- **A link is used once.** Setting out, or going back to your week, takes it out of the address. So a reload keeps your place, and giving up leads to the ordinary title screen. A link that names no week goes as soon as there's a ride to show.
+- **A link waits in its own tab.** Until it's used, that tab stays on the title screen whatever the others do, and they don't hear of it. Its question is dropped when another tab moves.
 
 ## The code
 
