@@ -9,9 +9,12 @@ import ./shots
 import ./views/banner { Banner }
 import ./views/camp { Camp }
 import ./views/ending { Ending }
+import ./views/sending { BrowserCopier, Copier }
 import ./views/taps { TappedWords }
 import ./views/title { Title }
 import ./views/trail { Trail }
+
+with Copier = BrowserCopier {}
 
 // No ride, finished or not, is erased unless the reader has just said yes.
 claim before game.replace_rides(shown, next) {

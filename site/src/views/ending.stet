@@ -14,6 +14,7 @@ import ./journals { Journals }
 import ./partings { Partings }
 import ./rides { Rides }
 import ./roster { Roster }
+import ./sending { SendWeek }
 import ./turnings { Turnings }
 
 table Paper | label: Str {
@@ -66,7 +67,7 @@ pub view Ending(other: Int) {
 
   <div class="ending">
     <header>
-      <p class="eyebrow">"Seven days"</p>
+      <p class="eyebrow">"Week {game.ride.seed} · Seven days"</p>
       <h2 tabindex="-1" autofocus>"Your stretch is ridden. The fence goes on."</h2>
       <p class="tally">"You set out alone, and {game.ride.lives.size} of you came in."</p>
     </header>
@@ -98,6 +99,7 @@ pub view Ending(other: Int) {
       <button on.click={download()}>
         <Icon name={icons.download}/>"Keep both journals"
       </button>
+      <SendWeek/>
     </footer>
   </div>
 }
