@@ -1,8 +1,11 @@
 // The page's state. Only the logbooks are kept, and the ride and the screen follow from them.
+import browser
+import router
 import storage
 
 import ./picture/stage { leg_time }
 import ./rules/calendar
+import ./rules/link
 import ./rules/logbook { Logbook, Move, play }
 import ./rules/shelf { Shelf }
 
@@ -16,6 +19,9 @@ pub live rides = @saved.value
 live logbook = @rides.ride(@rides.open) else Logbook { seed: 0 }
 
 pub live ride = @logbook.replay()
+
+// The link that the page was opened by, until it's been used.
+pub live opened_by = link.parse(router.query("week"))
 
 // Whether the reader is still reading what came of their last move.
 var is_lingering = false
@@ -97,6 +103,7 @@ fn replace_rides(shown: Shelf, next: Shelf) -> Bool {
 
 fn begin(shown: Shelf, seed: u32) {
   if not replace_rides(shown, Shelf { first: Logbook { seed } }) { return }
+  leave_link()
   catch_up()
   travel()
 }
@@ -104,7 +111,20 @@ fn begin(shown: Shelf, seed: u32) {
 pub fn new_seed() -> u32 { u32.wrap(Random.below(1_000_000)) }
 
 // This is for the title screen, and never takes the place of a ride.
-pub fn saddle_up() { begin(Shelf {}, new_seed()) }
+pub fn saddle_up() { begin(Shelf {}, if @opened_by is :week(seed) { seed } else { new_seed() }) }
+
+// Takes the link out of the address, so that neither a reload nor the title screen offers it again.
+fn leave_link() {
+  if @opened_by == :absent { return }
+  router.replace(Href.on_this_site(window.location.pathname) else "?")
+}
+
+// Only a page that opens on the title screen says that its link is broken.
+task leave_broken_link {
+  run while @opened_by == :broken and @screen != :title
+
+  leave_link()
+}
 
 // These three erase rides, so the claim in app.stet has their callers ask first.
 pub fn begin_again(seed: u32) { begin(copy @rides, seed) }

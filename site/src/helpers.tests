@@ -38,9 +38,17 @@ pub fn resume_all(shelf: Shelf, is_phone: Bool = false) -> BrowserTab {
   tab
 }
 
+// Opens an address in another browser, which has nothing saved.
+pub fn first_visit(address: Str, is_phone: Bool = false) -> BrowserTab {
+  tab = blank_tab(is_phone, browser: "friend")
+  tab.set_frame_rate(1)
+  tab.visit(address)
+  tab
+}
+
 // Frames are few, since each has to be drawn.
-fn blank_tab(is_phone: Bool) -> BrowserTab {
-  tab = open_blank_tab()
+fn blank_tab(is_phone: Bool, browser: Str = "tab") -> BrowserTab {
+  tab = open_blank_tab(browser: browser)
   if is_phone {
     tab.add_touch_screen()
     tab.resize(390, 800)

@@ -1,0 +1,160 @@
+// Opening a link to a week.
+import json
+import test_tabs { BrowserTab, css, wait }
+
+import ../helpers { first_visit, is_on_phone_screen, plod, resume, resume_all, three_rides }
+import ../rules/logbook { Logbook }
+import ../rules/shelf { Shelf }
+
+with test_tabs
+
+const sent_30 = "Someone has sent you week 30."
+const no_week = "That link doesn't name a week."
+
+fn invitation(tab: BrowserTab) -> List<Text> { tab.texts(css(".invitation")) }
+
+fn saved(tab: BrowserTab) -> Shelf { json.decode<Shelf>(tab.stored(:local, "ride") else "\{}") }
+
+fn saved_seed(tab: BrowserTab) -> u32 { saved(tab).first?.seed else panic("no ride is saved") }
+
+fn saddle_up(tab: BrowserTab) {
+  tab.click("Saddle up")
+  wait(3s)
+}
+
+// From the ending, sends the week to a friend, who opens the link.
+fn friend_of(tab: BrowserTab) -> BrowserTab {
+  tab.set_frame_rate(1)
+  tab.click("Send this week")
+  link = tab.copied() else panic("nothing was copied")
+  first_visit(link.strip_prefix("https://page.test") else panic("it's another site's"))
+}
+
+// Plods from the first scene to the ending, by the page's own buttons.
+fn plod_through(tab: BrowserTab) {
+  for day in 1..=7 {
+    for next in ["Ride on", "Make camp"] {
+      tab.click(css(".option", showing: tab.texts(css(".option:enabled span"))[0]))
+      wait(1s)
+      tab.click(next)
+      wait(3s)
+    }
+
+    tab.click("Just talk")
+    wait(1s)
+    tab.click(if day < 7 { "Break camp" } else { "Ride in" })
+    wait(3s)
+  }
+}
+
+fn journals(tab: BrowserTab) -> Text {
+  tab.click("Keep both journals")
+  (tab.downloads().last() else panic("nothing was downloaded")).text()
+}
+
+test "a friend who opens your link rides your week, and the same moves give the same journals" {
+  set_time_limit(120s)
+  yours = resume(plod(28))
+  your_journals = journals(yours)
+  friend = friend_of(yours)
+  yours.close()
+  expect invitation(friend) == [sent_30] and friend.stored(:local, "ride") is none
+
+  saddle_up(friend)
+  expect friend.is_visible("A calf in the wire")
+  for day, weather in [
+    "Clear", "Rain", "Frost", "White heat", "Dust", "Thunderstorm", "Hard wind",
+  ] {
+    expect friend.name_of(css(".banner li:nth-child({day + 1})"))
+      .starts_with("Day {day + 1}: {weather}")
+  }
+
+  plod_through(friend)
+  expect friend.is_visible("You set out alone, and 24 of you came in.")
+  expect journals(friend) == your_journals
+
+  friend.click("Ride another week")
+  friend.click("Erase this week")
+  expect saved_seed(friend) != 30
+}
+
+test "a link from a later ride begins ride 1, with nothing of the rides before" {
+  set_time_limit(120s)
+  yours = resume_all(Shelf { ..three_rides(), open: 2 })
+  expect yours.count(css(".rides")) == 1
+  friend = friend_of(yours)
+  yours.close()
+  saddle_up(friend)
+  expect saved(friend) == Shelf { first: Logbook { seed: 30 } }
+  expect friend.is_visible("A calf in the wire") and friend.count(css(".before")) == 0
+
+  plod_through(friend)
+  expect friend.is_visible("Week 30 · Seven days") and friend.count(css(".rides")) == 0
+}
+
+test "a link names its week, whatever its leading zeros and the rest of the address" {
+  (address, number, scene) = each(
+    ("/?week=0", 0, "A balloon on the wire"),
+    ("/?week=999999", 999_999, "A motorcar, boiling"),
+    ("/?from=mail&week=000030", 30, "A calf in the wire"),
+    ("/index.html?myweek=4&x=%zz&week=30&week=5#week=6", 30, "A calf in the wire"),
+  )
+  tab = first_visit(address)
+  expect invitation(tab) == ["Someone has sent you week {number}."]
+  saddle_up(tab)
+  expect tab.is_visible(scene) and saved_seed(tab) == number
+}
+
+test "a link that names no week says so, and the week comes by chance" {
+  set_time_limit(120s)
+  value = each("=dust", "=-1", "=3.0", "=1000000", "=", "", "=+30", "=0000030", "=%ff", "=30%")
+  tab = first_visit("/?week{value}")
+  expect invitation(tab) == [no_week]
+  saddle_up(tab)
+  first = saved_seed(tab)
+
+  tab.store(:local, "ride", none)
+  expect tab.is_visible("Saddle up") and invitation(tab).is_empty()
+  tab.visit("/?week{value}")
+  saddle_up(tab)
+  expect saved_seed(tab) != first
+}
+
+test "with no week in the address, the title screen has neither line" {
+  tab = first_visit(each("/", "/?from=mail", "/?weeks=30", "/#week=30"))
+  expect tab.is_visible("Saddle up") and invitation(tab).is_empty()
+}
+
+test "a link that names no week opens a saved ride, and isn't mentioned later" {
+  tab = resume(plod(1))
+  plain = tab.screen()
+  tab.visit("/?week=dust")
+  expect tab.screen() == plain and tab.is_visible("A postman on foot")
+  tab.click("Start over")
+  tab.click("Give it up")
+  expect tab.is_visible("Saddle up") and invitation(tab).is_empty()
+}
+
+test "a reload keeps your place in a sent week, and giving it up leads to the ordinary title" {
+  tab = first_visit("/?week=30")
+  saddle_up(tab)
+  tab.click("Cut the Company's wire")
+  if each(false, true) {
+    tab.reload()
+    expect tab.is_visible("A postman on foot")
+  }
+
+  tab.click("Start over")
+  tab.click("Give it up")
+  expect tab.is_visible("Saddle up") and invitation(tab).is_empty() and tab.address() == "/"
+  wait(1s)
+  saddle_up(tab)
+  expect saved_seed(tab) != 30
+}
+
+test "a phone shows either line, and a tap or a key sets out" {
+  tab = first_visit(each("/?week=999999", "/?week=dust"), is_phone: true)
+  expect is_on_phone_screen(tab, css(".invitation")) and not tab.overflows_horizontally(css("html"))
+  if each(false, true) { tab.tap("Saddle up") } else { tab.press("enter") }
+  expect tab.is_visible("Riding the wire…")
+}
