@@ -35,7 +35,7 @@ pub var is_reading = false
 // The screens have this as their key, so no question, pick or hover outlasts the ride it was about.
 pub var fresh_starts = 0
 
-pub live screen: Screen = if @rides.count() == 0 {
+pub live screen: Screen = if @rides.count() == 0 or @opened_by is :week(_) {
   :title
 } else if travel.running {
   :traveling
@@ -114,7 +114,7 @@ pub fn new_seed() -> u32 { u32.wrap(Random.below(1_000_000)) }
 pub fn saddle_up() { begin(Shelf {}, if @opened_by is :week(seed) { seed } else { new_seed() }) }
 
 // Takes the link out of the address, so that neither a reload nor the title screen offers it again.
-fn leave_link() {
+pub fn leave_link() {
   if @opened_by == :absent { return }
   router.replace(Href.on_this_site(window.location.pathname) else "?")
 }

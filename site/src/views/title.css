@@ -21,4 +21,4 @@ section {
 p, small { color: var(--faded) }
 .lead { color: var(--cream); font-size: 1.25rem; line-height: 1.4 }
 .invitation { color: var(--amber); font-size: 1.15rem }
-button { margin-top: 0.4rem; padding: 0.7rem 2.2rem; font-size: 1.15rem }
+.primary { margin-top: 0.4rem; padding: 0.7rem 2.2rem; font-size: 1.15rem }

@@ -1,8 +1,8 @@
 // Opening a link to a week.
 import json
-import test_tabs { BrowserTab, css, wait }
+import test_tabs { BrowserTab, css, open_tab, wait }
 
-import ../helpers { first_visit, is_on_phone_screen, plod, resume, resume_all, three_rides }
+import ../helpers { first_visit, is_on_phone_screen, plod, resume, resume_all, save, three_rides }
 import ../rules/logbook { Logbook }
 import ../rules/shelf { Shelf }
 
@@ -157,4 +157,110 @@ test "a phone shows either line, and a tap or a key sets out" {
   expect is_on_phone_screen(tab, css(".invitation")) and not tab.overflows_horizontally(css("html"))
   if each(false, true) { tab.tap("Saddle up") } else { tab.press("enter") }
   expect tab.is_visible("Riding the wire…")
+}
+
+// Opens a link in a browser that has these rides saved.
+fn open_over(shelf: Shelf, address: Str = "/?week=0", is_phone: Bool = false) -> BrowserTab {
+  tab = resume_all(shelf, is_phone: is_phone)
+  tab.set_frame_rate(1)
+  tab.visit(address)
+  tab
+}
+
+fn ridden_to(beat: Int) -> Shelf { Shelf { first: Logbook { seed: 30, moves: plod(beat) } } }
+
+test "over a saved week, even the same one, a link asks first, and only a yes erases it" {
+  set_time_limit(120s)
+  one_ride = "Your ride of week 30 will be lost, with its journals and its map."
+  (shelf, seed, loss) = each(
+    (ridden_to(5), u32(0), one_ride),
+    (ridden_to(28), u32(30), one_ride),
+    (three_rides(), u32(0), "Your 3 rides of week 30 will be lost, with their journals and maps."),
+  )
+  tab = open_over(shelf, address: "/?week={seed}")
+  title = tab.screen()
+  expect invitation(tab) == ["Someone has sent you week {seed}."]
+
+  tab.click("Saddle up")
+  expect tab.is_visible("Ride week {seed}?") and tab.is_visible(loss)
+  tab.click("Keep my week")
+  wait(1s)
+  tab.click("Saddle up")
+  tab.press("escape")
+  expect tab.screen() == title and saved(tab) == shelf
+
+  wait(1s)
+  tab.click("Saddle up")
+  tab.click("Erase my week")
+  expect tab.is_visible("Riding the wire…") and saved(tab) == Shelf { first: Logbook { seed } }
+  tab.reload()
+  expect tab.texts(css(".eyebrow")) == ["Day 1 · morning · Clear"]
+}
+
+test "you can go back from a link to just where you were, and a reload stays there" {
+  shelf = each(ridden_to(1), ridden_to(3), Shelf { ..three_rides(), open: 2 })
+  tab = open_over(shelf, address: "/")
+  place = tab.screen()
+  tab.visit("/?week=0")
+  tab.press("tab")
+  expect tab.is_focused("Back to your week")
+  tab.press("enter")
+  expect tab.screen() == place and saved(tab) == shelf
+  tab.reload()
+  expect tab.screen() == place
+}
+
+test "a first visit has no week to go back to" {
+  expect first_visit("/?week=0").texts(css("button")) == ["Saddle up"]
+}
+
+test "no key makes a move behind a link's title screen, or answers the question that it brought up" {
+  tab = open_over(ridden_to(1))
+  tab.press("1")
+  tab.key_down("enter")
+  tab.key_repeat("enter")
+  tab.key_up("enter")
+  expect saved(tab) == ridden_to(1) and invitation(tab).size == 1
+}
+
+test "a link waits in its own tab while another rides on, and its question is dropped" {
+  linked = open_over(ridden_to(0))
+  other = open_tab("/")
+  other.set_frame_rate(1)
+  linked.click("Saddle up")
+  expect linked.is_visible("Ride week 0?")
+  other.click("Cut the Company's wire")
+  expect linked.count(css("dialog")) == 0 and saved(linked) == ridden_to(1)
+  expect invitation(linked) == ["Someone has sent you week 0."]
+
+  wait(1s)
+  linked.click("Saddle up")
+  linked.click("Erase my week")
+  expect other.is_visible("A balloon on the wire")
+}
+
+test "a link saves nothing over a ride that its tab hasn't seen, and can still be used" {
+  seen = each(Shelf {}, ridden_to(1))
+  tab = open_over(seen)
+  save(tab, plod(24), is_heard: false)
+  tab.click("Saddle up")
+  if seen.count() > 0 { tab.click("Erase my week") }
+  expect saved(tab) == ridden_to(24) and tab.is_visible("Back to your week")
+
+  wait(1s)
+  tab.click("Saddle up")
+  tab.click("Erase my week")
+  expect saved_seed(tab) == 0
+}
+
+test "a link's question and its way back fit a phone, and answer to a finger" {
+  tab = open_over(three_rides(), address: "/?week=999999", is_phone: true)
+  tab.tap("Saddle up")
+  expect is_on_phone_screen(tab, css("dialog"))
+  tab.tap("Keep my week")
+  wait(1s)
+  expect not tab.overflows_horizontally(css("html"))
+  tab.tap("Back to your week")
+  wait(1s)
+  expect tab.is_visible("Week 30 · Seven days") and is_on_phone_screen(tab, css(".banner"))
 }
