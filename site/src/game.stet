@@ -108,10 +108,17 @@ fn begin(shown: Shelf, seed: u32) {
   travel()
 }
 
-pub fn new_seed() -> u32 { u32.wrap(Random.below(1_000_000)) }
+pub fn new_seed() -> u32 {
+  // Every week has a number that a link can hold.
+  claim result <= 999_999
+
+  u32.wrap(Random.below(1_000_000))
+}
 
 // This is for the title screen, and never takes the place of a ride.
-pub fn saddle_up() { begin(Shelf {}, if @opened_by is :week(seed) { seed } else { new_seed() }) }
+pub fn saddle_up() {
+  begin(Shelf {}, if @opened_by is :week(seed) { seed } else { new_seed() })
+}
 
 // Takes the link out of the address, so that neither a reload nor the title screen offers it again.
 pub fn leave_link() {

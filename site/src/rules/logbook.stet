@@ -28,7 +28,7 @@ pub fn play(edit ride: Ride, move: Move) -> Bool {
   }
 
   claim if result { ride.beat == old ride.beat + 1 } else { identical(ride, old ride) }
-  claim grows_from(old ride, ride)
+  claim grows_from(old ride, ride) and ride.seed == old ride.seed
   claim if old ride.hour() is none { not result }
 
   match move {
@@ -41,6 +41,8 @@ pub fn play(edit ride: Ride, move: Move) -> Bool {
 
 // A saved move that can't be made is passed over, so a damaged logbook still gives a lawful ride.
 pub fn Logbook.replay(self) -> Ride {
+  claim result.seed == @seed
+
   var ride = Ride(@seed)
   for move in @moves { _ = play(edit ride, move) }
 

@@ -146,7 +146,10 @@ pub fn loss_line(rides: Int) -> Text? {
 
 // What a reader who has these rides saved will lose by setting out on a week that they were sent.
 pub fn saved_loss_line(seed: u32, rides: Int) -> Text {
-  if rides == 1 { return "Your ride of week {seed} will be lost, with its journals and its map." }
+  if rides == 1 {
+    return "Your ride of week {seed} will be lost, with its journals and its map."
+  }
+
   "Your {rides} rides of week {seed} will be lost, with their journals and maps."
 }
 
