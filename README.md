@@ -32,8 +32,10 @@ The rules in this table are **proved**, for every week and every sequence of mov
 | **Going back keeps the past.** A later ride begins with the moves that came before its turning. However it goes on, every rider of that moment has the same history up to it in both rides, and repeats the same ride if they repeated one. The turning itself is an ordinary choice. | That each button in "Your turnings", and "Ride their way", leads to a ride, and to the right one. The words of that list. |
 | **The one you were repeats you.** The option that you took before makes one such rider, and no other move makes one. Beyond the wire, they take your earlier option whenever they meet its scene at its hour and it's open to them. Otherwise they choose as any rider would. | Finding what you chose at each hour of the earlier ride, through its swaps. Their marks and colors, the line about them, your earlier option's mark, and who's picked at the ending. |
 | **No ride is erased without a yes.** The page saves in just one place. Unless the reader has just said yes to a question, what it saves keeps every ride that the tab has, under its number and with all its moves, and no finished ride plays back any differently. Dropping a later ride leaves all the others as they were. | The question's words, that a yes erases just what it named, that it's dropped when another tab moves, and that a tab saves nothing over a ride that it hasn't seen. Which ride is open afterward, and the list of rides. |
+| **A friend gets your week.** A week that comes by chance has a number from 0 to 999999. The number in its link is read back as that week, where the same moves give the same ride: its weather, its scenes and every rider's history. A value names a week just when it's one to six digits. | Finding `week` in the address, that "Saddle up" begins that week, and that the journals' words come out the same. The title screen's lines, and that a link is used once. |
+| **The link tells nothing of what you chose.** It's the page's address, `?week=` and the number, and a later ride has the same link as the ride that it came from. | That the page's address is given without its query or fragment, and that the link is what's copied and shown. |
 
-The claims are in site/src/rules. The parting's are also in stories/journal.stet, stories/roll.stet and picture/chart.stet, the map's are in picture/chart.stet and picture/map.stet, the one on which options were declined is in stories/itinerary.stet, and those on erasing are in app.stet.
+The claims are in site/src/rules. The parting's are also in stories/journal.stet, stories/roll.stet and picture/chart.stet, the map's are in picture/chart.stet and picture/map.stet, the one on which options were declined is in stories/itinerary.stet, the one on a new week's number is in game.stet, and those on erasing are in app.stet.
 
 These are **only tested** too:
 
@@ -44,7 +46,7 @@ These are **only tested** too:
 - What a tap shows, and that long names and twenty rides fit a phone.
 - The map's trails, and which one a click picks.
 
-The page's tests read back its figures and lists, before a swap and after one, the downloaded journals, and some pixels of both canvases. They can't read words on a canvas, so they tell the signpost's two lines apart by length and color. Most of the artwork has only been looked at.
+The page's tests read back its figures and lists, before a swap and after one, the downloaded journals, and some pixels of both canvases. They can't read words on a canvas, so they tell the signpost's two lines apart by length and color. A browser that won't copy is a fake in the tests. A real refusal, and that the focus selects the link, were tried by hand in Chromium. Most of the artwork has only been looked at.
 
 ## What the brief left open
 
@@ -65,7 +67,7 @@ The page's tests read back its figures and lists, before a swap and after one, t
 - **"Start over", "Ride another week" and "Ride this week again" ask first,** and say what will be lost. Declining, or Escape, changes nothing.
 - **Only the seed and your moves are saved,** for each ride, with which ride is open. Going back is a move, which holds the choices of the ride that it came from. A ride that was saved before there was any going back is ride 1. Changing what the stories do changes how a saved ride plays back.
 - **A reload goes on to what's next,** and the journal has the last move's words. After an afternoon's choice, what's next is to make camp, so those words are still on the screen.
-- **All tabs share the rides, and which is open.** When one moves or opens a ride, the others show that, and drop any open question, journal or pick. A tab that has missed a move catches up at its next one, and saves nothing over it.
+- **All tabs share the rides, and which is open.** When one moves or opens a ride, the others show that, and drop any open question, journal or pick. The exception is a tab in which a link is waiting (below). A tab that has missed a move catches up at its next one, and saves nothing over it.
 
 ## Going back to a turning
 
@@ -82,24 +84,24 @@ The page's tests read back its figures and lists, before a swap and after one, t
 ## Sending a week
 
 - **A week's number** is its seed, from 0 to 999999, and heads the ending.
-- **"Send this week"** copies a link and shows it, under "Link copied", or under "Copy this link" if the browser won't. The link is the page's address with `?week=30` as its whole query, and no fragment. So it's the same from every ride, and tells nothing of what you chose.
+- **"Send this week"** copies a link and shows it, under "Link copied", or under "Copy this link" if the browser won't. The link is the page's address with `?week=30` as its whole query, and no fragment. So it's the same from every ride, and tells nothing of what you chose. A click, a tap or Tab selects all of it.
 - **Whoever opens the link** sees the title screen with "Someone has sent you week 30.", and "Saddle up" begins that week as ride 1.
 - **The number** is one to six digits and nothing else, and leading zeros don't matter. With any other value the page opens as it would without a link, and a title screen adds "That link doesn't name a week." The rest of the address is ignored, and so is a second `week`.
 
 The ticket left these open:
 
 - **A link erases nothing by itself.** Someone who has a week saved, even the same one, gets that title screen too. "Saddle up" then asks first, and says which week and how many rides will be lost. "Back to your week" leaves the link, and returns to where they were.
-- **A link is used once.** Setting out, or going back to your week, takes it out of the address. So a reload keeps your place, and giving up leads to the ordinary title screen. A link that names no week goes as soon as there's a ride to show.
+- **A link is used once.** Setting out, or going back to your week, takes it out of the address, along with any other query or fragment. So a reload keeps your place, and giving up leads to the ordinary title screen. A link that names no week goes as soon as there's a ride to show.
 - **A link waits in its own tab.** Until it's used, that tab stays on the title screen whatever the others do, and they don't hear of it. Its question is dropped when another tab moves.
 
 ## The code
 
 | In site/src | |
 |-|-|
-| rules/ | The ride and its claims, with no page in them. Begin with ride.stet. Going back is in echo.stet, logbook.stet and shelf.stet |
+| rules/ | The ride and its claims, with no page in them. Begin with ride.stet. Going back is in echo.stet, logbook.stet and shelf.stet, and the link to a week is in link.stet |
 | stories/ | The scenes, and the words of the journals, the table of riders and your turnings |
 | picture/ | The two canvases: the panorama and the map |
 | game.stet, shots.stet | The page's state, and what the panorama shows for it |
 | views/ | The screens |
 
-The page uses Stet's look, icons, dialog, tabs, tooltips, shortcuts and data table. The tooltips don't answer to a finger, so views/taps.stet shows the same words in Stet's floating panel. It leaves extra/zoomable, since the map is redrawn to fit its width and the table of riders reaches any trail that's hard to tap. It leaves toasts, since what a move did stays on the screen until you ride on. The riders at camp are two cards and not a data table, since there's nothing to sort or filter and their things are buttons. For the same reason your turnings and the rides are plain lists. The rides leave extra/tree_view too, since they're listed by number, and each says where it came from.
+The page uses Stet's look, icons, dialog, tabs, tooltips, shortcuts and data table. The tooltips don't answer to a finger, so views/taps.stet shows the same words in Stet's floating panel. It leaves extra/zoomable, since the map is redrawn to fit its width and the table of riders reaches any trail that's hard to tap. It leaves toasts, since what a move did stays on the screen until you ride on, and a link has to stay to be selected. The riders at camp are two cards and not a data table, since there's nothing to sort or filter and their things are buttons. For the same reason your turnings and the rides are plain lists. The rides leave extra/tree_view too, since they're listed by number, and each says where it came from.

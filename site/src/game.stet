@@ -123,6 +123,8 @@ pub fn saddle_up() {
 // Takes the link out of the address, so that neither a reload nor the title screen offers it again.
 pub fn leave_link() {
   if @opened_by == :absent { return }
+
+  // A path that begins with two slashes isn't taken for this site's, so it gets an empty query.
   router.replace(Href.on_this_site(window.location.pathname) else "?")
 }
 
