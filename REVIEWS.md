@@ -1,10 +1,25 @@
 # Reviews
 
+## Second review, 2027-01-09: going back, and sending a week
+
+"Week 30" is the ride with seed 30. To *plod* is to take the first open option each time, and just talk.
+
+**Tried.** 900 later rides in 150 weeks, going back from random rides at random turnings, with trades and swaps. Nothing panicked, the journals before each turning were unchanged, names stayed distinct, and the one you were repeated you whenever they could. In Chromium, on the built site: week 30 from its link to the ending and through a later ride, 16 odd values of `week`, odd paths, a link over a saved week, Back and Forward around a link and its question, two tabs, full storage, double clicks and taps, a held Enter, the keyboard alone, the real clipboard allowed and refused, 20 rides on a phone, and 300 rides. No ride was lost, and no link gave the wrong week.
+
+### Bugs
+
+Just one, and it's small.
+
+1. **A rider who still has a watch writes that they have none.** Plod week 30, but on night 4 trade the rope for father's watch, so that you have two. On the afternoon of day 5, choose "Buy the dog with father's watch". README.md says that a story fits what its rider had, so the entry shouldn't tell of going without one. It ended "I tell time by the sun now.", beside a pack that still showed "Father's watch".
+
+### For the owner to decide
+
+1. **Should saved rides and sent links outlast a change to the stories?** README.md says that such a change alters how a saved ride plays back. In a scratch copy, I added one scene at the end of the book, and opened a save with two finished rides of week 30. Each came up unfinished, on the morning of day 6, with no word of why, and so with no ending, map or list of rides. A link holds only the number, so an old one would change in the same way.
+2. **Should the reader be told when their save can't be read?** I cut the last nine characters off that save. The page showed the ordinary title screen, and "Saddle up" began a new week without a question. The old text was kept in the browser under "ride.unread", which the page never mentions. I found no way to damage a save from the page itself.
+
 ## Independent review, 2027-01-09
 
 **Tried.** 1,000 weeks of random choices, trades and swaps, checked against a separate count of difference and of things. The spec's three rules held in all of them, nothing panicked, and every option was reached. In Chromium: two tabs, a frozen tab, Back, reloads, full storage, double clicks, held keys, the keyboard alone, touch, a phone's width, a week of 30 riders, and clicks along the map's trails.
-
-"Week 30" is the ride with seed 30. To *plod* is to take the first open option each time, and just talk.
 
 ### Bugs, worst first
 
