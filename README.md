@@ -18,6 +18,8 @@ The rules in this table are **proved**, for every week and every sequence of mov
 - **The page around the rules.** It has to pass on the option, deal or things that you picked, ask about the right riders, and show the answer.
 - **That nothing crashes.** A proof says what a move does if it finishes, and not that it will.
 
+The proofs are about one version of the page. If the stories change, a saved ride or an old link can play differently, and the page doesn't say so.
+
 | Proved | Only tested |
 |-|-|
 | **One choice apart.** Any two riders have exactly the same history up to one scene, which they answered differently. That holds after trades and swaps too, and no move rewrites the past. | |
@@ -29,13 +31,13 @@ The rules in this table are **proved**, for every week and every sequence of mov
 | **News crosses both ways.** At a talk, a trade or a swap, each of the two learns one piece that only the other knew, if there is one. Nobody forgets anything that night, and nobody else learns anything. | That it's the latest such piece, and the camp's line about who has news. |
 | **The parting is told as it happened.** A rider's name begins with what they chose at the parting, and adds the day and the choice that made them if that came later. "You were one person until…" has what you chose, with its day and hour. The map's signpost says which choice was yours and which was theirs. A row of the final table has that same name, and its rider's day of parting and difference. | Finding the choice that made a rider, and that no two riders have the same name from any one rider's side. That the table lists everyone, and its "Nights at the wire". |
 | **The map's days are headed truly.** Each of the seven is headed with its own number, and with its own weather where there's room. | Where each day's column lies, and that the words leave a mark there. |
-| **Going back keeps the past.** A later ride begins with the moves that came before its turning. However it goes on, every rider of that moment has the same history up to it in both rides, and repeats the same ride if they repeated one. The turning itself is an ordinary choice. | That each button in "Your turnings", and "Ride their way", leads to a ride, and to the right one. The words of that list. |
-| **The one you were repeats you.** The option that you took before makes one such rider, and no other move makes one. Beyond the wire, they take your earlier option whenever they meet its scene at its hour and it's open to them. Otherwise they choose as any rider would. | Finding what you chose at each hour of the earlier ride, through its swaps. Their marks and colors, the line about them, your earlier option's mark, and who's picked at the ending. |
-| **No ride is erased without a yes.** The page saves in just one place. Unless the reader has just said yes to a question, what it saves keeps every ride that the tab has, under its number and with all its moves, and no finished ride plays back any differently. Dropping a later ride leaves all the others as they were. | The question's words, that a yes erases just what it named, that it's dropped when another tab moves, and that a tab saves nothing over a ride that it hasn't seen. Which ride is open afterward, and the list of rides. |
-| **A friend gets your week.** A week that comes by chance has a number from 0 to 999999. The number in its link is read back as that week, where the same moves give the same ride: its weather, its scenes and every rider's history. A value names a week just when it's one to six digits. | Finding `week` in the address, that "Saddle up" begins that week, and that the journals' words come out the same. The title screen's lines, and that a link is used once. |
+| **Going back keeps the past.** A later ride begins with all your moves before the choice that you went back to, which is its *turning*. Whatever you do next, every rider's history up to there is the same in both rides. Anyone who was already repeating an earlier ride goes on repeating it. The turning follows the same rules as any other choice. | That each button in "Your turnings", and "Ride their way", leads to a ride, and to the right one. The words of that list. |
+| **The one you were repeats you.** When you go back, the option that you took before makes one rider who repeats you, and no other move does. Whenever they meet the scene that you met at that day and hour, they take the option that you took, if it's open to them. Otherwise they choose as any rider would. If you swap into their life, you choose for it. | Finding what you chose at each hour of the earlier ride, through its swaps. Their marks and colors, the line about them, your earlier option's mark, and who's picked at the ending. |
+| **No ride is erased without a yes.** Every change to your rides goes through one step that saves it. Unless you've just said yes to a question, no change that's sent there drops a ride or a move, renumbers a ride, or alters a finished one. Dropping a later ride leaves all the others as they were. | **The saving itself:** that it writes just that change, and refuses one that didn't start from the rides that are saved. That refusal is what protects your week from "Saddle up" and from a tab that has fallen behind. Also the question's words, that a yes erases just what it named, that the question goes when another tab moves, which ride is open afterward, and the list of rides. |
+| **A friend gets your week.** A week that comes by chance has a number from 0 to 999999. The number in its link is read back as that week, where the same moves give the same ride: its weather, its scenes and every rider's history. Any one to six digits name a week, and nothing else does. | Finding `week` in the address, that "Saddle up" begins that week, and that the journals' words come out the same. The title screen's lines, and that a link is used once. |
 | **The link tells nothing of what you chose.** It's the page's address, `?week=` and the number, and a later ride has the same link as the ride that it came from. | That the page's address is given without its query or fragment, and that the link is what's copied and shown. |
 
-The claims are in site/src/rules. The parting's are also in stories/journal.stet, stories/roll.stet and picture/chart.stet, the map's are in picture/chart.stet and picture/map.stet, the one on which options were declined is in stories/itinerary.stet, the one on a new week's number is in game.stet, and those on erasing are in app.stet.
+The claims are in site/src/rules. The parting's are also in stories/journal.stet, stories/roll.stet and picture/chart.stet, the map's are in picture/chart.stet and picture/map.stet, the one on which options were declined is in stories/itinerary.stet, the one on a new week's number is in game.stet, and those on erasing are in app.stet. The step that saves is `replace_rides`, in game.stet.
 
 These are **only tested** too:
 
