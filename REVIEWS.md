@@ -1,5 +1,25 @@
 # Reviews
 
+## Third review, 2027-01-09: the words, the picture, and other screens and browser settings
+
+"Week 30" is the ride with seed 30. To *plod* is to take the first open option each time, and just talk.
+
+**Tried.** Every journal and epilogue of 500 weeks (150 plodded, 350 with random choices, trades and swaps), searched for words that don't fit the rider's water or pack. Nothing panicked, and no life had a scene twice. In Chromium, on the built or released site: the picture after a choice in each of the 28 scenes, 122 downloaded files against the page, every sort of the table, number keys behind each dialog and on other keyboards, a double tap through a dialog, widths from 320 to 3440, phones on their side, high contrast, less motion, blocked storage, a killed browser, and four minutes' memory at the ending. With storage blocked, the page says that it can't save, and the ride goes on.
+
+### Bugs, worst first
+
+Both are small, and in the words. The second review's watch is still open too.
+
+1. **The camp says that Ada is ahead when she's behind you.** Plod week 7, in which you give Ada her letter on day 3. On night 4, pick the visitor's letter. README.md says that nobody's life has a scene twice, so the page shouldn't promise her again. It said "Letter for Ada: she lives somewhere ahead. Pick one of yours." I gave the pliers for it and plodded to the end, and she never came. The key's "Fits a lock somewhere ahead" does the same: plod week 0, but leave shack nine locked on day 4, and point at your key that night. In 52 of the 150 plodded weeks, a visitor had such a letter or key to trade on one of the first six nights.
+2. **A canteen that's "filled" is half empty.** Plod week 44 to the morning of day 5, when you have no water, and choose "Beat it out with your blanket". README.md says that a story fits what its rider had, so the words and the meter should agree. The entry said "The family filled my canteen", beside "+3 water" and a meter at 3 of 6. It fell short for 696 of the 3,413 riders who had that entry. So did the seep's "filled up", for 215 of 1,055.
+
+### For the owner to decide
+
+1. **Should your place outlast a browser that's killed?** I plodded week 30 at about five seconds a move, killed Chromium on the afternoon of day 6, and opened it again. It was night 3, with 11 of the 22 moves gone and no word of it. Another try went from night 3 back to day 1. That's about the last minute's moves each time. Closing the browser in the usual way lost nothing.
+2. **Should the picture follow the entry for things other than animals?** In week 0, choose "Cut her loose" on the first morning. The professor "went up like a hymn", and the balloon is still drawn tied to the wire. The fire that you beat out still burns, and the wagon that you mended still lacks its wheel.
+3. **Should a short phone scroll back to what a deal did?** At 375 by 553, plod week 30 and swap on night 7. The entry and the picture are both above the top of the screen, and "Ride in" is in view. At 390 by 664 the entry shows.
+4. **Should the page suit the system's high-contrast colors?** With them on, plod week 30 to night 5. Water and strength are rows of empty rings, some a little darker, and nothing marks which things, scars or news only one of you has.
+
 ## Second review, 2027-01-09: going back, and sending a week
 
 "Week 30" is the ride with seed 30. To *plod* is to take the first open option each time, and just talk.
