@@ -1,0 +1,65 @@
+// The words for a thing, wherever a pack is shown.
+import test_tabs { BrowserTab, css, role, wait }
+
+import ../helpers { plod, resume }
+
+with test_tabs
+
+// `pack` selects the part of the page that the thing is in.
+fn thing(pack: Str, label: Str) -> Text { css("{pack} .things [data-tip]", text: label) }
+
+fn words_for(tab: BrowserTab, pack: Str, label: Str) -> Text {
+  tab.attribute(thing(pack, label), "data-tip") else panic("it has a tooltip")
+}
+
+test "once you've met Ada, the camp offers a letter as behind you, and you can still trade for it" {
+  tab = resume(plod(15, seed: 7), seed: 7, is_phone: true)
+  tab.tap(thing(".far-side", "Letter for Ada"))
+  expect tab.texts(css(".offer")) == ["Letter for Ada: her place is behind you. Pick one of yours."]
+  expect tab.texts(role(:tooltip)) == ["Her place is behind you"]
+
+  tab.tap(thing(".near-side", "Fence pliers"))
+  tab.tap("Trade")
+  expect tab.texts(css(".changes li")).first_items(2) == ["+ Letter for Ada", "− Fence pliers"]
+  expect words_for(tab, "aside", "Letter for Ada") == "Her place is behind you"
+}
+
+test "a visitor who has met Ada has a letter that's still ahead of you" {
+  tab = resume(plod(15))
+  tab.click(thing(".far-side", "Letter for Ada"))
+  expect words_for(tab, ".far-side", "Letter for Ada") == "She lives somewhere ahead"
+  expect tab.texts(css(".offer"))
+    == ["Letter for Ada: she lives somewhere ahead. Pick one of yours."]
+}
+
+test "the fiddle, the key and the letter each go by their own scene" {
+  tab = resume(plod(23, seed: 0), seed: 0)
+  expect words_for(tab, ".near-side", "Fiddle") == "The wedding is behind you"
+  expect words_for(tab, ".far-side", "Brass key") == "Its lock is behind you"
+  expect words_for(tab, ".near-side", "Letter for Ada") == "She lives somewhere ahead"
+}
+
+test "a lock that you left alone is behind you too, even for a mouse that's resting on the key" {
+  tab = resume(plod(13, seed: 0), seed: 0)
+  tab.hover(thing("aside", "Brass key"))
+  wait(1s)
+  expect tab.texts(role(:tooltip)) == ["Fits a lock somewhere ahead"]
+
+  tab.press("3")
+  wait(1s)
+  expect tab.has_text(css(".entry"), "let the door be")
+  expect not tab.texts(role(:tooltip)).has("Fits a lock somewhere ahead")
+
+  tab.click("Make camp")
+  wait(3s)
+  tab.hover(thing(".near-side", "Brass key"))
+  wait(1s)
+  expect tab.texts(role(:tooltip)) == ["Its lock is behind you"]
+}
+
+test "after a swap, the words go by the life that's now yours" {
+  tab = resume(plod(19, seed: 45), seed: 45)
+  expect words_for(tab, ".far-side", "Letter for Ada") == "She lives somewhere ahead"
+  tab.click("Swap places")
+  expect words_for(tab, "aside", "Letter for Ada") == "Her place is behind you"
+}
