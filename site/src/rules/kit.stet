@@ -1,24 +1,24 @@
 // Everything that a rider can pick up along the fence, whether they want it or not.
 
 // `phrase` is how a journal names the thing in the middle of a sentence.
-pub table Thing | label: Str        | phrase: Str          | use: Str {
-  rope          | "Rope"            | "a rope"             | "Reaches what an arm can't"
-  pliers        | "Fence pliers"    | "fence pliers"       | "Cuts wire, and mends most things"
-  watch         | "Father's watch"  | "father's watch"     | "Four minutes slow, and worth something"
-  blanket       | "Wool blanket"    | "a wool blanket"     | "Keeps off a frost"
-  slicker       | "Oilskin slicker" | "an oilskin slicker" | "Keeps off rain and storms"
-  goggles       | "Dust goggles"    | "dust goggles"       | "Keeps off dust and wind"
-  parasol       | "Yellow parasol"  | "a yellow parasol"   | "Keeps off the heat"
-  lantern       | "Lantern"         | "a lantern"          | "Can be seen a long way off"
-  spyglass      | "Spyglass"        | "a spyglass"         | "Shows trouble while it's still small"
-  salve         | "Tin of salve"    | "a tin of salve"     | "Good for man or beast"
-  peaches       | "Can of peaches"  | "a can of peaches"   | "Makes a friend of anyone hungry"
-  dollar        | "Silver dollar"   | "a silver dollar"    | "Buys what there is to buy"
-  fiddle        | "Fiddle"          | "a fiddle"           | "Someone ahead may want a tune"
-  letter        | "Letter for Ada"  | "a letter for Ada"   | "She lives somewhere ahead"
-  key           | "Brass key"       | "a brass key"        | "Fits a lock somewhere ahead"
-  stones        | "Apricot stones"  | "apricot stones"     | "Would grow, given wet ground"
-  opal          | "Rough opal"      | "a rough opal"       | "Worth a year's wages"
+pub table Thing | label: Str        | phrase: Str {
+  rope          | "Rope"            | "a rope"
+  pliers        | "Fence pliers"    | "fence pliers"
+  watch         | "Father's watch"  | "father's watch"
+  blanket       | "Wool blanket"    | "a wool blanket"
+  slicker       | "Oilskin slicker" | "an oilskin slicker"
+  goggles       | "Dust goggles"    | "dust goggles"
+  parasol       | "Yellow parasol"  | "a yellow parasol"
+  lantern       | "Lantern"         | "a lantern"
+  spyglass      | "Spyglass"        | "a spyglass"
+  salve         | "Tin of salve"    | "a tin of salve"
+  peaches       | "Can of peaches"  | "a can of peaches"
+  dollar        | "Silver dollar"   | "a silver dollar"
+  fiddle        | "Fiddle"          | "a fiddle"
+  letter        | "Letter for Ada"  | "a letter for Ada"
+  key           | "Brass key"       | "a brass key"
+  stones        | "Apricot stones"  | "apricot stones"
+  opal          | "Rough opal"      | "a rough opal"
 }
 
 pub table Scar | label: Str {

@@ -1,11 +1,20 @@
 // A rider's circumstances, and changes to them.
 import ../rules/effect { Effect }
+import ../rules/life { Life }
 import ../rules/rider { Rider, full }
 import ../stories/journal
+import ../stories/uses { use_of }
 
 // Next to another rider, what both have is dimmed, and things can be picked for a trade. A pick is
-// a place in the pack, since a rider can have two of a thing.
-pub view Circumstances(rider: Rider, beside: Rider? = none, picked: Int? = none, on.pick: Int) {
+// a place in the pack, since a rider can have two of a thing. The words for a thing go by the
+// life in `told_to`.
+pub view Circumstances(
+  rider: Rider,
+  told_to: Life,
+  beside: Rider? = none,
+  picked: Int? = none,
+  on.pick: Int,
+) {
   live other = beside else Rider {}
 
   <dl class="circumstances" class.compared={beside is not none}>
@@ -16,12 +25,12 @@ pub view Circumstances(rider: Rider, beside: Rider? = none, picked: Int? = none,
     <Row label="Pack" kind="things" is_empty={rider.things.is_empty()}>
       for index, thing in rider.things key index {
         if beside is none {
-          <li class="tag" data-tip={thing.use} tabindex="0">{thing.label}</li>
+          <li class="tag" data-tip={use_of(thing, told_to)} tabindex="0">{thing.label}</li>
         } else {
           <li class.shared={rider.things[..index].count(it => it == thing) < @other.count(thing)}>
             <button
               class="plain tag"
-              data-tip={thing.use}
+              data-tip={use_of(thing, told_to)}
               aria-pressed={index == picked}
               on.click={on.pick(index)}
             >

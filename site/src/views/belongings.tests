@@ -1,7 +1,12 @@
 // The words for a thing, wherever a pack is shown.
 import test_tabs { BrowserTab, css, role, wait }
 
-import ../helpers { plod, resume }
+import ../helpers { plod, resume, save }
+import ../rules/hindsight
+import ../rules/kit { Thing }
+import ../rules/logbook { Logbook }
+import ../rules/wander { wander }
+import ../stories/book
 
 with test_tabs
 
@@ -62,4 +67,60 @@ test "after a swap, the words go by the life that's now yours" {
   expect words_for(tab, ".far-side", "Letter for Ada") == "She lives somewhere ahead"
   tab.click("Swap places")
   expect words_for(tab, "aside", "Letter for Ada") == "Her place is behind you"
+}
+
+table promised_scene(thing: Thing) -> Str? {
+  :letter => "Ada Voss keeps bees"
+  :key    => "Line shack number nine"
+  :fiddle => "A wedding with no music"
+  else    => none
+}
+
+// Checks which things in `holder`'s pack are said to be ahead and which behind, going by `life`.
+fn check_pack(tab: BrowserTab, pack: Str, holder: Life, life: Life) {
+  had = life.choices().map(choice => book.scenes[choice.scene].title)
+  var ahead = List<Text>(), behind = List<Text>()
+  for held in holder.now().things {
+    title = promised_scene(held) else continue
+    if had.has(title) { behind.push(held.label) } else { ahead.push(held.label) }
+  }
+
+  expect tab.texts(css("{pack} .things [data-tip*=ahead]")) == ahead
+  expect tab.texts(css("{pack} .things [data-tip*=behind]")) == behind
+}
+
+test "on every screen of any week, each pack promises just the scenes that are still to come" (
+  seed: u32,
+  picks: [u8; 28],
+) {
+  set_time_limit(120s)
+  moves = wander(seed, picks).moves
+  tab = resume([], seed: seed)
+  tab.set_frame_rate(1)
+
+  // The first sequel comes on the afternoon of day 3.
+  for beat in 9..=28 {
+    save(tab, moves[..beat], seed: seed)
+    ride = Logbook { seed, moves: moves[..beat] }.replay()
+    match ride.hour() {
+      some(:night) => {
+        visitor = ride.lives[ride.visitor() else panic("nobody came")]
+        check_pack(tab, ".near-side", ride.yours(), ride.yours())
+        check_pack(tab, ".far-side", visitor, ride.yours())
+      }
+      some(_) => check_pack(tab, "aside", ride.yours(), ride.yours())
+      none => {
+        other = ride.lives[hindsight.visitors(ride)[6]]
+        check_pack(tab, ".fate.near-side", ride.yours(), ride.yours())
+        check_pack(tab, ".fate.far-side", other, other)
+      }
+    }
+  }
+}
+
+test "at the ending, the other rider's things go by their life and not by yours" {
+  // In week 46 only you have met Ada, and in week 48 only they have.
+  (seed, words) = each((u32(46), "She lives somewhere ahead"), (u32(48), "Her place is behind you"))
+  tab = resume(plod(28, seed: seed), seed: seed)
+  expect words_for(tab, ".fate.far-side", "Letter for Ada") == words
 }

@@ -3,10 +3,11 @@ import ../game
 import ../rules/calendar
 import ../rules/hindsight
 import ../rules/kit { Thing }
-import ../rules/life { Deal }
+import ../rules/life { Deal, Life }
 import ../rules/rider { Rider, gap }
 import ../rules/weather { Weather }
 import ../stories/journal
+import ../stories/uses { use_of }
 import ./belongings { Changes, Circumstances }
 import ./echoes { EchoMark }
 import ./trail { When }
@@ -75,6 +76,7 @@ view Side(title: Str, who: Int, other: Int, edit picked: Int?, ...section) {
     </div>
     <Circumstances
       rider={@life.now()}
+      told_to={game.ride.yours()}
       beside={game.ride.lives[other].now()}
       picked={@picked}
       on.pick={@picked = if @picked == value { none } else { value }}
@@ -90,7 +92,7 @@ view Deals(visitor: Int, giving: Thing?, getting: Thing?) {
   }
 
   <div class="deals">
-    <p class="offer" role="status">{offer_line(giving, getting)}</p>
+    <p class="offer" role="status">{offer_line(giving, getting, game.ride.yours())}</p>
     <button
       class="primary"
       disabled={@trade is not some(deal) or not game.ride.permits(deal)}
@@ -114,11 +116,11 @@ view Deals(visitor: Int, giving: Thing?, getting: Thing?) {
   </div>
 }
 
-fn offer_line(giving: Thing?, getting: Thing?) -> Text {
+fn offer_line(giving: Thing?, getting: Thing?, yours: Life) -> Text {
   match (giving, getting) {
     (none, none) => "To trade, pick one thing from each pack."
     (some(gave), none) => "You'd give {gave.phrase}. Pick one of theirs."
-    (none, some(got)) => "{got.label}: {got.use.lower_ascii()}. Pick one of yours."
+    (none, some(got)) => "{got.label}: {use_of(got, yours).lower_ascii()}. Pick one of yours."
     (some(gave), some(got)) if gave == got => "That would change nothing."
     (some(gave), some(got)) => "Give {gave.phrase}, and get {got.phrase}."
   }

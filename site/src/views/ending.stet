@@ -109,7 +109,7 @@ view Fate(title: Str, who: Int, ...section) {
     <h3 class="eyebrow">{title}</h3>
     <EchoMark who={who}/>
     <p>{epilogue(game.ride.lives[who])}</p>
-    <Circumstances rider={game.ride.lives[who].now()}/>
+    <Circumstances rider={game.ride.lives[who].now()} told_to={game.ride.lives[who]}/>
     if who != game.ride.you and hindsight.way_of(game.ride, who) is some((beat, option)) {
       <button on.click={game.go_back(beat, option)}>"Ride their way"</button>
     }

@@ -15,7 +15,7 @@ pub view Trail() {
       else => <Traveling/>
     }
     <aside class="panel" aria-label="What you have">
-      <Circumstances rider={game.ride.yours().now()}/>
+      <Circumstances rider={game.ride.yours().now()} told_to={game.ride.yours()}/>
     </aside>
   </div>
 }
