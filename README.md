@@ -29,6 +29,7 @@ The proofs are about one version of the page. If the stories change, a saved rid
 | **What can be done at the wire.** Each night you make one deal. You can always talk, or trade any thing of yours for a different one of theirs. You can swap only on nights 2, 5 and 7. Both histories record the deal, and only a swap changes which life is yours. | The journals' words for each deal. |
 | **A trade copies nothing.** What your pack gains the visitor's loses, and the other way round. No other pack changes, and scars, company, water and strength stay where they are. No option or weather puts a second of the same thing in a pack. | |
 | **News crosses both ways.** At a talk, a trade or a swap, each of the two learns one piece that only the other knew, if there is one. Nobody forgets anything that night, and nobody else learns anything. | That it's the latest such piece, and the camp's line about who has news. |
+| **No scene is promised twice.** The words for a thing never say "ahead" to a life that has answered the scene that it leads to. The letter, the key and the fiddle say "behind you" just then, and "ahead" until then. | Which scene each of the three leads to, and whose life the words go by on each screen. |
 | **The parting is told as it happened.** A rider's name begins with what they chose at the parting, and adds the day and the choice that made them if that came later. "You were one person until…" has what you chose, with its day and hour. The map's signpost says which choice was yours and which was theirs. A row of the final table has that same name, and its rider's day of parting and difference. | Finding the choice that made a rider, and that no two riders have the same name from any one rider's side. That the table lists everyone, and its "Nights at the wire". |
 | **The map's days are headed truly.** Each of the seven is headed with its own number, and with its own weather where there's room. | Where each day's column lies, and that the words leave a mark there. |
 | **Going back keeps the past.** A later ride begins with all your moves before the choice that you went back to, which is its *turning*. Whatever you do next, every rider's history up to there is the same in both rides. Anyone who was already repeating an earlier ride goes on repeating it. The turning follows the same rules as any other choice. | That each button in "Your turnings", and "Ride their way", leads to a ride, and to the right one. The words of that list. |
@@ -37,7 +38,7 @@ The proofs are about one version of the page. If the stories change, a saved rid
 | **A friend gets your week.** A week that comes by chance has a number from 0 to 999999. The number in its link is read back as that week, where the same moves give the same ride: its weather, its scenes and every rider's history. Any one to six digits name a week, and nothing else does. | Finding `week` in the address, that "Saddle up" begins that week, and that the journals' words come out the same. The title screen's lines, and that a link is used once. |
 | **The link tells nothing of what you chose.** It's the page's address, `?week=` and the number, and a later ride has the same link as the ride that it came from. | That the page's address is given without its query or fragment, and that the link is what's copied and shown. |
 
-The claims are in site/src/rules. The parting's are also in stories/journal.stet, stories/roll.stet and picture/chart.stet, the map's are in picture/chart.stet and picture/map.stet, the one on which options were declined is in stories/itinerary.stet, the one on a new week's number is in game.stet, and those on erasing are in app.stet. The step that saves is `replace_rides`, in game.stet.
+The claims are in site/src/rules. The parting's are also in stories/journal.stet, stories/roll.stet and picture/chart.stet, the map's are in picture/chart.stet and picture/map.stet, the one on which options were declined is in stories/itinerary.stet, those on a thing's words are in stories/uses.stet, the one on a new week's number is in game.stet, and those on erasing are in app.stet. The step that saves is `replace_rides`, in game.stet.
 
 These are **only tested** too:
 
@@ -64,6 +65,7 @@ The page's tests read back its figures and lists, before a swap and after one, t
   - To a rider who has the animal that a scene is about, the scene and each of its entries speak of a second one, which doesn't stay. The flood, the dust, the lightning and the robber bring an animal in just one entry, so only that one does.
   - If an option gives things that the rider already holds, the entry ends by naming each.
   - With less than 2 water, cutting cards with the peddler is a bluff. With none, the apricot stones are planted without a drink.
+- **A thing never promises a scene that's been had.** Once a life has answered Ada's scene, shack nine or the wedding, by any option, the words for the letter, the key or the fiddle say that it's behind you. On the trail and at camp they go by the life that's yours now, whichever pack the thing is in, and at the ending by the rider who holds it. You can still trade for it.
 - **An animal that has joined you** is no longer drawn where you found it.
 - **A tap shows the words that a mouse would find,** including a trail's name on the map, and still picks a thing or presses a button. They stay on the screen until the next tap or key, or until what they're about has gone.
 - **"Start over", "Ride another week" and "Ride this week again" ask first,** and say what will be lost. Declining, or Escape, changes nothing.

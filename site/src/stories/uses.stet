@@ -16,30 +16,36 @@ pub fn use_of(thing: Thing, life: Life) -> Str {
   claim if has_had_scene(life, thing) { not result.contains("ahead") }
 
   // The letter, the key and the fiddle say which side of you their scene is on, and only they do.
-  claim result.contains("ahead")
-    == (thing is :letter | :key | :fiddle and not has_had_scene(life, thing))
-  claim result.contains("behind you")
-    == (thing is :letter | :key | :fiddle and has_had_scene(life, thing))
+  claim match (thing, has_had_scene(life, thing)) {
+    (:letter | :key | :fiddle, true) => result.ends_with("behind you")
+    (:letter | :key, false) => result.ends_with("somewhere ahead")
+    (:fiddle, false) => result.starts_with("Someone ahead")
+    else => not result.contains("ahead") and not result.contains("behind you")
+  }
 
-  words(thing)
+  is_behind = life.choices().any(choice => book.scenes[choice.scene].cue == :sequel(:thing(thing)))
+  words(thing, is_behind)
 }
 
-table words(thing: Thing) -> Str {
-  :rope     => "Reaches what an arm can't"
-  :pliers   => "Cuts wire, and mends most things"
-  :watch    => "Four minutes slow, and worth something"
-  :blanket  => "Keeps off a frost"
-  :slicker  => "Keeps off rain and storms"
-  :goggles  => "Keeps off dust and wind"
-  :parasol  => "Keeps off the heat"
-  :lantern  => "Can be seen a long way off"
-  :spyglass => "Shows trouble while it's still small"
-  :salve    => "Good for man or beast"
-  :peaches  => "Makes a friend of anyone hungry"
-  :dollar   => "Buys what there is to buy"
-  :fiddle   => "Someone ahead may want a tune"
-  :letter   => "She lives somewhere ahead"
-  :key      => "Fits a lock somewhere ahead"
-  :stones   => "Would grow, given wet ground"
-  :opal     => "Worth a year's wages"
+table words(thing: Thing, is_behind: Bool) -> Str {
+  :rope     | _     => "Reaches what an arm can't"
+  :pliers   | _     => "Cuts wire, and mends most things"
+  :watch    | _     => "Four minutes slow, and worth something"
+  :blanket  | _     => "Keeps off a frost"
+  :slicker  | _     => "Keeps off rain and storms"
+  :goggles  | _     => "Keeps off dust and wind"
+  :parasol  | _     => "Keeps off the heat"
+  :lantern  | _     => "Can be seen a long way off"
+  :spyglass | _     => "Shows trouble while it's still small"
+  :salve    | _     => "Good for man or beast"
+  :peaches  | _     => "Makes a friend of anyone hungry"
+  :dollar   | _     => "Buys what there is to buy"
+  :fiddle   | false => "Someone ahead may want a tune"
+  :fiddle   | true  => "The wedding is behind you"
+  :letter   | false => "She lives somewhere ahead"
+  :letter   | true  => "Her place is behind you"
+  :key      | false => "Fits a lock somewhere ahead"
+  :key      | true  => "Its lock is behind you"
+  :stones   | _     => "Would grow, given wet ground"
+  :opal     | _     => "Worth a year's wages"
 }

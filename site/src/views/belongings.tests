@@ -2,7 +2,6 @@
 import test_tabs { BrowserTab, css, role, wait }
 
 import ../helpers { plod, resume, save }
-import ../rules/hindsight
 import ../rules/kit { Thing }
 import ../rules/logbook { Logbook }
 import ../rules/wander { wander }
@@ -89,12 +88,12 @@ fn check_pack(tab: BrowserTab, pack: Str, holder: Life, life: Life) {
   expect tab.texts(css("{pack} .things [data-tip*=behind]")) == behind
 }
 
-test "on every screen of any week, each pack promises just the scenes that are still to come" (
-  seed: u32,
-  picks: [u8; 28],
-) {
+test "on every screen of any week, each pack promises just the scenes that are still to come" {
   set_time_limit(120s)
-  moves = wander(seed, picks).moves
+
+  // A pick of 0 plods, and the others trade and swap as well.
+  (seed, pick): (u32, u8) = (each(0, 7, 45, 46), each(0, 1, 133))
+  moves = wander(seed, [pick; 28]).moves
   tab = resume([], seed: seed)
   tab.set_frame_rate(1)
 
@@ -110,7 +109,8 @@ test "on every screen of any week, each pack promises just the scenes that are s
       }
       some(_) => check_pack(tab, "aside", ride.yours(), ride.yours())
       none => {
-        other = ride.lives[hindsight.visitors(ride)[6]]
+        :met(who, _) = ride.yours().history[27].event else panic("the week ends at the wire")
+        other = ride.lives[who]
         check_pack(tab, ".fate.near-side", ride.yours(), ride.yours())
         check_pack(tab, ".fate.far-side", other, other)
       }
