@@ -1,4 +1,4 @@
-import test_tabs { css, wait }
+import test_tabs { BrowserTab, css, wait }
 
 import ../helpers { plod, resume }
 
@@ -41,4 +41,44 @@ test "an entry names the thing that you had already, and still does once it's tr
   expect not tab.texts(css(".things li")).has("Spyglass")
   tab.click("Journal")
   expect tab.texts(css(".journal.near-side p"))[9] == entry
+}
+
+fn on_screen(width: Int, height: Int, beat: Int) -> BrowserTab {
+  tab = resume(plod(beat), is_phone: width < 1000)
+  tab.set_frame_rate(2)
+  tab.resize(width, height)
+  tab
+}
+
+fn shows_entry(tab: BrowserTab, height: Int) -> Bool {
+  box = tab.bounding_box(css(".entry"))
+  box.y >= 0.0 and box.y + box.height <= F64(height)
+}
+
+fn scrolled(tab: BrowserTab) -> F64 { -tab.bounding_box(css(".page")).y }
+
+test "on a short phone, all of a deal's entry is on the screen, and Enter goes on" {
+  (width, height, night, deal) = each(
+    (375, 553, 7, "Swap places"),
+    (375, 553, 7, "Just talk"),
+    (375, 553, 6, "Just talk"),
+    (667, 331, 4, "Just talk"),
+  )
+  tab = on_screen(width, height, night * 4 - 1)
+  tab.tap(deal)
+  wait(1s)
+  expect shows_entry(tab, height)
+  if deal == "Swap places" {
+    expect tab.texts(css(".entry"))[0].starts_with("Met the one who took the postman's letter.")
+  }
+
+  tab.press("enter")
+  expect tab.count(css(".entry")) == 0
+}
+
+test "on a wide screen, the page doesn't scroll after a deal" {
+  tab = on_screen(1280, 800, 27)
+  tab.click(each("Swap places", "Just talk"))
+  wait(1s)
+  expect shows_entry(tab, 800) and scrolled(tab) == 0.0
 }
