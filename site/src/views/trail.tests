@@ -1,4 +1,4 @@
-import test_tabs { BrowserTab, css, wait }
+import test_tabs { BrowserTab, css, role, wait }
 
 import ../helpers { plod, resume }
 
@@ -81,4 +81,65 @@ test "on a wide screen, the page doesn't scroll after a deal" {
   tab.click(each("Swap places", "Just talk"))
   wait(1s)
   expect shows_entry(tab, 800) and scrolled(tab) == 0.0
+}
+
+// Every way to come to an entry.
+type Way = key_at_top | key_at_bottom | last_option | talk | trade | swap | turning | their_way
+
+// Brings the page to where the reader would have it, and returns the key that makes the move.
+fn get_ready(tab: BrowserTab, way: Way) -> Str {
+  match way {
+    :key_at_top | :key_at_bottom => {
+      tab.scroll_by(css("h2"), 0.0, if way == :key_at_top { -2000.0 } else { 2000.0 })
+      return "2"
+    }
+    :last_option => tab.focus(css(".option:last-child"))
+    :talk => tab.focus("Just talk")
+    :trade => {
+      tab.click(css(".near-side button", text: "Rope"))
+      tab.click(css(".far-side button", text: "Fence pliers"))
+      tab.focus("Trade")
+    }
+    :swap => tab.focus("Swap places")
+    :turning => {
+      tab.click(role(:tab, "Your turnings"))
+      tab.focus(css(".turnings button", text: "Follow her tracks backward"))
+    }
+    :their_way => tab.focus("Ride their way")
+  }
+
+  "enter"
+}
+
+table beat_for(way: Way) -> Int {
+  :key_at_top or :key_at_bottom or :last_option => 20
+  :talk or :trade or :swap                      => 19
+  :turning or :their_way                        => 28
+}
+
+test "however an entry comes, on any screen, it shows, and the page moves only if it has to" {
+  set_time_limit(120s)
+
+  // The last is like a phone with large text, where an entry is taller than the screen.
+  (width, height) = each((375, 553), (667, 331), (390, 800), (1280, 800), (240, 110))
+  way = each(Way.all)
+  tab = on_screen(width, height, beat_for(way))
+  key = get_ready(tab, way)
+  wait(1s)
+
+  // A new ride opens at the top of the page.
+  was_at = if way is :turning | :their_way { 0.0 } else { scrolled(tab) }
+  tab.press(key)
+  wait(1s)
+
+  (entry, screen) = (tab.bounding_box(css(".entry")), F64(height))
+  expect if entry.height > screen { 0.0 <= entry.y < 1.0 } else { shows_entry(tab, height) }
+
+  // The browser has to give up any scroll that's past the end of a shorter page.
+  left_at = min(was_at, tab.bounding_box(css(".page")).height - screen)
+  top = entry.y + scrolled(tab) - left_at
+  if top >= 0.0 and top + entry.height <= screen { expect scrolled(tab).is_near(left_at, 1.0) }
+
+  tab.press("enter")
+  expect tab.count(css(".entry")) == 0
 }
