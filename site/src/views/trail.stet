@@ -1,4 +1,6 @@
 // The day's riding: a scene, what came of it, and the way to the next.
+import browser
+
 import ../game
 import ../rules/calendar
 import ../rules/hindsight
@@ -72,12 +74,27 @@ view Choice(number: Int, option: Option) {
   </button>
 }
 
+// In pixels, the room for the day and the hour above an entry.
+const headroom = 48.0
+
+// Scrolls to an entry's start, unless all of it is on the screen already.
+fn bring_into_view(entry: Element) {
+  // Going back scrolls to the top of the page, and that has to come first.
+  await next_draw()
+  (box, screen) = (entry.get_bounding_client_rect(), F64(window.inner_height))
+  if box.top >= 0.0 and box.bottom <= screen { return }
+  margin = ((screen - box.height) / 2.0).clamp(0.0, headroom)
+  window.scroll_by(top: (box.top - margin).floor())
+}
+
 view Aftermath(beat: Int) {
   live declined = journal.declined(game.ride, beat)
 
   <section class="story">
     <When/>
-    <p class="entry" id="entry">{journal.line(game.ride, game.ride.you, beat)}</p>
+    <p class="entry" id="entry" on.mount={await bring_into_view(element)}>
+      {journal.line(game.ride, game.ride.you, beat)}
+    </p>
     <Changes effects={journal.effects(game.ride.yours(), beat)}/>
     if @declined is some(sentence) { <p class="declined">{sentence}</p> }
     if journal.echo_line(game.ride, beat) is some(sentence) { <p class="retraced">{sentence}</p> }
@@ -87,7 +104,13 @@ view Aftermath(beat: Int) {
       </p>
     }
 
-    <button class="primary" autofocus aria-describedby="entry" on.click={game.ride_on()}>
+    // With `autofocus`, the page would scroll to this and away from the entry.
+    <button
+      class="primary"
+      aria-describedby="entry"
+      on.mount={element.focus(prevent_scroll: true)}
+      on.click={game.ride_on()}
+    >
       match game.ride.hour() {
         some(:dusk) => "Make camp"
         some(:morning) => "Break camp"

@@ -84,7 +84,7 @@ test "on a wide screen, the page doesn't scroll after a deal" {
 }
 
 // Every way to come to an entry.
-type Way = key_at_top | key_at_bottom | last_option | talk | trade | swap | turning | their_way
+type Way = key_at_top | key_at_bottom | button | talk | trade | swap | turning | their_way
 
 // Brings the page to where the reader would have it, and returns the key that makes the move.
 fn get_ready(tab: BrowserTab, way: Way) -> Str {
@@ -93,7 +93,7 @@ fn get_ready(tab: BrowserTab, way: Way) -> Str {
       tab.scroll_by(css("h2"), 0.0, if way == :key_at_top { -2000.0 } else { 2000.0 })
       return "2"
     }
-    :last_option => tab.focus(css(".option:last-child"))
+    :button => tab.focus("Get down in the shack")
     :talk => tab.focus("Just talk")
     :trade => {
       tab.click(css(".near-side button", text: "Rope"))
@@ -112,9 +112,9 @@ fn get_ready(tab: BrowserTab, way: Way) -> Str {
 }
 
 table beat_for(way: Way) -> Int {
-  :key_at_top or :key_at_bottom or :last_option => 20
-  :talk or :trade or :swap                      => 19
-  :turning or :their_way                        => 28
+  :key_at_top or :key_at_bottom or :button => 20
+  :talk or :trade or :swap                 => 19
+  :turning or :their_way                   => 28
 }
 
 test "however an entry comes, on any screen, it shows, and the page moves only if it has to" {
