@@ -3,6 +3,7 @@ import test_tabs { BrowserTab, css, wait }
 
 import ./helpers { plod, plod_on, plodded, resume, resume_all, turned }
 import ./rules/kit { Companion }
+import ./rules/logbook { Move }
 import ./rules/shelf { Shelf }
 
 with test_tabs
@@ -141,4 +142,98 @@ test "the one you were is rose out on the plain, where another rider is blue" {
   wait(200ms)
   (red, green, blue) = color(tab, 188.0, 265.0)
   expect red > blue + 50 and blue > green
+}
+
+// The picture once it has settled after a choice.
+fn after(option: Str, seed: u32, moves: [Move] = []) -> BrowserTab {
+  tab = resume(moves, seed: seed)
+  tab.click(option)
+  wait(1s)
+  tab
+}
+
+test "a balloon that's cut loose is gone from the wire, and otherwise it stays" {
+  (option, is_tied) = each(
+    ("Cut her loose", false),
+    ("Climb the anchor line", true),
+    ("Tell her, and stand well clear", true),
+  )
+
+  // This is its pale stripe.
+  expect (color(after(option, 0), 180.0, 146.0) == (0xf3, 0xe2, 0xc0)) == is_tied
+}
+
+test "a fire that's beaten out has no flames, and the haystack stands" {
+  (option, is_burning) = each(
+    ("Beat it out with your blanket", false),
+    ("Ride straight through it", true),
+    ("Go the long way round", true),
+  )
+  tab = after(option, 44, moves: plod(16, seed: 44))
+  reds = List.filled_by(20, step => color(tab, 180.0 + 9.0 * F64(step), 335.0))
+  expect reds.any(((red, _, blue)) => red > 235 and blue < 80) == is_burning
+  expect color(tab, 100.0, 340.0).0 < 100
+}
+
+test "the widow's wagon stands level once it's mended or lifted" {
+  (option, is_level) = each(
+    ("Wire the wheel back on", true),
+    ("Get your back under the axle", true),
+    ("Sit with her until the stage comes", false),
+  )
+  tab = after(option, 15)
+
+  // These are the raised front of its bed, the foot of the front wheel, and the back of its bed.
+  expect is_dark(tab, 98.0, 320.0) == is_level and is_dark(tab, 116.0, 365.0) == is_level
+  expect is_dark(tab, 205.0, 324.0)
+}
+
+// Whether anything dark comes or goes at these points, in a little over two seconds.
+fn stirs(tab: BrowserTab, points: [(F64, F64)]) -> Bool {
+  first = points.map(((x, y)) => color(tab, x, y).0 < 110)
+  for _ in 0..7 {
+    wait(300ms)
+    if points.map(((x, y)) => color(tab, x, y).0 < 110) != first { return true }
+  }
+
+  false
+}
+
+test "a windmill that's been cleared turns" {
+  (option, turns) =
+    each(("Climb the tower", true), ("Lie in the tank's shade till noon is past", false))
+  tab = after(option, 0, moves: plod(12, seed: 0))
+  expect stirs(tab, [(84.0, 194.0), (84.0, 188.0)]) == turns
+  expect is_dark(tab, 190.0, 352.0)
+}
+
+test "a telephone that's been answered or listened in on has stopped ringing" {
+  (option, rings) = each(
+    ("Answer it", false),
+    ("Lift it gently, and only listen", false),
+    ("Pry open the coin box", true),
+  )
+  tab = after(option, 8)
+  marks = [(77.5, 280.0), (78.0, 280.0), (69.5, 280.0)]
+  expect stirs(tab, marks) == rings
+  if not rings { expect marks.all(((x, y)) => color(tab, x, y).0 >= 110) }
+  expect is_dark(tab, 99.0, 283.0)
+}
+
+test "an inspector who ran or got bored is gone, and otherwise he stands in the trail" {
+  (option, is_there) = each(
+    ("Say that you know what he is", false),
+    ("Hand over the watch", true),
+    ("Get down and discuss it", true),
+    ("Straighten every post he points to", false),
+  )
+
+  // In week 174, the postman can warn you of him first.
+  tab = if option.starts_with("Say") {
+    after(option, 174, moves: [:choose(3)])
+  } else {
+    after(option, 3)
+  }
+
+  expect is_dark(tab, 110.0, 316.0) == is_there
 }
