@@ -4,7 +4,6 @@ import ./picture/stage { Actor, Shot }
 import ./rules/calendar
 import ./rules/rider { Rider, outset }
 import ./rules/scene { Sight }
-import ./rules/trail { option_of }
 import ./stories/book
 
 const title_shot = Shot {
@@ -24,16 +23,10 @@ live cast = List.filled_by(game.ride.lives.size, who => Actor {
   is_echo: game.ride.repeats(who) is not none,
 })
 
-// An animal is gone from the trail once it's been dealt with, the crow leaves its tree if it joins
-// you, and anything else stays.
 live sight: Sight? = if game.event is none {
   game.ride.scene().map(scene => book.scenes[scene].sight)
 } else if game.event is some(:chose(choice)) {
-  match book.scenes[choice.scene].sight {
-    :calf | :dog | :mule | :ewes | :colt => none
-    :crow if option_of(choice).effects.has(:join(:crow)) => some(:dead_tree)
-    answered => some(answered)
-  }
+  book.scenes[choice.scene].sight_after(choice.option)
 } else {
   none
 }

@@ -102,6 +102,16 @@ pub data Scene {
 
 pub fn Scene.text_for(self, rider: Rider) -> Text { told_to(rider, @text, @retelling) }
 
+// An animal is gone from the trail once it's been dealt with, the crow leaves its tree if it joins
+// you, and anything else stays.
+pub fn Scene.sight_after(self, option: Int) -> Sight? {
+  match @sight {
+    :calf | :dog | :mule | :ewes | :colt => none
+    :crow if @options[option].effects.has(:join(:crow)) => some(:dead_tree)
+    answered => some(answered)
+  }
+}
+
 pub fn Scene.allows(self, option: Int, rider: Rider) -> Bool {
   0 <= option < @options.size and @options[option].needs.is_met(rider)
 }

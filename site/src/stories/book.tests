@@ -72,3 +72,48 @@ test "every animal that would join a rider who has one is told as a second that 
     }
   }
 }
+
+// What a scene's options do to its picture, in their order: each keeps it, changes it or empties
+// it. Every scene has to be here, so a new one's entries get read against what's drawn.
+table pictured(title: Str) -> Str {
+  "A calf in the wire"           => "empty empty empty"
+  "A yellow dog"                 => "empty empty empty"
+  "A mule with no one"           => "empty empty empty"
+  "A goat down a well"           => "keep keep keep"
+  "A crow that talks"            => "change keep keep"
+  "Somebody's ewes"              => "empty empty empty"
+  "A colt and a snake"           => "empty empty empty empty"
+  "A postman on foot"            => "keep keep keep keep"
+  "A wagon with three wheels"    => "change change keep"
+  "A motorcar, boiling"          => "keep keep keep"
+  "A balloon on the wire"        => "empty keep keep"
+  "The inspector"                => "empty keep keep empty"
+  "A peddler in the sand"        => "keep keep keep"
+  "The fence is ringing"         => "change change keep"
+  "Fire in the grass"            => "change keep keep"
+  "The windmill has stopped"     => "keep change keep"
+  "A wall of dust"               => "keep keep keep"
+  "The wash is running"          => "keep keep keep"
+  "The wire is humming"          => "keep keep keep"
+  "A man, nearly frozen"         => "keep keep keep"
+  "Ada Voss keeps bees"          => "keep keep keep"
+  "Line shack number nine"       => "keep keep keep"
+  "A wedding with no music"      => "keep keep keep"
+  "A patch of wet ground"        => "keep keep keep"
+  "Word of your opal has spread" => "keep keep keep keep"
+  "Walter"                       => "keep keep keep"
+  "Twins, and no milk"           => "keep keep keep keep"
+  "Someone knows your dog"       => "keep keep keep"
+  else                           => "not yet read against its picture"
+}
+
+test "every option in the book leaves the picture that it should" {
+  for scene in scenes {
+    left = List.filled_by(scene.options.size, option => match scene.sight_after(option) {
+      none => "empty"
+      some(sight) => if sight == scene.sight { "keep" } else { "change" }
+    })
+
+    expect (scene.title, left.join(" ")) == (scene.title, pictured(scene.title))
+  }
+}
