@@ -46,7 +46,7 @@ These are **only tested** too:
 - That a story fits what its rider had, and that an entry never changes.
 - The rest of the journals, the epilogues, and who visited on past nights.
 - Saving, that a saved week plays back as it did, and sharing the rides between tabs.
-- That an entry is on the screen, at five sizes.
+- That an entry is on the screen, at five sizes, and what the picture shows after a choice.
 - What a tap shows, and that long names and twenty rides fit a phone.
 - The map's trails, and which one a click picks.
 
@@ -68,6 +68,7 @@ The page's tests read back its figures and lists, before a swap and after one, t
   - With less than 2 water, cutting cards with the peddler is a bluff. With none, the apricot stones are planted without a drink.
 - **A thing never promises a scene that's been had.** Once a life has answered Ada's scene, shack nine or the wedding, by any option, the words for the letter, the key or the fiddle say that it's behind you. On the trail and at camp they go by the life that's yours now, whichever pack the thing is in, and at the ending by the rider who holds it. You can still trade for it.
 - **An animal that has joined you** is no longer drawn where you found it.
+- **The picture follows the entry in six more scenes.** A balloon that's cut loose is gone, and so is an inspector who ran or got bored. A fire that's beaten out leaves just the haystack, the widow's wagon stands level once it's mended or lifted, a cleared windmill turns, and a telephone that's answered or listened in on stops ringing. For someone who has asked for less motion, the windmill holds still with the rest of the picture.
 - **After any choice or deal, the whole entry is on the screen,** or its start if it's taller than the screen. The page scrolls only if it has to, and Enter goes on even when that button is out of sight.
 - **A tap shows the words that a mouse would find,** including a trail's name on the map, and still picks a thing or presses a button. They stay on the screen until the next tap or key, or until what they're about has gone.
 - **"Start over", "Ride another week" and "Ride this week again" ask first,** and say what will be lost. Declining, or Escape, changes nothing.

@@ -27,15 +27,19 @@ pub fn draw(pen: Pen, camera: Camera, sight: Sight) {
     :walker => person(pen, 0.0, 0.85)
     :stranger => person(pen, 0.0, 1.1)
     :wagon => wagon(pen, camera)
+    :mended_wagon => mended_wagon(pen, camera)
     :motorcar => motorcar(pen, seconds)
     :balloon => balloon(pen, ink, seconds)
-    :telephone => telephone(pen, seconds)
-    :windmill => windmill(pen)
+    :telephone => ringing_telephone(pen, seconds)
+    :quiet_telephone => telephone(pen)
+    :windmill => windmill(pen, 0.0)
+    :turning_windmill => windmill(pen, seconds * 1.2)
     :shack => shack(pen, camera)
     :hives => hives(pen, seconds)
     :rock => rock(pen)
     :flood => flood(pen, camera)
     :fire => grass_fire(pen, seconds)
+    :haystack => haystack(pen)
     :campfire => fireside(pen, ink, seconds)
   }
 }
@@ -107,8 +111,27 @@ fn wheel(pen: Pen, x: F64, y: F64, radius: F64) {
 fn wagon(pen: Pen, camera: Camera) {
   person(pen, -52.0, 0.95)
   wheel(pen, 78.0, -22.0, 22.0)
-  shape(pen, "M-16 -4 L104 -32 L102 -54 L-24 -26Z")
   lines(pen, "M-14 -8 L-36 0", 3.0)
+  wagon_body(pen, camera)
+}
+
+fn mended_wagon(pen: Pen, camera: Camera) {
+  person(pen, -52.0, 0.95)
+  wheel(pen, 78.0, -22.0, 22.0)
+  wheel(pen, 6.0, -22.0, 22.0)
+  lines(pen, "M-14 -30 L-38 0", 3.0)
+
+  // The body is turned about the back axle, until its bed is level.
+  placed(pen, 78.0, -26.0, 1.0, () => {
+    pen.rotate(0.229)
+    pen.translate(-78, 26)
+    wagon_body(pen, camera)
+  })
+}
+
+// This is drawn with its front end down.
+fn wagon_body(pen: Pen, camera: Camera) {
+  shape(pen, "M-16 -4 L104 -32 L102 -54 L-24 -26Z")
   use_color(pen, camera.light.horizon.toward(hex(0xffffff), 0.3))
   shape(pen, "M-18 -27 L-32 -72 Q30 -74 94 -104 L98 -53Z")
   use_color(pen, camera.light.ink, 0.4)
@@ -143,16 +166,20 @@ fn balloon(pen: Pen, ink: Color, seconds: F64) {
   })
 }
 
-fn telephone(pen: Pen, seconds: F64) {
+fn telephone(pen: Pen) {
   lines(pen, "M0 -24 V-150 M-18 -138 H18", 5.0)
   shape(pen, "M-22 -98 h22 v30 h-22Z")
   lines(pen, "M16 -138 Q30 -96 70 -88", 0.8)
+}
+
+fn ringing_telephone(pen: Pen, seconds: F64) {
+  telephone(pen)
   if seconds.floor_mod(2.0) < 1.1 {
     lines(pen, "M-29 -96 q-6 10 0 20 M-36 -101 q-9 15 0 30", 1.5)
   }
 }
 
-fn windmill(pen: Pen) {
+fn windmill(pen: Pen, angle: F64) {
   lines(pen, "M-26 0 L-4 -168 H4 L26 0", 3.0)
   lines(
     pen,
@@ -162,7 +189,7 @@ fn windmill(pen: Pen) {
   shape(pen, "M44 0 V-28 H118 V0Z M0 -174 H36 L58 -186 V-160 L36 -171 H0Z")
   for blade in 0..14 {
     placed(pen, 0.0, -172.0, 1.0, () => {
-      pen.rotate(F64(blade) * tau / 14.0)
+      pen.rotate(angle + F64(blade) * tau / 14.0)
       shape(pen, "M0 0 L32 -5 L32 4Z")
     })
   }
@@ -218,8 +245,10 @@ fn flood(pen: Pen, camera: Camera) {
   }
 }
 
+fn haystack(pen: Pen) { shape(pen, "M-40 -8 Q-42 -60 -8 -66 Q26 -60 24 -8Z") }
+
 fn grass_fire(pen: Pen, seconds: F64) {
-  shape(pen, "M-40 -8 Q-42 -60 -8 -66 Q26 -60 24 -8Z")
+  haystack(pen)
   for puff in 0..12 {
     age = (seconds * 0.15 + F64(puff) / 12.0).floor_mod(1.0)
     glow(

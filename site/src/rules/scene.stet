@@ -17,16 +17,23 @@ pub type Sight =
   | walker
   | stranger
   | wagon
+  | mended_wagon
   | motorcar
   | balloon
   | telephone
+  | quiet_telephone
   | windmill
+  | turning_windmill
   | shack
   | hives
   | rock
   | flood
   | fire
+  | haystack
   | campfire
+
+// What an option leaves of its scene's sight.
+pub type Remains = as_found | nothing | sight(Sight)
 
 // The spirit in which an option is chosen. Another rider goes on in the spirit that they parted in.
 pub type Temper = kind | bold | wary
@@ -74,9 +81,10 @@ pub data Option {
   // The choice's name, which ends the sentence "This is the one who…".
   deed: Text,
 
-  // What the journal says of it.
+  // What the journal says of it, and what the picture then shows.
   story: Text,
   retelling: Retelling? = none,
+  leaves: Remains = :as_found,
 
   // What came of it in the years after, for the choices that had any such thing.
   legacy: Text? = none,
@@ -102,13 +110,13 @@ pub data Scene {
 
 pub fn Scene.text_for(self, rider: Rider) -> Text { told_to(rider, @text, @retelling) }
 
-// An animal is gone from the trail once it's been dealt with, the crow leaves its tree if it joins
-// you, and anything else stays.
+// An animal is gone from the trail once it's been dealt with, whichever option that was.
 pub fn Scene.sight_after(self, option: Int) -> Sight? {
-  match @sight {
-    :calf | :dog | :mule | :ewes | :colt => none
-    :crow if @options[option].effects.has(:join(:crow)) => some(:dead_tree)
-    answered => some(answered)
+  if @sight is :calf | :dog | :mule | :ewes | :colt { return none }
+  match @options[option].leaves {
+    :as_found => some(@sight)
+    :nothing => none
+    :sight(changed) => some(changed)
   }
 }
 

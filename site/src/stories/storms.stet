@@ -13,6 +13,7 @@ const grass_fire = Scene {
       label: "Beat it out with your blanket",
       deed: "beat out the grass fire",
       story: "Fought a fire with a blanket until there was no more of either. The family filled my canteen and found me a slicker.",
+      leaves: :sight(:haystack),
       legacy: "One homestead had hay that winter.",
       temper: :kind,
       needs: :thing(:blanket),
@@ -54,6 +55,7 @@ const dry_tank = Scene {
       label: "Climb the tower",
       deed: "climbed the windmill",
       story: "Cleared the windmill of somebody's parasol. It started at once, with my hand in it. The water was very good.",
+      leaves: :sight(:turning_windmill),
       temper: :bold,
       effects: [:water(3), :gain(:parasol), :scar(:cut_palm), :strength(-1)],
     },

@@ -189,6 +189,7 @@ const crow = Scene {
         when: :has(:crow),
         words: "Told a second crow good evening. It saw that this Walter was taken, and didn't stay.",
       },
+      leaves: :sight(:dead_tree),
       temper: :kind,
       effects: [:join(:crow)],
     },

@@ -50,6 +50,7 @@ const widow = Scene {
       label: "Wire the wheel back on",
       deed: "mended the widow's wheel",
       story: "Mended a wheel with a yard of the Company's fence. The widow counted five apricot stones into my hand.",
+      leaves: :sight(:mended_wagon),
       legacy: "Somewhere west, an orchard came out of a jar.",
       temper: :kind,
       needs: :thing(:pliers),
@@ -59,6 +60,7 @@ const widow = Scene {
       label: "Get your back under the axle",
       deed: "lifted the widow's wagon",
       story: "Held up a wagon while a widow put the wheel on. Something in my side went. She made me take her parasol.",
+      leaves: :sight(:mended_wagon),
       temper: :bold,
       effects: [:gain(:parasol), :scar(:cracked_rib), :strength(-1)],
     },
@@ -111,6 +113,7 @@ const aeronaut = Scene {
       label: "Cut her loose",
       deed: "cut the balloon loose",
       story: "Snipped one wire and a professor went up like a hymn. She dropped her spyglass to me, and shouted something about a comet.",
+      leaves: :nothing,
       legacy: "There is a small comet named for a fence rider.",
       temper: :kind,
       needs: :thing(:pliers),
@@ -142,6 +145,7 @@ const inspector = Scene {
       label: "Say that you know what he is",
       deed: "called the inspector's bluff",
       story: "Told the inspector what I'd heard. He ran, and left the coat, with someone's key in the pocket.",
+      leaves: :nothing,
       temper: :bold,
       needs: :news(:impostor),
       effects: [:gain(:slicker), :gain(:key)],
@@ -165,6 +169,7 @@ const inspector = Scene {
       label: "Straighten every post he points to",
       deed: "straightened the posts",
       story: "Straightened posts until the inspector got bored and left. He went the wrong way for the office.",
+      leaves: :nothing,
       temper: :wary,
       effects: [:strength(-1), :hear(:impostor)],
     },
@@ -214,6 +219,7 @@ const telephone = Scene {
       label: "Answer it",
       deed: "answered the telephone",
       story: "It was my sister, who had been trying every box on the line. I heard the baby sneeze from three hundred miles.",
+      leaves: :sight(:quiet_telephone),
       legacy: "A girl three hundred miles off is told every year about the day the fence rang.",
       temper: :kind,
       effects: [:hear(:niece), :strength(2)],
@@ -222,6 +228,7 @@ const telephone = Scene {
       label: "Lift it gently, and only listen",
       deed: "listened in on the line",
       story: "Listened in on two ranchers. Learned who owns us, and where they water their stock without paying.",
+      leaves: :sight(:quiet_telephone),
       temper: :wary,
       effects: [:hear(:sold), :hear(:spring)],
     },
