@@ -143,3 +143,28 @@ test "however an entry comes, on any screen, it shows, and the page moves only i
   tab.press("enter")
   expect tab.count(css(".entry")) == 0
 }
+
+// The entry for a choice, once it's been seen to read the same in the journal.
+fn entry_for(tab: BrowserTab, option: Str) -> Text {
+  tab.click(option)
+  entry = tab.texts(css(".entry"))[0]
+  tab.click("Journal")
+  expect tab.texts(css(".journal p")).last() == entry
+  tab.click("Close")
+  entry
+}
+
+test "the fire and the seep say that they filled your canteen only if it's full" {
+  (fire, seep) = ("Beat it out with your blanket", "Dig it out for the water")
+  (seed, beat, option, words, water): (u32, Int, Str, Str, Int) = each(
+    (44, 16, fire, "filled my canteen", 3),
+    (44, 21, seep, "filled up", 5),
+    (0, 16, fire, "The family filled my canteen", 6),
+    (30, 25, seep, "filled up", 6),
+  )
+  tab = resume(plod(beat, seed: seed), seed: seed)
+  entry = entry_for(tab, option)
+  expect tab.is_visible(role(:img, "Water: {water} of 6"))
+  expect entry.contains(words) == (water == 6)
+  if option == fire { expect tab.texts(css(".things li")).has("Oilskin slicker") }
+}
