@@ -1,5 +1,6 @@
 import ../helpers { plod }
-import ../rules/kit { Companion, Thing }
+import ../rules/effect { applied }
+import ../rules/kit { Companion, News, Thing }
 import ../rules/logbook { Logbook, Move, play }
 import ../rules/scene { Option, Scene }
 import ../rules/wander { wander }
@@ -151,6 +152,54 @@ test "with any amount of water, just the cards and the apricot stones are told o
       expect entry.contains("without a drink") and not entry.contains("gave them")
     } else {
       expect entry == option.story
+    }
+  }
+}
+
+// Every entry for a choice or a dusk that this rider could write, and the rider that it leaves.
+fn possible_entries(rider: Rider) -> List<(Text, Rider)> {
+  var found = Weather.all.map(weather => (dusk_line(weather, rider), weather.endured(rider)))
+  for scene in book.scenes {
+    if scene.cue is :sequel(need) and not need.is_met(rider) { continue }
+    for option in scene.options.filter(it => it.needs.is_met(rider)) {
+      found.push((choice_line(option, rider), applied(rider, option.effects)))
+    }
+  }
+
+  found
+}
+
+// Any talk of filling counts, unless it's known to be about something else.
+fn tells_of_full_canteen(entry: Str) -> Bool {
+  var words = entry.lower_ascii()
+  for other in [
+    "filled a well",
+    "filled two bottles",
+    "position was filled",
+    "hat out to fill",
+    "is full of it",
+  ] {
+    words = words.replace(other, "")
+  }
+
+  ["fill", "full", "brim", "topped", "all the water"].any(it => words.contains(it))
+}
+
+test "an entry tells of a full canteen only if it leaves its rider with one" (someone: Rider) {
+  // The second rider can take every option.
+  equipped = Rider {
+    ..someone,
+    strength: 6,
+    things: Thing.all,
+    companions: Companion.all,
+    news: News.all,
+  }
+
+  for rider in [someone, equipped] {
+    for water in 0..=6 {
+      for (entry, after) in possible_entries(Rider { ..rider, water }) {
+        if tells_of_full_canteen(entry) { expect (entry, after.water) == (entry, 6) }
+      }
     }
   }
 }
