@@ -142,7 +142,7 @@ test "an entry names each thing that the rider had already" {
     == "Found a slicker and a can of peaches on a second mule. That mule found my nose. I had an oilskin slicker and a can of peaches already."
 }
 
-test "with any amount of water, just the cards and the apricot stones are told otherwise" {
+test "with any amount of water, just the cards, the stones, the fire and the seep are retold" {
   water = each(0..=6)
   for option in book.scenes.flat_map(scene => scene.options) {
     entry = choice_line(option, Rider { water })
@@ -150,6 +150,10 @@ test "with any amount of water, just the cards and the apricot stones are told o
       expect entry.contains("on a bluff") and not entry.contains("lost twice")
     } else if option.deed == "planted the apricot stones" and water == 0 {
       expect entry.contains("without a drink") and not entry.contains("gave them")
+    } else if option.deed == "beat out the grass fire" and water < 3 {
+      expect entry.contains("spared me what water") and entry.ends_with("found me a slicker.")
+    } else if option.deed == "dug out the seep" and water < 3 {
+      expect entry.contains("less than I had room for") and entry.contains("color in the gravel")
     } else {
       expect entry == option.story
     }
@@ -182,7 +186,7 @@ fn tells_of_full_canteen(entry: Str) -> Bool {
     words = words.replace(other, "")
   }
 
-  ["fill", "full", "brim", "topped", "all the water"].any(it => words.contains(it))
+  ["fill", "full", "brim", "topped up", "all the water"].any(it => words.contains(it))
 }
 
 test "an entry tells of a full canteen only if it leaves its rider with one" (someone: Rider) {

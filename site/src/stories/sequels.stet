@@ -121,6 +121,10 @@ const seep = Scene {
       label: "Dig it out for the water",
       deed: "dug out the seep",
       story: "Dug the seep down to gravel and filled up. There was color in the gravel. The ground was dry when I left.",
+      retelling: Retelling {
+        when: :water_below(3),
+        words: "Dug the seep down to gravel, and got less than I had room for. There was color in the gravel. The ground was dry when I left.",
+      },
       legacy: "Nothing grows under the leaning rock.",
       temper: :bold,
       effects: [:water(3), :gain(:opal), :strength(-1)],

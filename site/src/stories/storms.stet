@@ -13,6 +13,10 @@ const grass_fire = Scene {
       label: "Beat it out with your blanket",
       deed: "beat out the grass fire",
       story: "Fought a fire with a blanket until there was no more of either. The family filled my canteen and found me a slicker.",
+      retelling: Retelling {
+        when: :water_below(3),
+        words: "Fought a fire with a blanket until there was no more of either. The family spared me what water they hadn't thrown at it, and found me a slicker.",
+      },
       leaves: :sight(:haystack),
       legacy: "One homestead had hay that winter.",
       temper: :kind,
