@@ -1,6 +1,8 @@
 import test_tabs { BrowserTab, css, role, wait }
 
-import ../helpers { plod, resume }
+import ../helpers { plod, plod_on, resume, save, week }
+import ../rules/life { Deal }
+import ../rules/logbook { Logbook }
 
 with test_tabs
 
@@ -167,4 +169,22 @@ test "the fire and the seep say that they filled your canteen only if it's full"
   expect tab.is_visible(role(:img, "Water: {water} of 6"))
   expect entry.contains(words) == (water == 6)
   if option == fire { expect tab.texts(css(".things li")).has("Oilskin slicker") }
+}
+
+test "you tell time by the sun only if the watch that bought the dog was your last" {
+  (deal, left) = each((Deal.trade(:rope, :watch), 1), (Deal.talk, 0))
+  log = plod_on(Logbook { seed: week, moves: plod(15) + [:meet(deal)] }, beat: 17)
+  tab = resume(log.moves)
+  entry = entry_for(tab, "Buy the dog with father's watch")
+  expect tab.texts(css(".things li")).count(it => it == "Father's watch") == left
+  expect if left == 0 {
+    entry.ends_with("I tell time by the sun now.")
+  } else {
+    not entry.contains("sun")
+  }
+
+  ended = plod_on(Logbook { ..log, moves: log.moves + [:choose(1)] })
+  save(tab, ended.moves)
+  tab.click("Keep both journals")
+  expect tab.downloads()[0].body.contains("\n{entry}\n")
 }
