@@ -208,6 +208,63 @@ test "an entry tells of a full canteen only if it leaves its rider with one" (so
   }
 }
 
+// Words that say whether their writer is left with a thing.
+const pack_words: List<(Text, Thing, Bool)> = [
+  ("tell time by the sun", :watch, false),
+  ("no blanket", :blanket, false),
+  ("no shade but the wire's", :parasol, false),
+  ("nothing to put between me and it", :slicker, false),
+  ("letter is still in my coat", :letter, true),
+  ("kept the stones", :stones, true),
+  ("still have the opal", :opal, true),
+  ("Thanked the blanket", :blanket, true),
+  ("under the parasol", :parasol, true),
+  ("the slicker", :slicker, true),
+  ("my goggles", :goggles, true),
+  ("goggles held", :goggles, true),
+]
+
+test "an entry says that its rider has a thing, or has none, only if that's so" (someone: Rider) {
+  for (words, thing, is_held) in pack_words {
+    var times_written = 0
+    for count in 0..=3 {
+      things = someone.things.filter(it => it != thing) + List.filled(count, thing)
+      for (entry, after) in possible_entries(Rider {
+        ..someone,
+        things,
+        companions: Companion.all,
+      }) {
+        if not entry.contains(words) { continue }
+        times_written += 1
+        expect (entry, after.things.has(thing)) == (entry, is_held)
+      }
+    }
+
+    expect times_written > 0
+  }
+}
+
+// These entries speak only of the one that went, so they're true of a rider who has another.
+const true_with_a_spare: List<Text> = [
+  "roped the gray mule", "threw a blanket on the snake", "trusted the salve",
+  "salved the postman's feet", "paid the inspector's fine", "spent a dollar with the peddler",
+  "beat out the grass fire", "gave the prospector the blanket", "delivered Ada's letter",
+  "read Ada's letter", "unlocked shack nine", "left shack nine open", "gave the bride the fiddle",
+  "planted the apricot stones", "fed the robber", "gave up the opal", "left the twins the peaches",
+]
+
+test "any other entry that takes a thing away is retold for a rider who has more of it" {
+  count = each(2, 3)
+  for option in book.scenes.flat_map(scene => scene.options) {
+    for effect in option.effects {
+      :lose(thing) = effect else continue
+      is_same = choice_line(option, Rider { things: List.filled(count, thing) })
+        == choice_line(option, Rider { things: [thing] })
+      expect (option.deed, is_same) == (option.deed, true_with_a_spare.has(option.deed))
+    }
+  }
+}
+
 test "every entry is told by the water that its rider had before the choice, and not after" (
   seed: u32,
   picks: [u8; 28],
