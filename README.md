@@ -67,6 +67,7 @@ The page's tests read back its figures and lists, before a swap and after one, t
   - If an option gives things that the rider already holds, the entry ends by naming each.
   - With less than 2 water, cutting cards with the peddler is a bluff. With none, the apricot stones are planted without a drink.
   - An entry says that the canteen was filled only if it leaves its rider with 6. With less than 3 water, the fire and the seep have other words.
+  - Only a rider who gives their last watch for the dog tells time by the sun.
 - **A thing never promises a scene that's been had.** Once a life has answered Ada's scene, shack nine or the wedding, by any option, the words for the letter, the key or the fiddle say that it's behind you. On the trail and at camp they go by the life that's yours now, whichever pack the thing is in, and at the ending by the rider who holds it. You can still trade for it.
 - **An animal that has joined you** is no longer drawn where you found it.
 - **The picture follows the entry in six more scenes.** A balloon that's cut loose is gone, and so is an inspector who ran or got bored. A fire that's beaten out leaves just the haystack, the widow's wagon stands level once it's mended or lifted, a cleared windmill turns, and a telephone that's answered or listened in on stops ringing. For someone who has asked for less motion, the windmill holds still with the rest of the picture.

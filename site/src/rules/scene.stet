@@ -58,11 +58,12 @@ pub fn Need.is_met(self, rider: Rider) -> Bool {
 }
 
 // What would make a story's usual words untrue of a rider.
-pub type Twist = has(Companion) | water_below(Int)
+pub type Twist = has(Companion) | has_spare(Thing) | water_below(Int)
 
 fn Twist.fits(self, rider: Rider) -> Bool {
   match self {
     :has(friend) => rider.companions.has(friend)
+    :has_spare(thing) => rider.count(thing) > 1
     :water_below(amount) => rider.water < amount
   }
 }

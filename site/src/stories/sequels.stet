@@ -271,6 +271,10 @@ const old_owner = Scene {
       label: "Buy the dog with father's watch",
       deed: "gave the watch for the dog",
       story: "The girl's family can't feed a dog, but could eat for a month on a watch. I tell time by the sun now.",
+      retelling: Retelling {
+        when: :has_spare(:watch),
+        words: "The girl's family can't feed a dog, but could eat for a month on a watch. I had one to spare, and am still four minutes slow.",
+      },
       temper: :bold,
       needs: :thing(:watch),
       effects: [:lose(:watch), :strength(1)],
