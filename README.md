@@ -11,6 +11,13 @@ Click an option, or press its number. At camp, pick one thing from each pack to 
 
 It's written in Stet, whose pages are experimental. It needs Node 22.15 or later, and has been tried only in Chromium.
 
+## Its limits
+
+- **A browser that's killed** may lose the last minute's moves. Closing it in the usual way loses nothing.
+- **A save that can't be read** gives the ordinary title screen, with no word of why.
+- **High-contrast colors** aren't catered for.
+- **Saves and links needn't outlast a change to what the stories do.** A saved ride or an old link can then play differently, and the page doesn't say so.
+
 ## The rules that it keeps
 
 The rules in this table are **proved**, for every week and every sequence of moves, in a later ride as in the first. Two gaps go for all of them, and are only tested:
@@ -18,7 +25,7 @@ The rules in this table are **proved**, for every week and every sequence of mov
 - **The page around the rules.** It has to pass on the option, deal or things that you picked, ask about the right riders, and show the answer.
 - **That nothing crashes.** A proof says what a move does if it finishes, and not that it will.
 
-The proofs are about one version of the page. If the stories change, a saved ride or an old link can play differently, and the page doesn't say so.
+The proofs are about one version of the page.
 
 | Proved | Only tested |
 |-|-|
@@ -43,7 +50,7 @@ The claims are in site/src/rules. The parting's are also in stories/journal.stet
 These are **only tested** too:
 
 - That nobody's life has a scene twice.
-- That a story fits what its rider had, and that an entry never changes.
+- That a story fits what its rider had, and that an entry never changes. The tests know the words for a full canteen, and for having or lacking a thing, from lists in stories/journal.tests.
 - The rest of the journals, the epilogues, and who visited on past nights.
 - Saving, that a saved week plays back as it did, and sharing the rides between tabs.
 - That an entry is on the screen, at five sizes, and what the picture shows after a choice.
@@ -74,7 +81,7 @@ The page's tests read back its figures and lists, before a swap and after one, t
 - **After any choice or deal, the whole entry is on the screen,** or its start if it's taller than the screen. The page scrolls only if it has to, and Enter goes on even when that button is out of sight.
 - **A tap shows the words that a mouse would find,** including a trail's name on the map, and still picks a thing or presses a button. They stay on the screen until the next tap or key, or until what they're about has gone.
 - **"Start over", "Ride another week" and "Ride this week again" ask first,** and say what will be lost. Declining, or Escape, changes nothing.
-- **Only the seed and your moves are saved,** for each ride, with which ride is open. Going back is a move, which holds the choices of the ride that it came from. A ride that was saved before there was any going back is ride 1. Changing what the stories do changes how a saved ride plays back.
+- **Only the seed and your moves are saved,** for each ride, with which ride is open. Going back is a move, which holds the choices of the ride that it came from. A ride that was saved before there was any going back is ride 1.
 - **A reload goes on to what's next,** and the journal has the last move's words. After an afternoon's choice, what's next is to make camp, so those words are still on the screen.
 - **All tabs share the rides, and which is open.** When one moves or opens a ride, the others show that, and drop any open question, journal or pick. The exception is a tab in which a link is waiting (below). A tab that has missed a move catches up at its next one, and saves nothing over it.
 

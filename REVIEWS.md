@@ -8,12 +8,14 @@
 
 ### Bugs, worst first
 
-Both are small, and in the words. The second review's watch is still open too.
+Both are small, and in the words. They've since been fixed, and so has the second review's watch.
 
 1. **The camp says that Ada is ahead when she's behind you.** Plod week 7, in which you give Ada her letter on day 3. On night 4, pick the visitor's letter. README.md says that nobody's life has a scene twice, so the page shouldn't promise her again. It said "Letter for Ada: she lives somewhere ahead. Pick one of yours." I gave the pliers for it and plodded to the end, and she never came. The key's "Fits a lock somewhere ahead" does the same: plod week 0, but leave shack nine locked on day 4, and point at your key that night. In 52 of the 150 plodded weeks, a visitor had such a letter or key to trade on one of the first six nights.
 2. **A canteen that's "filled" is half empty.** Plod week 44 to the morning of day 5, when you have no water, and choose "Beat it out with your blanket". README.md says that a story fits what its rider had, so the words and the meter should agree. The entry said "The family filled my canteen", beside "+3 water" and a meter at 3 of 6. It fell short for 696 of the 3,413 riders who had that entry. So did the seep's "filled up", for 215 of 1,055.
 
 ### For the owner to decide
+
+The second and third have since been done. The others are settled as limits, which README.md gives.
 
 1. **Should your place outlast a browser that's killed?** I plodded week 30 at about five seconds a move, killed Chromium on the afternoon of day 6, and opened it again. It was night 3, with 11 of the 22 moves gone and no word of it. Another try went from night 3 back to day 1. That's about the last minute's moves each time. Closing the browser in the usual way lost nothing.
 2. **Should the picture follow the entry for things other than animals?** In week 0, choose "Cut her loose" on the first morning. The professor "went up like a hymn", and the balloon is still drawn tied to the wire. The fire that you beat out still burns, and the wagon that you mended still lacks its wheel.
@@ -28,11 +30,13 @@ Both are small, and in the words. The second review's watch is still open too.
 
 ### Bugs
 
-Just one, and it's small.
+Just one, and it's small. It has since been fixed.
 
 1. **A rider who still has a watch writes that they have none.** Plod week 30, but on night 4 trade the rope for father's watch, so that you have two. On the afternoon of day 5, choose "Buy the dog with father's watch". README.md says that a story fits what its rider had, so the entry shouldn't tell of going without one. It ended "I tell time by the sun now.", beside a pack that still showed "Father's watch".
 
 ### For the owner to decide
+
+Both have since been settled as limits, which README.md gives.
 
 1. **Should saved rides and sent links outlast a change to the stories?** README.md says that such a change alters how a saved ride plays back. In a scratch copy, I added one scene at the end of the book, and opened a save with two finished rides of week 30. Each came up unfinished, on the morning of day 6, with no word of why, and so with no ending, map or list of rides. A link holds only the number, so an old one would change in the same way.
 2. **Should the reader be told when their save can't be read?** I cut the last nine characters off that save. The page showed the ordinary title screen, and "Saddle up" began a new week without a question. The old text was kept in the browser under "ride.unread", which the page never mentions. I found no way to damage a save from the page itself.
