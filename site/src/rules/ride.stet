@@ -224,6 +224,14 @@ fn Ride.declined(self, taken: Choice) -> List<Step> {
         and step.entry == lived(@yours(), made, @today())
     }
 
+    invariant every earlier in 0..option {
+      if earlier != taken.option and scene.allows(earlier, @yours().now()) {
+        any step in steps {
+          step.entry == lived(@yours(), Choice { ..taken, option: earlier }, @today())
+        }
+      }
+    }
+
     if option == taken.option or not scene.allows(option, @yours().now()) { continue }
     steps.push(Step { from: @you, entry: lived(@yours(), Choice { ..taken, option }, @today()) })
   }
