@@ -36,7 +36,7 @@ The proofs are about one version of the page.
 | **What can be done at the wire.** Each night you make one deal. You can always talk, or trade any thing of yours for a different one of theirs. You can swap only on nights 2, 5 and 7. Both histories record the deal, and only a swap changes which life is yours. | The journals' words for each deal. |
 | **A trade copies nothing.** What your pack gains the visitor's loses, and the other way round. No other pack changes, and scars, company, water and strength stay where they are. No option or weather puts a second of the same thing in a pack. | |
 | **News crosses both ways.** At a talk, a trade or a swap, each of the two learns one piece that only the other knew, if there is one. Nobody forgets anything that night, and nobody else learns anything. | That it's the latest such piece, and the camp's line about who has news. |
-| **No scene is promised twice.** The words for a thing never say "ahead" to a life that has answered the scene that it leads to. The letter, the key and the fiddle say "behind you" just then, and "ahead" until then. | Which scene each of the three leads to, and whose life the words go by on each screen. |
+| **No scene is promised once it's been had.** The words for a thing never say "ahead" to a life that has answered the scene that it leads to. The letter, the key and the fiddle say "behind you" just then, and "ahead" until then. | Which scene each of the three leads to, and whose life the words go by on each screen. |
 | **The parting is told as it happened.** A rider's name begins with what they chose at the parting, and adds the day and the choice that made them if that came later. "You were one person until…" has what you chose, with its day and hour. The map's signpost says which choice was yours and which was theirs. A row of the final table has that same name, and its rider's day of parting and difference. | Finding the choice that made a rider, and that no two riders have the same name from any one rider's side. That the table lists everyone, and its "Nights at the wire". |
 | **The map's days are headed truly.** Each of the seven is headed with its own number, and with its own weather where there's room. | Where each day's column lies, and that the words leave a mark there. |
 | **Going back keeps the past.** A later ride begins with all your moves before the choice that you went back to, which is its *turning*. Whatever you do next, every rider's history up to there is the same in both rides. Anyone who was already repeating an earlier ride goes on repeating it. The turning follows the same rules as any other choice. | That each button in "Your turnings", and "Ride their way", leads to a ride, and to the right one. The words of that list. |
