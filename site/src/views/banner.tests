@@ -1,6 +1,7 @@
 import test_tabs { css, role, wait }
 
-import ../helpers { plod, resume }
+import ../helpers { go_back, plod, plod_on, plodded, resume, save_all, turned }
+import ../rules/shelf { Shelf }
 
 with test_tabs
 
@@ -41,6 +42,33 @@ test "starting over asks first" {
   tab.click(role(:button, "Give it up"))
   tab.reload()
   expect tab.is_visible("Saddle up")
+}
+
+test "starting over in a week's only ride says that all of it will be lost" {
+  tab = resume(plod(1))
+  tab.click("Start over")
+  expect tab.texts(css("dialog :is(h2, p, button)")) == [
+    "Give up this ride?",
+    "Every rider and journal from this week will be lost.",
+    "Keep riding",
+    "Give it up",
+  ]
+}
+
+test "starting over asks about a later ride alone, and at its ending about the whole week" {
+  tab = resume(plod(28))
+  go_back(tab, "Follow her tracks backward")
+  tab.click("Start over")
+  expect tab.texts(css("dialog :is(h2, p)"))
+    == ["Give up this ride?", "Only ride 2 will be lost. You'll return to the ending of ride 1."]
+  tab.click("Keep riding")
+
+  second = plod_on(turned(plodded(), 13, "Follow her tracks backward"))
+  save_all(tab, Shelf { first: plodded(), later: [second], open: 2 })
+  wait(1s)
+  tab.click("Start over")
+  expect tab.texts(css("dialog :is(h2, p)"))
+    == ["Give up this week?", "This week's 2 rides will be lost, with their journals and maps."]
 }
 
 test "the keyboard reaches the forecast, and shows a day's words" {

@@ -47,6 +47,16 @@ test "each side shows its own rider, and marks what the other lacks" {
   expect tab.name_of(css(".far-side .fact:first-child .meter")) == "Water: 3 of 6"
 }
 
+test "you look for a place to camp, and are then told how to trade" {
+  tab = resume(plod(2))
+  tab.click("Make camp")
+  expect tab.texts(css(".traveling")) == ["Looking for a place to camp…"]
+  wait(3s)
+  expect tab.texts(css(".offer")) == ["To trade, pick one thing from each pack."]
+  tab.click(mine("Father's watch"))
+  expect tab.texts(css(".offer")) == ["You'd give father's watch. Pick one of theirs."]
+}
+
 test "a trade moves one thing each way, and ends the night" {
   tab = resume(first_camp)
   tab.click(mine("Father's watch"))
@@ -96,6 +106,23 @@ test "a trade that's picked and not made moves nothing, and is forgotten by the 
 test "places can't be swapped without a gate" {
   tab = resume(first_camp)
   expect tab.is_disabled("Swap places") and tab.is_visible("There's no gate until day 2.")
+}
+
+test "the camp tells of tonight's gate, or of the next" {
+  (night, words) = each(
+    (2, "There's a gate. Take their life, and leave them yours."),
+    (3, "There's no gate until day 5."),
+  )
+  expect resume(plod(night * 4 - 1)).texts(css("#gate")) == ["{words}"]
+}
+
+test "a clear tomorrow needs no advice" {
+  expect resume(plod(15, seed: 15), seed: 15).texts(css(".tomorrow")) == ["Tomorrow: Clear."]
+}
+
+test "the last night says nothing of tomorrow" {
+  tab = resume(plod(27))
+  expect tab.is_visible("Just talk") and not tab.screen().contains("Tomorrow")
 }
 
 test "at a gate, you take the visitor's pack, company and scars" {

@@ -80,6 +80,12 @@ test "the file has both journals and both fates, as the page shows them" {
   }
 }
 
+test "your fate has the sentence for your opal, and just your last three legacies" {
+  expect resume(plod(28)).texts(css(".fate.near-side p")) == [
+    "Came in lying across the saddle, with 5 scars, followed by the gray mule and the nanny goat. Sold the opal, and bought a place with no fence on it at all. A girl grew up who tells people that she was once tripped over by an angel. A dog called Biscuit goes down to the fence most evenings, and looks along it. There are apricots under a leaning rock now, and nobody knows why.",
+  ]
+}
+
 test "each fate has its own rider's company, and a swap on the last night exchanges them" {
   tab = resume(plod(28))
   goat: List<Text> = ["Gray mule", "Nanny goat"]

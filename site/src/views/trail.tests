@@ -6,6 +6,33 @@ import ../rules/logbook { Logbook }
 
 with test_tabs
 
+fn need_of(tab: BrowserTab, option: Str) -> List<Text> {
+  tab.texts(css(".option[aria-label='{option}'] small"))
+}
+
+test "an option that needs a companion is closed without one, so just one rider parts from you" {
+  tab = resume([], seed: 14)
+  expect tab.is_visible("Somebody's ewes")
+  expect need_of(tab, "Send the dog round them") == ["needs the yellow dog"]
+  tab.click("Turn them yourself")
+  expect tab.texts(css(".declined"))
+    == ["Across the wire rides the one who pointed the boy after his ewes."]
+  expect tab.name_of(css(".panorama")) == "You ride beside a fence, with 1 other rider beyond it."
+}
+
+test "an option names the thing that it takes, but doesn't give away the news that it needs" {
+  tab = resume([], seed: 3)
+  expect tab.is_visible("The inspector")
+  expect need_of(tab, "Say that you know what he is") == ["needs the right news"]
+  expect need_of(tab, "Hand over the watch") == ["with father's watch"]
+}
+
+test "a choice's changes list company, then things, then strength" {
+  tab = resume(plod(17))
+  tab.click("“Go on, Biscuit.”")
+  expect tab.texts(css(".changes li")) == ["Yellow dog leaves", "+ Can of peaches", "+1 strength"]
+}
+
 test "with a mule beside you, the one on the trail is a second mule, which doesn't stay" {
   tab = resume(plod(5, seed: 50), seed: 50)
   expect tab.texts(css(".companions li")).has("Gray mule")
