@@ -135,7 +135,7 @@ task leave_broken_link {
   leave_link()
 }
 
-// These three erase rides, so the claim in app.stet has their callers ask first.
+// These three erase rides, so the claim in app.stet has views/erasing.stet ask first.
 pub fn begin_again(seed: u32) { begin(copy @rides, seed) }
 
 pub fn abandon() {

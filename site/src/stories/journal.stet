@@ -138,21 +138,6 @@ pub fn origin_line(turning: Turning) -> Text {
   }
 }
 
-// What a question says will be lost, if erasing the week takes more than one ride.
-pub fn loss_line(rides: Int) -> Text? {
-  if rides < 2 { return none }
-  "This week's {rides} rides will be lost, with their journals and maps."
-}
-
-// What a reader who has these rides saved will lose by setting out on a week that they were sent.
-pub fn saved_loss_line(seed: u32, rides: Int) -> Text {
-  if rides == 1 {
-    return "Your ride of week {seed} will be lost, with its journals and its map."
-  }
-
-  "Your {rides} rides of week {seed} will be lost, with their journals and maps."
-}
-
 // The two choices that a rider made on a day, as in "swam the wash, and roped the gray mule".
 pub fn deeds(life: Life, day: Int) -> Text {
   life.choices().chunk(day, 2).map(choice => trail.option_of(choice).deed).join(", and ")

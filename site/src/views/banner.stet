@@ -5,7 +5,7 @@ import widgets/dialog
 import ../game
 import ../rules/calendar
 import ../rules/weather { Weather }
-import ../stories/journal
+import ./erasing
 import ./journals { Journals }
 
 table icon_for(weather: Weather) -> Drawing {
@@ -19,38 +19,8 @@ table icon_for(weather: Weather) -> Drawing {
 }
 
 pub view Banner() {
-  var is_asking = false
-
+  live eraser = erasing.eraser()
   live today = if game.screen == :ending { calendar.days } else { game.day }
-
-  // Unlike an action, a task stops when the banner's key changes, and takes its question with it.
-  task ask_to_give_up {
-    run while @is_asking
-
-    way_back = copy game.way_back
-    (question, loss): (Text, Text) = if way_back is some(from) {
-      (
-        "Give up this ride?",
-        "Only ride {game.rides.open} will be lost. You'll return to the ending of ride {from}.",
-      )
-    } else if journal.loss_line(game.rides.count()) is some(all) {
-      ("Give up this week?", all)
-    } else {
-      ("Give up this ride?", "Every rider and journal from this week will be lost.")
-    }
-
-    is_sure = await dialog.confirm(
-      question,
-      detail: loss,
-      accept: "Give it up",
-      decline: "Keep riding",
-      is_destructive: true,
-    )
-
-    @is_asking = false
-    if not is_sure { return }
-    if way_back is none { game.abandon() } else { game.drop_ride() }
-  }
 
   <header class="banner">
     <h1>"Across the Long Fence"</h1>
@@ -78,7 +48,7 @@ pub view Banner() {
         class="plain"
         aria-label="Start over"
         data-tip="Start over"
-        on.click={@is_asking = true}
+        on.click={@eraser.ask(erasing.start_over())}
       >
         <Icon name={icons.rotate_ccw}/>
       </button>

@@ -1,7 +1,6 @@
 // The end of the week: what became of you and of another rider, and both journals.
 import browser
 import icons { Icon }
-import widgets/dialog
 import widgets/tabs
 
 import ../game
@@ -10,6 +9,7 @@ import ../stories/epilogue { epilogue }
 import ../stories/journal
 import ./belongings { Circumstances }
 import ./echoes { EchoMark }
+import ./erasing
 import ./journals { Journals }
 import ./partings { Partings }
 import ./rides { Rides }
@@ -23,15 +23,10 @@ table Paper | label: Str {
   turnings  | "Your turnings"
 }
 
-table NextWeek | question: Str {
-  another      | "Ride another week?"
-  same         | "Ride this week again?"
-}
-
 pub view Ending(other: Int) {
   var paper = Paper.journals
-  var asking: NextWeek? = none
 
+  live eraser = erasing.eraser()
   live name = hindsight.name(game.ride, game.ride.you, other)
 
   fn read_journal(who: Int) {
@@ -43,26 +38,6 @@ pub view Ending(other: Int) {
   fn download() {
     text = journal.keepsake(game.ride, game.rides.open, other)
     Files.download(File([text], "two-journals.txt"))
-  }
-
-  // As in the banner, this is a task so that its question goes when another tab moves.
-  task ask_to_ride_again {
-    run while @asking is not none
-
-    week = @asking else return
-    is_sure = await dialog.confirm(
-      week.question,
-      detail: journal.loss_line(game.rides.count())
-        else "This week's journals and its map will be lost.",
-      accept: "Erase this week",
-      decline: "Keep this week",
-      is_destructive: true,
-    )
-
-    @asking = none
-    if is_sure {
-      game.begin_again(if week == :same { game.ride.seed } else { game.new_seed() })
-    }
   }
 
   <div class="ending">
@@ -94,8 +69,10 @@ pub view Ending(other: Int) {
       }
     </tabs.Panel>
     <footer>
-      <button class="primary" on.click={@asking = :another}>"Ride another week"</button>
-      <button on.click={@asking = :same}>"Ride this week again"</button>
+      <button class="primary" on.click={@eraser.ask(erasing.another_week())}>
+        "Ride another week"
+      </button>
+      <button on.click={@eraser.ask(erasing.same_week())}>"Ride this week again"</button>
       <button on.click={download()}>
         <Icon name={icons.download}/>"Keep both journals"
       </button>

@@ -1,29 +1,18 @@
-import widgets/dialog
-
 import ../game
-import ../stories/journal
+import ./erasing
 
 pub view Title() {
-  var is_asking = false
+  live eraser = erasing.eraser()
 
   // Only a link to a week brings someone here who has rides saved.
   live has_rides = game.rides.count() > 0
 
-  // As in the banner, this is a task so that its question goes when another tab moves.
-  task ask_to_ride_sent_week {
-    run while @is_asking
-
-    :week(seed) = game.opened_by else return
-    is_sure = await dialog.confirm(
-      "Ride week {seed}?",
-      detail: journal.saved_loss_line(game.ride.seed, game.rides.count()),
-      accept: "Erase my week",
-      decline: "Keep my week",
-      is_destructive: true,
-    )
-
-    @is_asking = false
-    if is_sure { game.begin_again(seed) }
+  fn saddle_up() {
+    if @has_rides and game.opened_by is :week(seed) {
+      @eraser.ask(erasing.sent_week(seed))
+    } else {
+      game.saddle_up()
+    }
   }
 
   <h1>"Across the Long Fence"</h1>
@@ -39,13 +28,7 @@ pub view Title() {
       :broken => <p class="invitation">"That link doesn't name a week."</p>
       :absent => {}
     }
-    <button
-      class="primary"
-      autofocus
-      on.click={if @has_rides { @is_asking = true } else { game.saddle_up() }}
-    >
-      "Saddle up"
-    </button>
+    <button class="primary" autofocus on.click={saddle_up()}>"Saddle up"</button>
     if @has_rides {
       <button on.click={game.leave_link()}>"Back to your week"</button>
     }
