@@ -1,5 +1,6 @@
 // Questions about a ride's past, which the journals and the map ask.
 import ./calendar
+import ./effect { Effect, changes }
 import ./life { Choice, Life, have_parted, part_at, shared_beats }
 import ./ride { Ride }
 import ./rider { difference }
@@ -88,6 +89,11 @@ pub fn choices(ride: Ride) -> List<Choice?> {
     event = ride.lives[held_at(ride, beat)].history[beat].event
     if event is :chose(choice) { some(choice) } else { none }
   })
+}
+
+// What a beat did to a rider.
+pub fn changes_at(life: Life, beat: Int) -> List<Effect> {
+  changes(life.before(beat), life.before(beat + 1))
 }
 
 // How far a life was from the reader's when `beat` began.

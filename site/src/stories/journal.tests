@@ -5,12 +5,13 @@ import ../rules/logbook { Logbook, Move, play }
 import ../rules/scene { Option, Scene }
 import ../rules/wander { wander }
 import ./book
+import ./labels
 
 test "a trade reads from each rider's own side" {
   moves: List<Move> = [:choose(1), :choose(0), :make_camp, :meet(:trade(:watch, :rope))]
   ride = Logbook { seed: 30, moves }.replay()
   expect line(ride, 0, 3).ends_with("Passed father's watch over the wire, and got a rope back.")
-  expect effects(ride.lives[0], 3).first_items(2).map(effect_label)
+  expect hindsight.changes_at(ride.lives[0], 3).first_items(2).map(labels.for_effect)
     == ["+ Rope", "− Father's watch"]
 
   visitor = hindsight.visitors(ride)[0]
@@ -74,6 +75,15 @@ test "any rider's journal is yours word for word until the parting, and differs 
     for beat in 0..parting.beat { expect line(ride, who, beat) == line(ride, ride.you, beat) }
     expect line(ride, who, parting.beat) != line(ride, ride.you, parting.beat)
   }
+}
+
+test "each journal names the other from its own writer's side" {
+  ride = Logbook { seed: 30, moves: plod(16, swaps: [2]) }.replay()
+  visitor = hindsight.visitors(ride)[3]
+  expect line(ride, ride.you, 15).starts_with(
+    "Met the one who cut the wire for the calf, and on day 1 walked so the postman could ride. "
+  )
+  expect line(ride, visitor, 15).starts_with("Met the one who went for the calf's owner. ")
 }
 
 // A choice that some rider made, with what they had just before it and what they wrote.
@@ -292,49 +302,4 @@ test "the line for dusk tells whether the rider had shelter and water" {
   expect dusk_line(:frost, Rider { water: 1, things: [:blanket] })
     == "Hard frost. Thanked the blanket out loud."
   expect dusk_line(:frost, Rider {}) == "Hard frost, and no blanket. Ran out of water."
-}
-
-test "a loss of water has a minus sign" {
-  expect effect_label(:water(-2)) == "−2 water" and effect_label(:strength(1)) == "+1 strength"
-}
-
-test "a parting is told with its own day and hour, from the side of whoever is telling it" {
-  lives = Logbook { seed: 30, moves: plod(28) }.replay().lives
-  expect parting_line(lives[0], lives[5])
-    == "You were one person until the morning of day 2, when you swam the wash."
-  expect parting_line(lives[5], lives[0])
-    == "You were one person until the morning of day 2, when you waited out the flood."
-  expect parting_line(lives[0], lives[23])
-    == "You were one person until the afternoon of day 7, when you planted the apricot stones."
-}
-
-test "the camp promises just the news that then crosses the wire" (seed: u32, picks: [u8; 28]) {
-  var ride = Ride(seed)
-  for move in wander(seed, picks).moves {
-    before = copy ride
-    expect play(edit ride, move)
-    if move is not :meet(_) { continue }
-
-    (you, visitor) = (before.you, before.visitor() else panic("nobody came"))
-    expect news_line(before.lives[you].now(), before.lives[visitor].now())
-      == match (has_heard(before, ride, you), has_heard(before, ride, visitor)) {
-        (true, true) => "Either way, you each pass on one piece of news."
-        (true, false) => "Either way, they pass on one piece of news."
-        (false, true) => "Either way, you pass on one piece of news."
-        (false, false) => "Neither of you has any news for the other."
-      }
-  }
-}
-
-fn has_heard(before: Ride, after: Ride, who: Int) -> Bool {
-  after.lives[who].now().news != before.lives[who].now().news
-}
-
-test "each journal names the other from its own writer's side" {
-  ride = Logbook { seed: 30, moves: plod(16, swaps: [2]) }.replay()
-  visitor = hindsight.visitors(ride)[3]
-  expect line(ride, ride.you, 15).starts_with(
-    "Met the one who cut the wire for the calf, and on day 1 walked so the postman could ride. "
-  )
-  expect line(ride, visitor, 15).starts_with("Met the one who went for the calf's owner. ")
 }

@@ -2,7 +2,7 @@
 import ../rules/effect { Effect }
 import ../rules/life { Life }
 import ../rules/rider { Rider, full }
-import ../stories/journal
+import ../stories/labels
 import ../stories/uses { use_of }
 
 // Next to another rider, what both have is dimmed, and things can be picked for a trade. A pick is
@@ -82,7 +82,7 @@ pub view Changes(effects: [Effect]) {
   if not effects.is_empty() {
     <ul class="changes">
       for index, effect in effects key index {
-        <li class="tag" class.loss={is_loss(effect)}>{journal.effect_label(effect)}</li>
+        <li class="tag" class.loss={is_loss(effect)}>{labels.for_effect(effect)}</li>
       }
     </ul>
   }

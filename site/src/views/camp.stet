@@ -1,13 +1,12 @@
 // The night's meeting: two riders side by side, and what can be done at the wire.
 import ../game
-import ../rules/calendar
 import ../rules/hindsight
 import ../rules/kit { Thing }
-import ../rules/life { Deal, Life }
-import ../rules/rider { Rider, gap }
-import ../rules/weather { Weather }
+import ../rules/life { Deal }
+import ../rules/rider { gap }
+import ../stories/camp
 import ../stories/journal
-import ../stories/uses { use_of }
+import ../stories/partings
 import ./belongings { Changes, Circumstances }
 import ./echoes { EchoMark }
 import ./trail { When }
@@ -30,9 +29,9 @@ pub view Camp(visitor: Int) {
       </h2>
       <EchoMark who={visitor}/>
       <p class="why">
-        "{journal.parting_line(@yours, @theirs)} "
+        "{partings.parting_line(@yours, @theirs)} "
         "Of the {game.ride.lives.size - 1} riders out there, none is farther from you tonight: "
-        <span class="apart" tabindex="0" data-tip={journal.gap_line(@points)}>
+        <span class="apart" tabindex="0" data-tip={camp.gap_line(@points)}>
           "{@points.total()} apart"
         </span>
         "."
@@ -68,11 +67,11 @@ view Side(title: Str, who: Int, other: Int, edit picked: Int?, ...section) {
       }
     </div>
     <p class="today">
-      "Today {if who == game.ride.you { "you" } else { "they" }} {journal.deeds(@life, game.day)}."
+      "Today {if who == game.ride.you { "you" } else { "they" }} {camp.deeds(@life, game.day)}."
     </p>
     <div class="dusk">
       <p>"“{journal.line(game.ride, who, @dusk)}”"</p>
-      <Changes effects={journal.effects(@life, @dusk)}/>
+      <Changes effects={hindsight.changes_at(@life, @dusk)}/>
     </div>
     <Circumstances
       rider={@life.now()}
@@ -92,7 +91,7 @@ view Deals(visitor: Int, giving: Thing?, getting: Thing?) {
   }
 
   <div class="deals">
-    <p class="offer" role="status">{offer_line(giving, getting, game.ride.yours())}</p>
+    <p class="offer" role="status">{camp.offer_line(giving, getting, game.ride.yours())}</p>
     <button
       class="primary"
       disabled={@trade is not some(deal) or not game.ride.permits(deal)}
@@ -107,42 +106,11 @@ view Deals(visitor: Int, giving: Thing?, getting: Thing?) {
     >
       "Swap places"
     </button>
-    <small id="gate">{gate_line(game.day)}</small>
+    <small id="gate">{camp.gate_line(game.day)}</small>
     <button on.click={game.make(:meet(:talk))}>"Just talk"</button>
-    <small>{journal.news_line(game.ride.yours().now(), game.ride.lives[visitor].now())}</small>
+    <small>{camp.news_line(game.ride.yours().now(), game.ride.lives[visitor].now())}</small>
     if game.ride.week.get(game.day + 1) is some(weather) {
-      <p class="tomorrow">"Tomorrow: {weather.label}.{advice(weather, game.ride.yours().now())}"</p>
+      <p class="tomorrow">{camp.tomorrow_line(weather, game.ride.yours().now())}</p>
     }
   </div>
-}
-
-fn offer_line(giving: Thing?, getting: Thing?, yours: Life) -> Text {
-  match (giving, getting) {
-    (none, none) => "To trade, pick one thing from each pack."
-    (some(gave), none) => "You'd give {gave.phrase}. Pick one of theirs."
-    (none, some(got)) => "{got.label}: {use_of(got, yours).lower_ascii()}. Pick one of yours."
-    (some(gave), some(got)) if gave == got => "That would change nothing."
-    (some(gave), some(got)) => "Give {gave.phrase}, and get {got.phrase}."
-  }
-}
-
-fn advice(weather: Weather, rider: Rider) -> Text {
-  thing = weather.shelter else return ""
-  if weather.spares(rider) {
-    " You have {thing.phrase} for it."
-  } else {
-    " You'll want {thing.phrase}."
-  }
-}
-
-fn gate_line(day: Int) -> Text {
-  if calendar.has_gate(day) {
-    return "There's a gate. Take their life, and leave them yours."
-  }
-
-  for later in day..calendar.days {
-    if calendar.has_gate(later) { return "There's no gate until day {later + 1}." }
-  }
-
-  panic("the last camp has a gate")
 }

@@ -1,7 +1,7 @@
 import ../game
-import ../stories/journal
+import ../stories/earlier_rides
 
 // Marks a rider who repeats an earlier ride, and is nothing for any other.
 pub view EchoMark(who: Int) {
-  if journal.echo_mark(game.ride, who) is some(words) { <small class="echo">{words}</small> }
+  if earlier_rides.echo_mark(game.ride, who) is some(words) { <small class="echo">{words}</small> }
 }

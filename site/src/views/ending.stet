@@ -6,7 +6,7 @@ import widgets/tabs
 import ../game
 import ../rules/hindsight
 import ../stories/epilogue { epilogue }
-import ../stories/journal
+import ../stories/keepsake
 import ./belongings { Circumstances }
 import ./echoes { EchoMark }
 import ./erasing
@@ -36,7 +36,7 @@ pub view Ending(other: Int) {
   }
 
   fn download() {
-    text = journal.keepsake(game.ride, game.rides.open, other)
+    text = keepsake.text(game.ride, game.rides.open, other)
     Files.download(File([text], "two-journals.txt"))
   }
 

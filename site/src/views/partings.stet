@@ -7,7 +7,7 @@ import ../picture/map
 import ../picture/pen { fit }
 import ../picture/stage { Spot }
 import ../rules/hindsight
-import ../stories/journal
+import ../stories/partings
 import ./taps
 
 pub view Partings(other: Int) {
@@ -50,7 +50,7 @@ pub view Partings(other: Int) {
       <canvas
         id="map"
         role="img"
-        aria-label="A map of every rider's trail. {journal.parting_line(game.ride.yours(), game.ride.lives[other])}"
+        aria-label="A map of every rider's trail. {partings.parting_line(game.ride.yours(), game.ride.lives[other])}"
         class.pointing={@hovered is not none}
         on.mount={watch(element)}
         on.pointermove={@pointer = spot_of(event)}

@@ -2,7 +2,7 @@
 import browser
 
 import ../game
-import ../stories/journal
+import ../stories/earlier_rides
 
 pub view Rides() {
   // A long list scrolls, and begins at the open ride.
@@ -23,7 +23,11 @@ pub view Rides() {
       >
         <span>"Ride {number}"</span>
         <small id="origin-{number}">
-          if turning is some(it) { {journal.origin_line(it)} } else { "As you first rode it." }
+          if turning is some(it) {
+            {earlier_rides.origin_line(it)}
+          } else {
+            "As you first rode it."
+          }
         </small>
       </button>
     }

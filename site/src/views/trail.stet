@@ -6,7 +6,10 @@ import ../rules/calendar
 import ../rules/hindsight
 import ../rules/scene { Option }
 import ../stories/book
+import ../stories/earlier_rides
 import ../stories/journal
+import ../stories/labels
+import ../stories/partings
 import ./belongings { Changes, Circumstances }
 
 pub view Trail() {
@@ -67,7 +70,7 @@ view Choice(number: Int, option: Option) {
         <em class="before">"you took this in ride {turning.from}"</em>
       }
 
-      if journal.need_label(option.needs) is some(need) {
+      if labels.for_need(option.needs) is some(need) {
         if @is_open { "with {need}" } else { "needs {need}" }
       }
     </small>
@@ -88,16 +91,18 @@ fn bring_into_view(entry: Element) {
 }
 
 view Aftermath(beat: Int) {
-  live declined = journal.declined(game.ride, beat)
+  live declined = partings.declined(game.ride, beat)
 
   <section class="story">
     <When/>
     <p class="entry" id="entry" on.mount={await bring_into_view(element)}>
       {journal.line(game.ride, game.ride.you, beat)}
     </p>
-    <Changes effects={journal.effects(game.ride.yours(), beat)}/>
+    <Changes effects={hindsight.changes_at(game.ride.yours(), beat)}/>
     if @declined is some(sentence) { <p class="declined">{sentence}</p> }
-    if journal.echo_line(game.ride, beat) is some(sentence) { <p class="retraced">{sentence}</p> }
+    if earlier_rides.echo_line(game.ride, beat) is some(sentence) {
+      <p class="retraced">{sentence}</p>
+    }
     if game.ride.yours().history[beat].event is :met(other, :swap) {
       <p class="declined">
         "You are now {hindsight.name(game.ride, other, game.ride.you)}, with that pack, those scars and that journal."
