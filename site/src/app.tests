@@ -1,6 +1,7 @@
 import test_tabs { BrowserTab, TestColor, css, open_tab, role, wait }
 
-import ./helpers { is_on_phone_screen, plod, resume }
+import ./helpers { is_on_phone_screen, resume }
+import ./rules/plod { plod }
 
 with test_tabs
 

@@ -2,7 +2,8 @@
 import json
 import test_tabs { BrowserTab, css, open_tab, role, wait }
 
-import ./helpers { buttons, plod, resume, save, turned, week }
+import ./helpers { buttons, resume, save }
+import ./rules/plod { plod, two_rides }
 
 with test_tabs
 
@@ -113,8 +114,7 @@ test "no button erases a finished week by itself, or when its question is declin
   finished = tab.stored(:local, "ride")
 
   // The ending opens beside the one who walked, and their way is a second ride.
-  first = Logbook { seed: week, moves: plod(28) }
-  both = Shelf { first, later: [turned(first, 1, "Put him on your horse and walk")], open: 2 }
+  both = two_rides(1, "Put him on your horse and walk", until: 2)
   for name in buttons(tab) {
     go_to(tab, 28)
     wait(1s)

@@ -1,10 +1,10 @@
 // What the panorama is asked to show, read back from its pixels.
 import test_tabs { BrowserTab, css, wait }
 
-import ./helpers { plod, plod_on, plodded, resume, resume_all, turned }
+import ./helpers { resume, resume_all }
 import ./rules/kit { Companion }
 import ./rules/logbook { Move }
-import ./rules/shelf { Shelf }
+import ./rules/plod { plod, two_rides }
 
 with test_tabs
 
@@ -128,17 +128,14 @@ test "no animal that has joined you is still drawn where you found it" {
 }
 
 test "the one you were stands at the wire in rose" {
-  first = plodded(seed: 1)
-  second = plod_on(turned(first, 0, "See what's in the pack"), beat: 3)
-  tab = resume_all(Shelf { first, later: [second], open: 2 })
+  tab = resume_all(two_rides(0, "See what's in the pack", until: 3, seed: 1))
   wait(200ms)
   expect color(tab, 72.0, 284.0) == (0xff, 0x8f, 0xb1)
 }
 
 test "the one you were is rose out on the plain, where another rider is blue" {
   // This is the same horse's rump as in "another rider keeps as far off as they are different".
-  first = plodded()
-  tab = resume_all(Shelf { first, later: [turned(first, 0, "Wrestle it free")], open: 2 })
+  tab = resume_all(two_rides(0, "Wrestle it free", until: 1))
   wait(200ms)
   (red, green, blue) = color(tab, 188.0, 265.0)
   expect red > blue + 50 and blue > green

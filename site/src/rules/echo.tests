@@ -1,6 +1,6 @@
-import ../helpers { plod, plod_on, plodded, turned }
 import ./hindsight
 import ./logbook { Logbook, play }
+import ./plod { plod, plod_on, plodded, turned }
 import ./wander { wander, wander_on }
 
 fn named(ride: Ride, deeds: Str) -> Int {

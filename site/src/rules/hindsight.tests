@@ -1,5 +1,5 @@
-import ../helpers { plod }
 import ./logbook { Logbook, play }
+import ./plod { plodded }
 import ./wander { wander }
 
 test "each of two riders is named for their own side of the choice" {
@@ -21,7 +21,7 @@ test "no two riders have the same name from any one rider's side" (seed: u32, pi
 
 test "nor have they if you go through every gate, and so meet one scene in two lives" {
   seed: u32 = each(48, 288, 511)
-  ride = Logbook { seed, moves: plod(28, seed: seed, swaps: [2, 5, 7]) }.replay()
+  ride = plodded(seed: seed, swaps: [2, 5, 7]).replay()
   for teller in 0..ride.lives.size { expect has_distinct_names(ride, teller) }
 }
 

@@ -1,9 +1,9 @@
 import codec
 import sha256
 
-import ../helpers { plod }
 import ../stories/book
 import ./hindsight
+import ./plod { plodded }
 import ./wander { wander }
 
 test "any week can be ridden to its end, and saved, and read back" (seed: u32, picks: [u8; 28]) {
@@ -38,7 +38,7 @@ test "every rider meets only what their own day and their own pack lead to" (
 // These are recorded, and not worked out. If they change, so does every ride that a reader has
 // saved.
 test "the riders of a saved week choose as they did when it was saved" {
-  ride = Logbook { seed: 30, moves: plod(28) }.replay()
+  ride = plodded().replay()
   expect ride.lives[1..4].map(life => life.choices().map(it => "{it.scene}.{it.option}").join(" "))
     == [
       "0.1 7.1 17.1 10.1 19.1 11.1 15.1 1.0 16.2 27.2 18.1 12.2 14.1 22.0",

@@ -1,3 +1,5 @@
+import ./plod { plodded }
+
 fn title(ride: Ride) -> Text {
   book.scenes[ride.scene() else panic("there's no scene")].title
 }
@@ -37,22 +39,8 @@ test "camp is made after two choices, and the weather takes its toll of everyone
   expect ride.lives.map(life => life.now().water) == before.map(water => water - 1)
 }
 
-// A ride that has come to the camp of `day`, by the first open option each time and no deals.
-fn camped(seed: u32, day: Int) -> Ride {
-  var ride = Ride(seed)
-  while ride.beat < day * 4 + 3 {
-    expect ride.choose(0)
-      or ride.choose(1)
-      or ride.choose(2)
-      or ride.make_camp()
-      or ride.meet(:talk)
-  }
-
-  ride
-}
-
 test "on one afternoon, riders with different packs meet different scenes" {
-  ride = camped(30, day: 2)
+  ride = plodded(beat: 11).replay()
   afternoon = 9
   expect ride.lives[..4].map(life => book.scenes[life.choices()[5].scene].title) == [
     "Line shack number nine",
@@ -69,7 +57,7 @@ test "on one afternoon, riders with different packs meet different scenes" {
 }
 
 test "a trade is written in both histories, each from its own side, and there's only one a night" {
-  var ride = camped(30, day: 0)
+  var ride = plodded(beat: 3).replay()
   visitor = ride.visitor() else panic("there's no visitor")
   expect ride.meet(:trade(:watch, :rope)) and not ride.meet(:trade(:pliers, :rope))
   expect ride.yours().history[3].event == :met(visitor, :trade(:watch, :rope))
@@ -81,7 +69,7 @@ test "a trade is written in both histories, each from its own side, and there's 
 test "the two at the wire each learn a piece of the other's news, and nobody else does" (
   seed: u32,
 ) {
-  before = camped(seed, day: 2)
+  before = plodded(beat: 11, seed: seed).replay()
   visitor = before.visitor() else panic("there's no visitor")
   var ride = copy before
   expect ride.meet(:talk)
@@ -98,7 +86,7 @@ test "the two at the wire each learn a piece of the other's news, and nobody els
 }
 
 test "news crosses both ways at a talk, a trade and a swap alike" {
-  var ride = camped(30, day: 1)
+  var ride = plodded(beat: 7).replay()
   expect ride.visitor() == 2
   expect ride.lives[0].now().news == [:niece, :comet]
   expect ride.lives[2].now().news == [:sold, :impostor, :ford]
@@ -110,14 +98,14 @@ test "news crosses both ways at a talk, a trade and a swap alike" {
 
 test "places can be swapped only on the second, fifth and last nights" {
   day = each(0..7)
-  var ride = camped(30, day)
+  var ride = plodded(beat: day * 4 + 3).replay()
   visitor = ride.visitor()
   expect ride.meet(:swap) == [1, 4, 6].has(day)
   expect ride.you == if [1, 4, 6].has(day) { visitor } else { 0 }
 }
 
 test "nothing can be done once the week is over" {
-  var ride = camped(30, day: 6)
+  var ride = plodded(beat: 27).replay()
   expect ride.meet(:talk) and ride.hour() is none
   expect not ride.choose(0) and not ride.make_camp() and not ride.meet(:talk)
 }

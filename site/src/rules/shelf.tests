@@ -1,11 +1,9 @@
-import ../helpers { plod, plod_on }
+import ./plod { one_ride, plod_on }
 
 fn finish(edit shelf: Shelf) {
   log = shelf.ride(shelf.open) else panic("no ride is open")
   for move in plod_on(log).moves[log.moves.size..] { shelf.record(move) }
 }
-
-fn one_ride() -> Shelf { Shelf { first: Logbook { seed: 30, moves: plod(28) } } }
 
 test "a ride that was saved before there was any going back is ride 1" {
   text = `{"logbook":{"seed":30,"moves":[{"choose":1},{"choose":0},"make_camp",{"meet":"talk"}]}}`

@@ -1,7 +1,7 @@
-import ../helpers { plod }
 import ../rules/effect { applied }
 import ../rules/kit { Companion, News, Thing }
 import ../rules/logbook { Logbook, Move, play }
+import ../rules/plod { plod, plodded }
 import ../rules/scene { Option, Scene }
 import ../rules/wander { wander }
 import ./book
@@ -78,7 +78,7 @@ test "any rider's journal is yours word for word until the parting, and differs 
 }
 
 test "each journal names the other from its own writer's side" {
-  ride = Logbook { seed: 30, moves: plod(16, swaps: [2]) }.replay()
+  ride = plodded(beat: 16, swaps: [2]).replay()
   visitor = hindsight.visitors(ride)[3]
   expect line(ride, ride.you, 15).starts_with(
     "Met the one who cut the wire for the calf, and on day 1 walked so the postman could ride. "

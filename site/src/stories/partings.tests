@@ -1,8 +1,7 @@
-import ../helpers { plod }
-import ../rules/logbook { Logbook }
+import ../rules/plod { plodded }
 
 test "a parting is told with its own day and hour, from the side of whoever is telling it" {
-  lives = Logbook { seed: 30, moves: plod(28) }.replay().lives
+  lives = plodded().replay().lives
   expect parting_line(lives[0], lives[5])
     == "You were one person until the morning of day 2, when you swam the wash."
   expect parting_line(lives[5], lives[0])

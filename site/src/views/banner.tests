@@ -1,7 +1,7 @@
 import test_tabs { css, role, wait }
 
-import ../helpers { go_back, plod, plod_on, plodded, resume, save_all, turned }
-import ../rules/shelf { Shelf }
+import ../helpers { go_back, resume, save_all }
+import ../rules/plod { plod, two_rides }
 
 with test_tabs
 
@@ -63,8 +63,7 @@ test "starting over asks about a later ride alone, and at its ending about the w
     == ["Give up this ride?", "Only ride 2 will be lost. You'll return to the ending of ride 1."]
   tab.click("Keep riding")
 
-  second = plod_on(turned(plodded(), 13, "Follow her tracks backward"))
-  save_all(tab, Shelf { first: plodded(), later: [second], open: 2 })
+  save_all(tab, two_rides(13, "Follow her tracks backward"))
   wait(1s)
   tab.click("Start over")
   expect tab.texts(css("dialog :is(h2, p)"))

@@ -1,9 +1,10 @@
 // The words for a thing, wherever a pack is shown.
 import test_tabs { BrowserTab, css, role, wait }
 
-import ../helpers { plod, resume, save }
+import ../helpers { resume, save }
 import ../rules/kit { Thing }
 import ../rules/logbook { Logbook }
+import ../rules/plod { plod }
 import ../rules/wander { wander }
 import ../stories/book
 

@@ -1,7 +1,8 @@
 import test_tabs { css, role, wait }
 
-import ../helpers { plod, resume, save }
+import ../helpers { resume, save }
 import ../rules/logbook { Move }
+import ../rules/plod { plod }
 
 with test_tabs
 

@@ -1,22 +1,16 @@
 // The one you were, on each screen.
 import test_tabs { BrowserTab, css, role, wait }
 
-import ../helpers { go_back, plod, plod_on, plodded, resume, resume_all, three_rides, turned }
+import ../helpers { go_back, resume, resume_all }
+import ../rules/plod { plod, three_rides, two_rides }
 import ../rules/shelf { Shelf }
 
 with test_tabs
 
-// Plods a week, goes back, and plods on as far as `until`.
-fn second_ride(beat: Int, label: Str, until: Int, seed: u32 = 30, swaps: [Int] = []) -> BrowserTab {
-  first = plodded(seed: seed)
-  second = plod_on(turned(first, beat, label), beat: until, swaps: swaps)
-  resume_all(Shelf { first, later: [second], open: 2 })
-}
-
 fn marked_options(tab: BrowserTab) -> List<Text> { tab.texts(css(".option:has(.before) span")) }
 
 test "your earlier option is marked, and a line says that the one you were took it" {
-  tab = second_ride(13, "Follow her tracks backward", 16)
+  tab = resume_all(two_rides(13, "Follow her tracks backward", until: 16))
   expect marked_options(tab) == ["Go in after them"]
   expect tab.texts(css(".before")) == ["you took this in ride 1"]
   tab.click("Hold up your lantern")
@@ -35,7 +29,7 @@ test "there's no such line at the turning itself, or after a deal" {
 }
 
 test "an option that's now closed is still marked, and the line says when they did otherwise" {
-  tab = second_ride(9, "Leave it open for the next rider", 12)
+  tab = resume_all(two_rides(9, "Leave it open for the next rider", until: 12))
   expect tab.texts(css(".option:disabled .before")) == ["you took this in ride 1"]
   tab.click(css(".option", showing: tab.texts(css(".option:enabled span"))[0]))
   expect tab.texts(css(".retraced")) == [
@@ -52,7 +46,7 @@ test "an option that's now closed is still marked, and the line says when they d
 
 test "no option is marked in a scene that you didn't meet at that hour" {
   // Without the key, you don't come to the shack.
-  tab = second_ride(0, "Wrestle it free", 9)
+  tab = resume_all(two_rides(0, "Wrestle it free", until: 9))
   expect tab.count(css(".option")) > 0 and not tab.is_visible("Line shack number nine")
   expect marked_options(tab).is_empty()
 }
@@ -82,7 +76,7 @@ test "the ending opens beside the newest of them, and each is marked for their o
 }
 
 test "the one you were comes to camp marked, when they're the most different" {
-  tab = second_ride(0, "See what's in the pack", each(3, 7), seed: 1)
+  tab = resume_all(two_rides(0, "See what's in the pack", until: each(3, 7), seed: 1))
   expect tab.texts(css(".camp :is(h2 em, .echo)"))
     == ["the one who roped the gray mule", "as you rode in ride 1"]
   tab.click("Read their journal")
@@ -91,7 +85,7 @@ test "the one you were comes to camp marked, when they're the most different" {
 
 test "while their life is yours, you choose for it, and no line tells of them" {
   for option in 1..=4 {
-    tab = second_ride(0, "See what's in the pack", 8, seed: 1, swaps: [2])
+    tab = resume_all(two_rides(0, "See what's in the pack", until: 8, seed: 1, swaps: [2]))
     is_open = tab.count(css(".option:nth-child({option}):enabled")) == 1
     tab.press("{option}")
     expect tab.count(css(".entry")) == Int(is_open) and tab.count(css(".retraced")) == 0
@@ -100,9 +94,7 @@ test "while their life is yours, you choose for it, and no line tells of them" {
 }
 
 test "if you end in their life, the ending opens beside the last visitor" {
-  first = plodded(seed: 1)
-  second = plod_on(turned(first, 0, "See what's in the pack"), beat: 27, swaps: [2])
-  tab = resume_all(Shelf { first, later: [second], open: 2 })
+  tab = resume_all(two_rides(0, "See what's in the pack", until: 27, seed: 1, swaps: [2]))
   visitor = tab.texts(css("h2 em"))
   tab.click("Just talk")
   wait(1s)
@@ -111,7 +103,7 @@ test "if you end in their life, the ending opens beside the last visitor" {
 }
 
 test "after you swap into a third life, the line has their name from its side" {
-  tab = second_ride(4, "Wait for it to drop", 8, swaps: [2])
+  tab = resume_all(two_rides(4, "Wait for it to drop", until: 8, swaps: [2]))
   tab.press("1")
   expect tab.texts(css(".retraced")) == [
     "The one who cut the wire for the calf, and on day 2 swam the wash, gave the prospector the blanket, as you did before.",

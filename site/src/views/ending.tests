@@ -1,7 +1,8 @@
 import test_tabs { BrowserTab, css, role, wait }
 
-import ../helpers { plod, resume, save }
+import ../helpers { resume, save }
 import ../rules/life { Deal }
+import ../rules/plod { plod }
 
 with test_tabs
 

@@ -1,7 +1,8 @@
 import test_tabs { BrowserTab, TestColor, css, role, wait }
 
-import ../helpers { is_on_phone_screen, plod, resume, resume_all, three_rides, week }
+import ../helpers { is_on_phone_screen, resume, resume_all }
 import ../rules/logbook { Logbook }
+import ../rules/plod { plod, plodded, three_rides, usual_seed }
 import ../stories/roll
 
 with test_tabs
@@ -55,7 +56,7 @@ test "each day is headed with its number, and with its weather where there's roo
   tab = resume(plod(28))
   tab.resize(width, 800)
   wait(500ms)
-  (box, ride) = (tab.bounding_box(css("#map")), Logbook { seed: week, moves: plod(28) }.replay())
+  (box, ride) = (tab.bounding_box(css("#map")), plodded().replay())
   columns = Chart(ride, box.width, box.height).columns(ride)
   expect columns.map(column => column.heading) == headings
 
@@ -156,7 +157,7 @@ test "two trails that lie one on the other are picked in turn" {
 test "after a swap, each trail has the name that's in its rider's row, and so does the file" {
   set_time_limit(120s)
   moves = plod(28, swaps: [7])
-  ride = Logbook { seed: week, moves }.replay()
+  ride = Logbook { seed: usual_seed, moves }.replay()
   chart = Chart(ride, 1080.0, 400.0)
   tab = resume(moves)
   tab.set_frame_rate(2)
@@ -190,7 +191,7 @@ test "a tap on a trail picks it, and shows the name that a mouse would find" {
   box = tab.bounding_box(css("#map"))
 
   // Rider 23 is the last to be made.
-  chart = Chart(Logbook { seed: week, moves }.replay(), box.width, box.height)
+  chart = Chart(Logbook { seed: usual_seed, moves }.replay(), box.width, box.height)
   end = chart.trails[23].points[27]
   tab.finger_down(css("#map"), end.x, end.y)
   tab.finger_up()

@@ -1,9 +1,8 @@
 import json
 import test_tabs { BrowserTab, css, open_tab, role, wait }
 
-import ../helpers {
-  go_back, is_on_phone_screen, plod, plod_on, plodded, resume, resume_all, save_all, three_rides,
-}
+import ../helpers { go_back, is_on_phone_screen, resume, resume_all, save_all }
+import ../rules/plod { plod, plod_on, plodded, three_rides, two_rides }
 import ../rules/shelf { Shelf }
 
 with test_tabs
@@ -143,9 +142,8 @@ test "a question is dropped when another tab goes back, and both then show the n
 
 test "a tab that has missed a ride catches up, and saves nothing over it" {
   step = each("Ride 1", "Ride their way", "Ride another week", "Start over")
-  shelf = three_rides()
-  tab = resume_all(Shelf { ..shelf, later: shelf.later[..1], open: 2 })
-  save_all(tab, shelf, is_heard: false)
+  tab = resume_all(two_rides(13, "Follow her tracks backward"))
+  save_all(tab, three_rides(), is_heard: false)
   unseen = tab.stored(:local, "ride")
   tab.click(step)
   if tab.is_visible(css("dialog .danger")) { tab.click(css("dialog .danger")) }
@@ -243,7 +241,5 @@ test "a later ride can be ridden from its turning to its ending, and is then kep
   }
 
   expect tab.texts(css(".fate.far-side h3")) == ["the one who watered the yellow dog"]
-  shelf = three_rides()
-  expect tab.stored(:local, "ride")
-    == json.encode(Shelf { ..shelf, later: shelf.later[..1], open: 2 })
+  expect tab.stored(:local, "ride") == json.encode(two_rides(13, "Follow her tracks backward"))
 }

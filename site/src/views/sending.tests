@@ -1,7 +1,7 @@
 import test_tabs { BrowserTab, css, role, wait }
 
-import ../helpers { is_on_phone_screen, plod, resume, resume_all, three_rides }
-import ../rules/logbook { Logbook }
+import ../helpers { is_on_phone_screen, resume, resume_all }
+import ../rules/plod { plod, plodded, three_rides }
 
 with test_tabs
 
@@ -29,7 +29,7 @@ test "the ending is headed with the week's number, and copies the link that it s
 
 test "the link is the same from every ride, whatever was chosen or swapped in it" {
   var shelf = three_rides()
-  shelf.first = Logbook { seed: 30, moves: plod(28, swaps: [2, 7]) }
+  shelf.first = plodded(swaps: [2, 7])
   tab = resume_all(shelf)
   for ride in ["Ride 1", "Ride 2", "Ride 3"] {
     tab.click(ride)

@@ -1,6 +1,7 @@
 import test_tabs { BrowserTab, css, role, wait }
 
-import ../helpers { is_on_phone_screen, plod, resume, save }
+import ../helpers { is_on_phone_screen, resume, save }
+import ../rules/plod { plod }
 
 with test_tabs
 

@@ -2,8 +2,9 @@
 import json
 import test_tabs { BrowserTab, css, open_tab, wait }
 
-import ../helpers { first_visit, is_on_phone_screen, plod, resume, resume_all, save, three_rides }
+import ../helpers { first_visit, is_on_phone_screen, resume, resume_all, save }
 import ../rules/logbook { Logbook }
+import ../rules/plod { one_ride, plod, three_rides }
 import ../rules/shelf { Shelf }
 
 with test_tabs
@@ -167,14 +168,12 @@ fn open_over(shelf: Shelf, address: Str = "/?week=0", is_phone: Bool = false) ->
   tab
 }
 
-fn ridden_to(beat: Int) -> Shelf { Shelf { first: Logbook { seed: 30, moves: plod(beat) } } }
-
 test "over a saved week, even the same one, a link asks first, and only a yes erases it" {
   set_time_limit(120s)
-  one_ride = "Your ride of week 30 will be lost, with its journals and its map."
+  loss_of_one = "Your ride of week 30 will be lost, with its journals and its map."
   (shelf, seed, loss) = each(
-    (ridden_to(5), u32(0), one_ride),
-    (ridden_to(28), u32(30), one_ride),
+    (one_ride(until: 5), u32(0), loss_of_one),
+    (one_ride(), u32(30), loss_of_one),
     (three_rides(), u32(0), "Your 3 rides of week 30 will be lost, with their journals and maps."),
   )
   tab = open_over(shelf, address: "/?week={seed}")
@@ -198,7 +197,7 @@ test "over a saved week, even the same one, a link asks first, and only a yes er
 }
 
 test "you can go back from a link to just where you were, and a reload stays there" {
-  shelf = each(ridden_to(1), ridden_to(3), Shelf { ..three_rides(), open: 2 })
+  shelf = each(one_ride(until: 1), one_ride(until: 3), Shelf { ..three_rides(), open: 2 })
   tab = open_over(shelf, address: "/")
   place = tab.screen()
   tab.visit("/?week=0")
@@ -215,22 +214,22 @@ test "a first visit has no week to go back to" {
 }
 
 test "no key makes a move behind a link's title screen, or answers the question that it brought up" {
-  tab = open_over(ridden_to(1))
+  tab = open_over(one_ride(until: 1))
   tab.press("1")
   tab.key_down("enter")
   tab.key_repeat("enter")
   tab.key_up("enter")
-  expect saved(tab) == ridden_to(1) and invitation(tab).size == 1
+  expect saved(tab) == one_ride(until: 1) and invitation(tab).size == 1
 }
 
 test "a link waits in its own tab while another rides on, and its question is dropped" {
-  linked = open_over(ridden_to(0))
+  linked = open_over(one_ride(until: 0))
   other = open_tab("/")
   other.set_frame_rate(1)
   linked.click("Saddle up")
   expect linked.is_visible("Ride week 0?")
   other.click("Cut the Company's wire")
-  expect linked.count(css("dialog")) == 0 and saved(linked) == ridden_to(1)
+  expect linked.count(css("dialog")) == 0 and saved(linked) == one_ride(until: 1)
   expect invitation(linked) == ["Someone has sent you week 0."]
 
   wait(1s)
@@ -240,12 +239,12 @@ test "a link waits in its own tab while another rides on, and its question is dr
 }
 
 test "a link saves nothing over a ride that its tab hasn't seen, and can still be used" {
-  seen = each(Shelf {}, ridden_to(1))
+  seen = each(Shelf {}, one_ride(until: 1))
   tab = open_over(seen)
   save(tab, plod(24), is_heard: false)
   tab.click("Saddle up")
   if seen.count() > 0 { tab.click("Erase my week") }
-  expect saved(tab) == ridden_to(24) and tab.is_visible("Back to your week")
+  expect saved(tab) == one_ride(until: 24) and tab.is_visible("Back to your week")
 
   wait(1s)
   tab.click("Saddle up")

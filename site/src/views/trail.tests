@@ -1,8 +1,9 @@
 import test_tabs { BrowserTab, css, role, wait }
 
-import ../helpers { plod, plod_on, resume, save, week }
+import ../helpers { resume, save }
 import ../rules/life { Deal }
 import ../rules/logbook { Logbook }
+import ../rules/plod { plod, plod_on, usual_seed }
 
 with test_tabs
 
@@ -200,7 +201,7 @@ test "the fire and the seep say that they filled your canteen only if it's full"
 
 test "you tell time by the sun only if the watch that bought the dog was your last" {
   (deal, left) = each((Deal.trade(:rope, :watch), 1), (Deal.talk, 0))
-  log = plod_on(Logbook { seed: week, moves: plod(15) + [:meet(deal)] }, beat: 17)
+  log = plod_on(Logbook { seed: usual_seed, moves: plod(15) + [:meet(deal)] }, beat: 17)
   tab = resume(log.moves)
   entry = entry_for(tab, "Buy the dog with father's watch")
   expect tab.texts(css(".things li")).count(it => it == "Father's watch") == left

@@ -1,6 +1,7 @@
 import test_tabs { BrowserTab, css, role, wait }
 
-import ../helpers { go_back, plod, resume }
+import ../helpers { go_back, resume }
+import ../rules/plod { plod }
 
 with test_tabs
 
