@@ -1,9 +1,9 @@
-// One ride, in several tabs.
+// One ride in several tabs, and the formats that it's saved in.
 import json
 import test_tabs { BrowserTab, css, open_tab, role, wait }
 
-import ./helpers { buttons, resume, save }
-import ./rules/plod { plod, two_rides }
+import ./helpers { buttons, resume, resume_all, save, saved }
+import ./rules/plod { one_ride, plod, plod_on, plodded, two_rides, usual_seed }
 
 with test_tabs
 
@@ -129,4 +129,79 @@ test "no button erases a finished week by itself, or when its question is declin
 fn go_to(tab: BrowserTab, moment: Int?) {
   save(tab, plod(1))
   if moment is some(it) { save(tab, plod(it)) } else { tab.store(:local, "ride", none) }
+}
+
+test "the helpers save just what the page does" {
+  tab = resume([])
+  tab.click("Wrestle it free")
+  written = tab.stored(:local, "ride")
+  save(tab, [:choose(1)])
+  expect tab.stored(:local, "ride") == written
+  expect written == `{"logbook":{"seed":30,"moves":[{"choose":1}]},"later":[],"open":1}`
+}
+
+// Before there was any going back, the page saved one logbook and nothing else.
+fn save_in_old_format(tab: BrowserTab, log: Logbook, is_heard: Bool = true) {
+  tab.store(:local, "ride", "\{\"logbook\":{json.encode(log)}}", is_heard: is_heard)
+}
+
+fn resume_old_format(log: Logbook) -> BrowserTab {
+  tab = resume_all(Shelf {})
+  save_in_old_format(tab, log)
+  tab.reload()
+  tab
+}
+
+test "a save in the old one-ride format shows just what today's does, heard of or opened" {
+  set_time_limit(120s)
+
+  // This ride has a trade and a swap, and is stopped at each kind of screen.
+  traded = Logbook { seed: usual_seed, moves: plod(3) + [:meet(:trade(:watch, :rope))] }
+  log = plod_on(traded, swaps: [2]).up_to(each(0, 2, 7, 9, 28))
+  tab = resume(log.moves)
+  expected = tab.screen()
+
+  tab.store(:local, "ride", none)
+  expect tab.is_visible("Saddle up")
+  save_in_old_format(tab, log)
+  expect tab.screen() == expected
+  tab.reload()
+  expect tab.screen() == expected
+}
+
+test "a save in the old one-ride format is ridden on, and gone back from, as ride 1" {
+  (moment, button, after) = each(
+    (0, "Cut the Company's wire", one_ride(until: 1)),
+    (2, "Make camp", one_ride(until: 3)),
+    (7, "Just talk", one_ride(until: 8)),
+    (28, "Ride their way", two_rides(1, "Put him on your horse and walk", until: 2)),
+  )
+  tab = resume_old_format(plodded(beat: moment))
+  tab.click(button)
+  expect tab.stored(:local, "ride") == json.encode(after)
+}
+
+test "a save in the old one-ride format is left as it is by a no, and erased by a yes" {
+  (address, button) =
+    each(("/", "Start over"), ("/", "Ride another week"), ("/?week=0", "Saddle up"))
+  tab = resume_old_format(plodded())
+  before = tab.stored(:local, "ride")
+  tab.visit(address)
+  tab.click(button)
+  tab.press("escape")
+  expect tab.stored(:local, "ride") == before
+
+  wait(1s)
+  tab.click(role(:button, button))
+  tab.click(css("dialog .danger"))
+  expect saved(tab).count() == Int(button != "Start over")
+  expect (saved(tab).first?.moves else []).is_empty()
+}
+
+test "a save in the old one-ride format isn't written over by a tab that hasn't seen it" {
+  tab = resume([])
+  save_in_old_format(tab, plodded(beat: 24), is_heard: false)
+  unseen = tab.stored(:local, "ride")
+  tab.click("Wrestle it free")
+  expect tab.stored(:local, "ride") == unseen and tab.is_visible("Fire in the grass")
 }

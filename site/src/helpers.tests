@@ -6,23 +6,20 @@ import ./rules/logbook { Logbook, Move }
 import ./rules/plod { usual_seed }
 import ./rules/shelf { Shelf }
 
-// Saves one ride, as another tab would have before there were several. A tab that's frozen may not
-// hear of it.
+// Saves a week with one ride, as another tab would. A tab that's frozen may not hear of it.
 pub fn save(tab: BrowserTab, moves: [Move], seed: u32 = usual_seed, is_heard: Bool = true) {
-  text = "\{\"logbook\":{json.encode(Logbook { seed, moves })}}"
-  tab.store(:local, "ride", text, is_heard: is_heard)
+  save_all(tab, Shelf { first: Logbook { seed, moves } }, is_heard: is_heard)
 }
 
 pub fn save_all(tab: BrowserTab, shelf: Shelf, is_heard: Bool = true) {
   tab.store(:local, "ride", json.encode(shelf), is_heard: is_heard)
 }
 
+pub fn saved(tab: BrowserTab) -> Shelf { json.decode<Shelf>(tab.stored(:local, "ride") else "\{}") }
+
 // Opens the page on a saved ride.
 pub fn resume(moves: [Move], seed: u32 = usual_seed, is_phone: Bool = false) -> BrowserTab {
-  tab = blank_tab(is_phone)
-  save(tab, moves, seed: seed)
-  tab.visit("/")
-  tab
+  resume_all(Shelf { first: Logbook { seed, moves } }, is_phone: is_phone)
 }
 
 pub fn resume_all(shelf: Shelf, is_phone: Bool = false) -> BrowserTab {

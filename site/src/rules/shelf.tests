@@ -5,7 +5,7 @@ fn finish(edit shelf: Shelf) {
   for move in plod_on(log).moves[log.moves.size..] { shelf.record(move) }
 }
 
-test "a ride that was saved before there was any going back is ride 1" {
+test "a save in the old one-ride format, from before there was any going back, is ride 1" {
   text = `{"logbook":{"seed":30,"moves":[{"choose":1},{"choose":0},"make_camp",{"meet":"talk"}]}}`
   shelf = json.decode<Shelf>(text)
   expect shelf.count() == 1 and shelf.open == 1

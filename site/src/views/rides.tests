@@ -1,7 +1,7 @@
 import json
 import test_tabs { BrowserTab, css, open_tab, role, wait }
 
-import ../helpers { go_back, is_on_phone_screen, resume, resume_all, save_all }
+import ../helpers { go_back, is_on_phone_screen, resume, resume_all, save_all, saved }
 import ../rules/plod { plod, plod_on, plodded, three_rides, two_rides }
 import ../rules/shelf { Shelf }
 
@@ -111,19 +111,19 @@ test "until you've ridden in, starting over still drops only the later ride" {
 test "at any ending, each button that erases says how many rides will be lost, and waits for a yes" {
   (name, open) = (each("Start over", "Ride another week", "Ride this week again"), each(1, 3))
   tab = resume_all(Shelf { ..three_rides(), open })
-  saved = tab.stored(:local, "ride")
+  before = tab.stored(:local, "ride")
   tab.click(name)
   expect tab.has_text(
     css("dialog"),
     "This week's 3 rides will be lost, with their journals and maps.",
   )
   tab.click(css(".confirm-buttons button:not(.danger)"))
-  expect tab.stored(:local, "ride") == saved and tab.count(css(".rides button")) == 3
+  expect tab.stored(:local, "ride") == before and tab.count(css(".rides button")) == 3
 
   wait(1s)
   tab.click(name)
   tab.click(css("dialog .danger"))
-  left = json.decode<Shelf>(tab.stored(:local, "ride") else "\{}")
+  left = saved(tab)
   expect left.count() == Int(name != "Start over") and (left.first?.moves else []).is_empty()
 }
 
@@ -136,7 +136,7 @@ test "a question is dropped when another tab goes back, and both then show the n
   go_back(second, "Follow her tracks backward")
   expect first.count(css("dialog")) == 0 and first.texts(css(".changes li")).has("+ Lantern")
 
-  shelf = json.decode<Shelf>(first.stored(:local, "ride") else panic("nothing is saved"))
+  shelf = saved(first)
   expect shelf.first == plodded() and (shelf.count(), shelf.open) == (2, 2)
 }
 

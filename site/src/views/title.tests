@@ -2,7 +2,7 @@
 import json
 import test_tabs { BrowserTab, css, open_tab, wait }
 
-import ../helpers { first_visit, is_on_phone_screen, resume, resume_all, save }
+import ../helpers { first_visit, is_on_phone_screen, resume, resume_all, save, saved }
 import ../rules/logbook { Logbook }
 import ../rules/plod { one_ride, plod, three_rides }
 import ../rules/shelf { Shelf }
@@ -13,8 +13,6 @@ const sent_30 = "Someone has sent you week 30."
 const no_week = "That link doesn't name a week."
 
 fn invitation(tab: BrowserTab) -> List<Text> { tab.texts(css(".invitation")) }
-
-fn saved(tab: BrowserTab) -> Shelf { json.decode<Shelf>(tab.stored(:local, "ride") else "\{}") }
 
 fn saved_seed(tab: BrowserTab) -> u32 { saved(tab).first?.seed else panic("no ride is saved") }
 
