@@ -1,6 +1,6 @@
 import test_tabs { BrowserTab, TestColor, css, open_tab, role, wait }
 
-import ./helpers { is_on_phone_screen, resume }
+import ./helpers { fits_phone_width, is_on_screen, plod_through, resume }
 import ./rules/plod { plod }
 
 with test_tabs
@@ -155,7 +155,7 @@ test "on every screen, a tap shows whatever has a tooltip, wholly on a phone's s
     words = tab.attribute(css(selector), "data-tip") else panic("it has a tooltip")
     tab.tap(css(selector))
     expect tab.texts(css("[role=tooltip]")) == [words]
-    expect is_on_phone_screen(tab, css("[role=tooltip]"))
+    expect is_on_screen(tab, css("[role=tooltip]"))
   }
 }
 
@@ -166,37 +166,29 @@ test "no screen is wider than a phone" {
   expect not tab.overflows_horizontally(css("html"))
 }
 
-fn fits_a_phone(tab: BrowserTab, selector: Str) -> Bool {
-  box = tab.bounding_box(css(selector))
-  box.x >= 0.0
-    and box.x + box.width <= 390.0
-    and not tab.overflows_horizontally(css(selector))
-    and not tab.overflows_horizontally(css("html"))
-}
-
 test "a long name fits a phone wherever it's shown" {
   set_time_limit(120s)
   name = "one who walked so the postman could ride, and on day 4 drove the cattle off the wire"
   tab = resume(plod(27, seed: 121, swaps: [2, 5]), seed: 121)
   tab.set_frame_rate(2)
   tab.resize(390, 800)
-  expect tab.has_text(css("h2"), name) and fits_a_phone(tab, "h2")
+  expect tab.has_text(css("h2"), name) and fits_phone_width(tab, css("h2"))
 
   tab.click("Read their journal")
-  expect fits_a_phone(tab, "dialog") and fits_a_phone(tab, ".journal.far-side h3")
+  expect fits_phone_width(tab, css("dialog")) and fits_phone_width(tab, css(".journal.far-side h3"))
   tab.click("Close")
   wait(1s)
   tab.click("Just talk")
-  expect tab.has_text(css(".entry"), name) and fits_a_phone(tab, ".entry")
+  expect tab.has_text(css(".entry"), name) and fits_phone_width(tab, css(".entry"))
 
   wait(1s)
   tab.click("Ride in")
   for title in [".fate.far-side h3", ".journal.far-side h3"] {
-    expect tab.has_text(css(title), name) and fits_a_phone(tab, title)
+    expect tab.has_text(css(title), name) and fits_phone_width(tab, css(title))
   }
 
   tab.click(role(:tab, "Every rider"))
-  expect tab.is_visible("The {name}") and fits_a_phone(tab, "tbody [aria-current=true]")
+  expect tab.is_visible("The {name}") and fits_phone_width(tab, css("tbody [aria-current=true]"))
 }
 
 test "the picture holds still for someone who has asked for less motion" {
@@ -230,20 +222,8 @@ test "a whole week can be ridden from the title to the two journals" {
   tab = open_tab("/")
   tab.set_frame_rate(1)
   tab.click("Saddle up")
-  for day in 1..=7 {
-    for next in ["Ride on", "Make camp"] {
-      wait(3s)
-      tab.click(css(".option", showing: tab.texts(css(".option:enabled span"))[0]))
-      wait(1s)
-      tab.click(next)
-    }
-
-    wait(3s)
-    tab.click(if day == 5 { "Swap places" } else { "Just talk" })
-    wait(1s)
-    tab.click(if day < 7 { "Break camp" } else { "Ride in" })
-  }
-
+  wait(3s)
+  plod_through(tab, swaps: [5])
   expect tab.count(css(".journal p")) == 56 and tab.count(css(".parting")) == 2
   tab.click("Ride another week")
   tab.click("Erase this week")

@@ -1,7 +1,7 @@
 import test_tabs { css, role, wait }
 
-import ../helpers { go_back, resume, save_all }
-import ../rules/plod { plod, two_rides }
+import ../helpers { go_back, plod_through, resume }
+import ../rules/plod { plod }
 
 with test_tabs
 
@@ -56,15 +56,16 @@ test "starting over in a week's only ride says that all of it will be lost" {
 }
 
 test "starting over asks about a later ride alone, and at its ending about the whole week" {
+  set_time_limit(120s)
   tab = resume(plod(28))
+  tab.set_frame_rate(1)
   go_back(tab, "Follow her tracks backward")
   tab.click("Start over")
   expect tab.texts(css("dialog :is(h2, p)"))
     == ["Give up this ride?", "Only ride 2 will be lost. You'll return to the ending of ride 1."]
   tab.click("Keep riding")
 
-  save_all(tab, two_rides(13, "Follow her tracks backward"))
-  wait(1s)
+  plod_through(tab, from: 14)
   tab.click("Start over")
   expect tab.texts(css("dialog :is(h2, p)"))
     == ["Give up this week?", "This week's 2 rides will be lost, with their journals and maps."]

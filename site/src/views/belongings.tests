@@ -1,7 +1,7 @@
 // The words for a thing, wherever a pack is shown.
 import test_tabs { BrowserTab, css, role, wait }
 
-import ../helpers { resume, save }
+import ../helpers { resume, save, thing_in }
 import ../rules/kit { Thing }
 import ../rules/logbook { Logbook }
 import ../rules/plod { plod }
@@ -10,20 +10,17 @@ import ../stories/book
 
 with test_tabs
 
-// `pack` selects the part of the page that the thing is in.
-fn thing(pack: Str, label: Str) -> Text { css("{pack} .things [data-tip]", text: label) }
-
 fn words_for(tab: BrowserTab, pack: Str, label: Str) -> Text {
-  tab.attribute(thing(pack, label), "data-tip") else panic("it has a tooltip")
+  tab.attribute(thing_in(pack, label), "data-tip") else panic("it has a tooltip")
 }
 
 test "once you've met Ada, the camp offers a letter as behind you, and you can still trade for it" {
   tab = resume(plod(15, seed: 7), seed: 7, is_phone: true)
-  tab.tap(thing(".far-side", "Letter for Ada"))
+  tab.tap(thing_in(".far-side", "Letter for Ada"))
   expect tab.texts(css(".offer")) == ["Letter for Ada: her place is behind you. Pick one of yours."]
   expect tab.texts(role(:tooltip)) == ["Her place is behind you"]
 
-  tab.tap(thing(".near-side", "Fence pliers"))
+  tab.tap(thing_in(".near-side", "Fence pliers"))
   tab.tap("Trade")
   expect tab.texts(css(".changes li")).first_items(2) == ["+ Letter for Ada", "− Fence pliers"]
   expect words_for(tab, "aside", "Letter for Ada") == "Her place is behind you"
@@ -31,7 +28,7 @@ test "once you've met Ada, the camp offers a letter as behind you, and you can s
 
 test "a visitor who has met Ada has a letter that's still ahead of you" {
   tab = resume(plod(15))
-  tab.click(thing(".far-side", "Letter for Ada"))
+  tab.click(thing_in(".far-side", "Letter for Ada"))
   expect words_for(tab, ".far-side", "Letter for Ada") == "She lives somewhere ahead"
   expect tab.texts(css(".offer"))
     == ["Letter for Ada: she lives somewhere ahead. Pick one of yours."]
@@ -46,7 +43,7 @@ test "the fiddle, the key and the letter each go by their own scene" {
 
 test "a lock that you left alone is behind you too, even for a mouse that's resting on the key" {
   tab = resume(plod(13, seed: 0), seed: 0)
-  tab.hover(thing("aside", "Brass key"))
+  tab.hover(thing_in("aside", "Brass key"))
   wait(1s)
   expect tab.texts(role(:tooltip)) == ["Fits a lock somewhere ahead"]
 
@@ -57,7 +54,7 @@ test "a lock that you left alone is behind you too, even for a mouse that's rest
 
   tab.click("Make camp")
   wait(3s)
-  tab.hover(thing(".near-side", "Brass key"))
+  tab.hover(thing_in(".near-side", "Brass key"))
   wait(1s)
   expect tab.texts(role(:tooltip)) == ["Its lock is behind you"]
 }

@@ -1,6 +1,6 @@
 import test_tabs { css, role, wait }
 
-import ../helpers { resume, save }
+import ../helpers { resume, save, thing_in }
 import ../rules/logbook { Move }
 import ../rules/plod { plod }
 
@@ -9,10 +9,6 @@ with test_tabs
 // You wrestle the calf and take the letter. The visitor went for the calf's owner, and then asked
 // the postman the way.
 const first_camp: List<Move> = [:choose(1), :choose(0), :make_camp]
-
-fn mine(label: Str) -> Text { css(".near-side button", text: label) }
-
-fn theirs(label: Str) -> Text { css(".far-side button", text: label) }
 
 test "the camp names the visitor, and says where you parted and how far apart you are" {
   tab = resume([:choose(1), :choose(0)])
@@ -54,14 +50,14 @@ test "you look for a place to camp, and are then told how to trade" {
   expect tab.texts(css(".traveling")) == ["Looking for a place to camp…"]
   wait(3s)
   expect tab.texts(css(".offer")) == ["To trade, pick one thing from each pack."]
-  tab.click(mine("Father's watch"))
+  tab.click(thing_in(".near-side", "Father's watch"))
   expect tab.texts(css(".offer")) == ["You'd give father's watch. Pick one of theirs."]
 }
 
 test "a trade moves one thing each way, and ends the night" {
   tab = resume(first_camp)
-  tab.click(mine("Father's watch"))
-  tab.click(theirs("Silver dollar"))
+  tab.click(thing_in(".near-side", "Father's watch"))
+  tab.click(thing_in(".far-side", "Silver dollar"))
   expect tab.texts(role(:status)).has("Give father's watch, and get a silver dollar.")
   tab.click("Trade")
   expect tab.texts(css(".things li"))
@@ -71,23 +67,23 @@ test "a trade moves one thing each way, and ends the night" {
 
 test "there's no trade until two different things are picked" {
   tab = resume(first_camp)
-  tab.click(mine("Rope"))
+  tab.click(thing_in(".near-side", "Rope"))
   expect tab.is_disabled("Trade")
-  tab.click(theirs("Rope"))
+  tab.click(thing_in(".far-side", "Rope"))
   expect tab.is_disabled("Trade") and tab.is_visible("That would change nothing.")
-  tab.click(theirs("Silver dollar"))
+  tab.click(thing_in(".far-side", "Silver dollar"))
   expect tab.is_enabled("Trade")
     and tab.texts(css("[aria-pressed=true]")) == ["Rope", "Silver dollar"]
 
   wait(1s)
-  tab.click(mine("Rope"))
+  tab.click(thing_in(".near-side", "Rope"))
   expect tab.is_disabled("Trade")
 }
 
 test "a trade that's picked and not made moves nothing, and is forgotten by the next camp" {
   tab = resume(first_camp)
-  tab.click(mine("Rope"))
-  tab.click(theirs("Silver dollar"))
+  tab.click(thing_in(".near-side", "Rope"))
+  tab.click(thing_in(".far-side", "Silver dollar"))
   tab.click("Just talk")
   expect tab.texts(css(".things li")).has("Rope")
     and not tab.texts(css(".things li")).has("Silver dollar")
@@ -202,7 +198,7 @@ test "the second of a pair can be picked, and traded" {
   tab.click(second)
   expect tab.attribute(second, "aria-pressed") == "true"
 
-  tab.click(theirs("Fence pliers"))
+  tab.click(thing_in(".far-side", "Fence pliers"))
   tab.click("Trade")
   expect tab.texts(css(".changes li")).first_items(2) == ["+ Fence pliers", "− Rope"]
   expect tab.texts(css(".things li")).count(it => it == "Rope") == 1
@@ -301,7 +297,7 @@ test "on a phone, a tap shows the words of a piece of news, a day or a thing, un
   tab.tap(css(".banner li:nth-child(5)"))
   expect tab.texts(role(:tooltip)) == ["Day 5: Dust, and a gate"]
 
-  tab.tap(mine("Spyglass"))
+  tab.tap(thing_in(".near-side", "Spyglass"))
   expect tab.texts(css("[aria-pressed=true]")) == ["Spyglass"]
   expect tab.texts(role(:tooltip)) == ["Shows trouble while it's still small"]
 

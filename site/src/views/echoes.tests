@@ -1,7 +1,7 @@
 // The one you were, on each screen.
 import test_tabs { BrowserTab, css, role, wait }
 
-import ../helpers { go_back, resume, resume_all }
+import ../helpers { go_back, resume, resume_all, take_first_open_option }
 import ../rules/plod { plod, three_rides, two_rides }
 import ../rules/shelf { Shelf }
 
@@ -31,7 +31,7 @@ test "there's no such line at the turning itself, or after a deal" {
 test "an option that's now closed is still marked, and the line says when they did otherwise" {
   tab = resume_all(two_rides(9, "Leave it open for the next rider", until: 12))
   expect tab.texts(css(".option:disabled .before")) == ["you took this in ride 1"]
-  tab.click(css(".option", showing: tab.texts(css(".option:enabled span"))[0]))
+  take_first_open_option(tab)
   expect tab.texts(css(".retraced")) == [
     "The one who unlocked shack nine climbed the windmill, which isn't what you did at this hour before.",
   ]

@@ -1,6 +1,6 @@
 import test_tabs { BrowserTab, TestColor, css, role, wait }
 
-import ../helpers { is_on_phone_screen, resume, resume_all }
+import ../helpers { is_on_screen, resume, resume_all }
 import ../rules/logbook { Logbook }
 import ../rules/plod { plod, plodded, three_rides, usual_seed }
 import ../stories/roll
@@ -198,7 +198,7 @@ test "a tap on a trail picks it, and shows the name that a mouse would find" {
 
   name = "the one who took the postman's letter, and on day 7 saved the apricot stones"
   expect tab.texts(css(".fate.far-side h3")) == [name]
-  expect tab.texts(role(:tooltip)) == ["That's {name}."] and is_on_phone_screen(tab, role(:tooltip))
+  expect tab.texts(role(:tooltip)) == ["That's {name}."] and is_on_screen(tab, role(:tooltip))
 }
 
 test "the trail of each one that you were is red, picked or not, and no other is" {

@@ -1,7 +1,9 @@
 import json
 import test_tabs { BrowserTab, css, open_tab, role, wait }
 
-import ../helpers { go_back, is_on_phone_screen, resume, resume_all, save_all, saved }
+import ../helpers {
+  fits_phone_width, go_back, is_on_screen, plod_through, resume, resume_all, save_all, saved,
+}
 import ../rules/plod { plod, plod_on, plodded, three_rides, two_rides }
 import ../rules/shelf { Shelf }
 
@@ -173,35 +175,30 @@ fn twenty_rides() -> Shelf {
   Shelf { ..shelf, open: 20 }
 }
 
-fn fits(tab: BrowserTab, selector: Str) -> Bool {
-  boxes = tab.bounding_boxes(css(selector))
-  not boxes.is_empty()
-    and boxes.all(box => box.x >= 0.0 and box.x + box.width <= 390.0)
-    and not tab.overflows_horizontally(css("html"))
-}
-
 test "twenty rides fit a phone, where a finger opens one and goes back from it" {
   set_time_limit(120s)
   tab = resume_all(twenty_rides(), is_phone: true)
   tab.set_frame_rate(1)
-  expect tab.count(css(".rides button")) == 20 and fits(tab, ".rides button, [role=tab], .echo")
+  expect tab.count(css(".rides button")) == 20
+    and fits_phone_width(tab, css(".rides button, [role=tab], .echo"))
 
   // The list begins at the open ride.
   (list, open) = (tab.bounding_box(css(".rides")), tab.bounding_box("Ride 20"))
   expect list.y <= open.y and open.y + open.height <= list.y + list.height + 1.0
 
   tab.tap(role(:tab, "Every rider"))
-  expect fits(tab, "tbody .echo")
+  expect fits_phone_width(tab, css("tbody .echo"))
   tab.tap("Ride 2")
   wait(1s)
   expect tab.texts(css(".rides [aria-current=true] span")) == ["Ride 2"]
   tab.tap(role(:tab, "Your turnings"))
-  expect fits(tab, ".turnings :is(p, button)")
+  expect fits_phone_width(tab, css(".turnings :is(p, button)"))
   tab.tap(css(".turnings li:last-child button:first-child"))
   wait(1s)
-  expect is_on_phone_screen(tab, css(".panorama")) and is_on_phone_screen(tab, css(".entry"))
+  expect is_on_screen(tab, css(".panorama")) and is_on_screen(tab, css(".entry"))
   tab.tap("Start over")
-  expect tab.has_text(css("dialog"), "Only ride 21 will be lost.") and fits(tab, "dialog")
+  expect tab.has_text(css("dialog"), "Only ride 21 will be lost.")
+    and fits_phone_width(tab, css("dialog"))
 }
 
 test "the keyboard opens a ride, and rides the picked rider's way" {
@@ -227,18 +224,9 @@ test "a later ride can be ridden from its turning to its ending, and is then kep
   tab = resume(plod(28))
   tab.set_frame_rate(1)
   go_back(tab, "Follow her tracks backward")
-  for _ in 0..11 {
-    tab.click(css(".story .primary"))
-    wait(3s)
-    if tab.is_visible("Just talk") {
-      tab.click("Just talk")
-    } else if tab.count(css(".option")) > 0 {
-      tab.click(css(".option", showing: tab.texts(css(".option:enabled span"))[0]))
-      expect tab.has_text(css(".retraced"), ", as you did before.")
-    }
-
-    wait(1s)
-  }
+  plod_through(tab, from: 14, after_choice: it => {
+    expect it.has_text(css(".retraced"), ", as you did before.")
+  })
 
   expect tab.texts(css(".fate.far-side h3")) == ["the one who watered the yellow dog"]
   expect tab.stored(:local, "ride") == json.encode(two_rides(13, "Follow her tracks backward"))

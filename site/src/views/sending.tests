@@ -1,6 +1,6 @@
 import test_tabs { BrowserTab, css, role, wait }
 
-import ../helpers { is_on_phone_screen, resume, resume_all }
+import ../helpers { is_on_screen, resume, resume_all }
 import ../rules/plod { plod, plodded, three_rides }
 
 with test_tabs
@@ -70,7 +70,7 @@ test "a phone that won't copy shows the whole link, however long" with Copier = 
   expect tab.copied() is none
 
   (notice, address) = (css(".sent [role=status]"), css("#address"))
-  expect is_on_phone_screen(tab, notice) and is_on_phone_screen(tab, address)
+  expect is_on_screen(tab, notice) and is_on_screen(tab, address)
   expect tab.bounding_box(notice).y < tab.bounding_box(address).y
   expect not tab.overflows_horizontally(address) and not tab.overflows_horizontally(css("html"))
 }

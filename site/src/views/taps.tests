@@ -1,21 +1,19 @@
 import test_tabs { BrowserTab, css, role, wait }
 
-import ../helpers { is_on_phone_screen, resume, save }
+import ../helpers { is_on_screen, resume, save, thing_in }
 import ../rules/plod { plod }
 
 with test_tabs
 
 fn words(tab: BrowserTab) -> List<Text> { tab.texts(role(:tooltip)) }
 
-fn thing(side: Str, label: Str) -> Text { css(".{side} button", text: label) }
-
 test "the words stand by what was tapped, even if the last tap had the same words" {
   tab = resume(plod(15), is_phone: true)
-  for side in ["near-side", "far-side"] {
-    tab.tap(thing(side, "Fence pliers"))
+  for side in [".near-side", ".far-side"] {
+    tab.tap(thing_in(side, "Fence pliers"))
     wait(1s)
     (button, box) =
-      (tab.bounding_box(thing(side, "Fence pliers")), tab.bounding_box(css(".tapped")))
+      (tab.bounding_box(thing_in(side, "Fence pliers")), tab.bounding_box(css(".tapped")))
     expect box.x < button.x + button.width / 2.0 < box.x + box.width
 
     // They're just below it, or else just above.
@@ -25,12 +23,13 @@ test "the words stand by what was tapped, even if the last tap had the same word
 
 test "one tap presses a button, even one that the words cover" {
   tab = resume(plod(15), is_phone: true)
-  tab.tap(thing("near-side", "Spyglass"))
+  tab.tap(thing_in(".near-side", "Spyglass"))
   wait(1s)
   covered = ["Letter for Ada", "Rough opal"].first_where(
-    label => tab.bounding_box(css(".tapped")).overlaps(tab.bounding_box(thing("near-side", label)))
+    label => tab.bounding_box(css(".tapped"))
+      .overlaps(tab.bounding_box(thing_in(".near-side", label)))
   ) else panic("the words cover the thing above or the one below")
-  tab.tap(thing("near-side", covered))
+  tab.tap(thing_in(".near-side", covered))
   expect tab.texts(css("[aria-pressed=true]")) == [covered]
 
   tab.tap("Just talk")
@@ -53,7 +52,7 @@ test "the words stay on the screen while a finger scrolls the page" {
   tab.finger_up()
   wait(1s)
   expect tab.bounding_box(css(".banner ol")).y < -100.0
-  expect words(tab) == ["Day 5: Dust, and a gate"] and is_on_phone_screen(tab, role(:tooltip))
+  expect words(tab) == ["Day 5: Dust, and a gate"] and is_on_screen(tab, role(:tooltip))
 }
 
 test "they stay on it when their element goes off the bottom, too" {
@@ -64,7 +63,7 @@ test "they stay on it when their element goes off the bottom, too" {
   tab.finger_move(css(".near-side .today"), 20.0, 300.0)
   tab.finger_up()
   wait(1s)
-  expect tab.bounding_box(news).y > 900.0 and is_on_phone_screen(tab, role(:tooltip))
+  expect tab.bounding_box(news).y > 900.0 and is_on_screen(tab, role(:tooltip))
 }
 
 test "the words stay while you ride to the next scene" {
@@ -72,7 +71,7 @@ test "the words stay while you ride to the next scene" {
   tab.tap("Wrestle it free")
   wait(1s)
   tab.tap("Ride on")
-  tab.tap(css(".things li", text: "Rope"))
+  tab.tap(thing_in("aside", "Rope"))
   wait(3s)
   expect tab.is_visible("A postman on foot") and words(tab) == ["Reaches what an arm can't"]
 }
@@ -106,7 +105,7 @@ test "the words make way for the keyboard's" {
 
 test "a mouse's click leaves no words behind" {
   tab = resume(plod(15))
-  tab.click(thing("near-side", "Spyglass"))
+  tab.click(thing_in(".near-side", "Spyglass"))
   tab.hover(css("h2"))
   wait(1s)
   expect words(tab).is_empty()

@@ -1,8 +1,7 @@
 // Opening a link to a week.
-import json
 import test_tabs { BrowserTab, css, open_tab, wait }
 
-import ../helpers { first_visit, is_on_phone_screen, resume, resume_all, save, saved }
+import ../helpers { first_visit, is_on_screen, plod_through, resume, resume_all, save, saved }
 import ../rules/logbook { Logbook }
 import ../rules/plod { one_ride, plod, three_rides }
 import ../rules/shelf { Shelf }
@@ -27,23 +26,6 @@ fn friend_of(tab: BrowserTab) -> BrowserTab {
   tab.click("Send this week")
   link = tab.copied() else panic("nothing was copied")
   first_visit(link.strip_prefix("https://page.test") else panic("it's another site's"))
-}
-
-// Plods from the first scene to the ending, by the page's own buttons.
-fn plod_through(tab: BrowserTab) {
-  for day in 1..=7 {
-    for next in ["Ride on", "Make camp"] {
-      tab.click(css(".option", showing: tab.texts(css(".option:enabled span"))[0]))
-      wait(1s)
-      tab.click(next)
-      wait(3s)
-    }
-
-    tab.click("Just talk")
-    wait(1s)
-    tab.click(if day < 7 { "Break camp" } else { "Ride in" })
-    wait(3s)
-  }
 }
 
 fn journals(tab: BrowserTab) -> Text {
@@ -153,7 +135,7 @@ test "a reload keeps your place in a sent week, and giving it up leads to the or
 
 test "a phone shows either line, and a tap or a key sets out" {
   tab = first_visit(each("/?week=999999", "/?week=dust"), is_phone: true)
-  expect is_on_phone_screen(tab, css(".invitation")) and not tab.overflows_horizontally(css("html"))
+  expect is_on_screen(tab, css(".invitation")) and not tab.overflows_horizontally(css("html"))
   if each(false, true) { tab.tap("Saddle up") } else { tab.press("enter") }
   expect tab.is_visible("Riding the wire…")
 }
@@ -253,11 +235,11 @@ test "a link saves nothing over a ride that its tab hasn't seen, and can still b
 test "a link's question and its way back fit a phone, and answer to a finger" {
   tab = open_over(three_rides(), address: "/?week=999999", is_phone: true)
   tab.tap("Saddle up")
-  expect is_on_phone_screen(tab, css("dialog"))
+  expect is_on_screen(tab, css("dialog"))
   tab.tap("Keep my week")
   wait(1s)
   expect not tab.overflows_horizontally(css("html"))
   tab.tap("Back to your week")
   wait(1s)
-  expect tab.is_visible("Week 30 · Seven days") and is_on_phone_screen(tab, css(".banner"))
+  expect tab.is_visible("Week 30 · Seven days") and is_on_screen(tab, css(".banner"))
 }

@@ -1,6 +1,6 @@
 import test_tabs { BrowserTab, css, role, wait }
 
-import ../helpers { resume, save }
+import ../helpers { is_on_screen, resume, save, thing_in }
 import ../rules/life { Deal }
 import ../rules/logbook { Logbook }
 import ../rules/plod { plod, plod_on, usual_seed }
@@ -65,24 +65,19 @@ test "an entry names the thing that you had already, and still does once it's tr
   wait(1s)
   tab.click("Make camp")
   wait(3s)
-  tab.click(css(".near-side button", text: "Spyglass"))
-  tab.click(css(".far-side button", text: "Silver dollar"))
+  tab.click(thing_in(".near-side", "Spyglass"))
+  tab.click(thing_in(".far-side", "Silver dollar"))
   tab.click("Trade")
   expect not tab.texts(css(".things li")).has("Spyglass")
   tab.click("Journal")
   expect tab.texts(css(".journal.near-side p"))[9] == entry
 }
 
-fn on_screen(width: Int, height: Int, beat: Int) -> BrowserTab {
+fn resume_at_size(width: Int, height: Int, beat: Int) -> BrowserTab {
   tab = resume(plod(beat), is_phone: width < 1000)
   tab.set_frame_rate(2)
   tab.resize(width, height)
   tab
-}
-
-fn shows_entry(tab: BrowserTab, height: Int) -> Bool {
-  box = tab.bounding_box(css(".entry"))
-  box.y >= 0.0 and box.y + box.height <= F64(height)
 }
 
 fn scrolled(tab: BrowserTab) -> F64 { -tab.bounding_box(css(".page")).y }
@@ -94,10 +89,10 @@ test "on a short phone, all of a deal's entry is on the screen, and Enter goes o
     (375, 553, 6, "Just talk"),
     (667, 331, 4, "Just talk"),
   )
-  tab = on_screen(width, height, night * 4 - 1)
+  tab = resume_at_size(width, height, night * 4 - 1)
   tab.tap(deal)
   wait(1s)
-  expect shows_entry(tab, height)
+  expect is_on_screen(tab, css(".entry"), size: (width, height))
   if deal == "Swap places" {
     expect tab.texts(css(".entry"))[0].starts_with("Met the one who took the postman's letter.")
   }
@@ -107,10 +102,10 @@ test "on a short phone, all of a deal's entry is on the screen, and Enter goes o
 }
 
 test "on a wide screen, the page doesn't scroll after a deal" {
-  tab = on_screen(1280, 800, 27)
+  tab = resume_at_size(1280, 800, 27)
   tab.click(each("Swap places", "Just talk"))
   wait(1s)
-  expect shows_entry(tab, 800) and scrolled(tab) == 0.0
+  expect is_on_screen(tab, css(".entry"), size: (1280, 800)) and scrolled(tab) == 0.0
 }
 
 // Every way to come to an entry.
@@ -126,8 +121,8 @@ fn get_ready(tab: BrowserTab, way: Way) -> Str {
     :button => tab.focus("Get down in the shack")
     :talk => tab.focus("Just talk")
     :trade => {
-      tab.click(css(".near-side button", text: "Rope"))
-      tab.click(css(".far-side button", text: "Fence pliers"))
+      tab.click(thing_in(".near-side", "Rope"))
+      tab.click(thing_in(".far-side", "Fence pliers"))
       tab.focus("Trade")
     }
     :swap => tab.focus("Swap places")
@@ -153,7 +148,7 @@ test "however an entry comes, on any screen, it shows, and the page moves only i
   // The last is like a phone with large text, where an entry is taller than the screen.
   (width, height) = each((375, 553), (667, 331), (390, 800), (1280, 800), (240, 110))
   way = each(Way.all)
-  tab = on_screen(width, height, beat_for(way))
+  tab = resume_at_size(width, height, beat_for(way))
   key = get_ready(tab, way)
   wait(1s)
 
@@ -163,7 +158,11 @@ test "however an entry comes, on any screen, it shows, and the page moves only i
   wait(1s)
 
   (entry, screen) = (tab.bounding_box(css(".entry")), F64(height))
-  expect if entry.height > screen { 0.0 <= entry.y < 1.0 } else { shows_entry(tab, height) }
+  expect if entry.height > screen {
+    0.0 <= entry.y < 1.0
+  } else {
+    is_on_screen(tab, css(".entry"), size: (width, height))
+  }
 
   // The browser has to give up any scroll that's past the end of a shorter page.
   left_at = min(was_at, tab.bounding_box(css(".page")).height - screen)
