@@ -32,7 +32,7 @@ pub type Sight =
   | haystack
   | campfire
 
-// What an option leaves of its scene's sight.
+// What an option leaves of its scene's sight: the same, nothing at all, or another in its place.
 pub type Remains = as_found | nothing | sight(Sight)
 
 // The spirit in which an option is chosen. Another rider goes on in the spirit that they parted in.
@@ -111,9 +111,8 @@ pub data Scene {
 
 pub fn Scene.text_for(self, rider: Rider) -> Text { told_to(rider, @text, @retelling) }
 
-// An animal is gone from the trail once it's been dealt with, whichever option that was.
+// What's drawn beside the trail once this option has been taken.
 pub fn Scene.sight_after(self, option: Int) -> Sight? {
-  if @sight is :calf | :dog | :mule | :ewes | :colt { return none }
   match @options[option].leaves {
     :as_found => some(@sight)
     :nothing => none

@@ -1,4 +1,5 @@
-// Animals that have got onto the wrong side of something.
+// Animals that have got onto the wrong side of something. An option after which its animal has gone
+// says so with `leaves`, or else the picture goes on showing it.
 import ../rules/scene { Option, Retelling, Scene }
 
 pub const scenes: List<Scene> = [calf, dog, mule, goat, crow, ewes, colt]
@@ -12,6 +13,7 @@ const calf = Scene {
       label: "Cut the Company's wire",
       deed: "cut the wire for the calf",
       story: "Cut two strands and let the calf out. In the dirt it had kicked up lay a brass key.",
+      leaves: :nothing,
       legacy: "The cattle still use the gap.",
       temper: :kind,
       needs: :thing(:pliers),
@@ -21,6 +23,7 @@ const calf = Scene {
       label: "Wrestle it free",
       deed: "wrestled the calf free",
       story: "Got the calf out by hand. It left without a scratch, having given them all to me.",
+      leaves: :nothing,
       temper: :bold,
       effects: [:scar(:cut_palm), :strength(-1)],
     },
@@ -28,6 +31,7 @@ const calf = Scene {
       label: "Go and find its owner",
       deed: "went for the calf's owner",
       story: "Tracked down the calf's owner, who paid me a dollar and told me who owns the Company now.",
+      leaves: :nothing,
       temper: :wary,
       effects: [:gain(:dollar), :water(-1), :hear(:sold)],
     },
@@ -51,6 +55,7 @@ const dog = Scene {
         when: :has(:dog),
         words: "Gave a second dog a drink out of my hat. She saw that the position was filled, and didn't stay.",
       },
+      leaves: :nothing,
       temper: :kind,
       needs: :water(1),
       effects: [:water(-1), :join(:dog)],
@@ -63,6 +68,7 @@ const dog = Scene {
         when: :has(:dog),
         words: "Followed a second dog's tracks to a camp that nobody was coming back to. Did what was decent, and kept the lantern.",
       },
+      leaves: :nothing,
       temper: :bold,
       effects: [:gain(:lantern), :strength(-1)],
     },
@@ -74,6 +80,7 @@ const dog = Scene {
         when: :has(:dog),
         words: "Rode past a second dog. Made good time. Looked back only twice.",
       },
+      leaves: :nothing,
       temper: :wary,
       effects: [:strength(1)],
     },
@@ -97,6 +104,7 @@ const mule = Scene {
         when: :has(:mule),
         words: "Put my rope on a second mule. It ate the rope, saw how the first one lives, and didn't stay.",
       },
+      leaves: :nothing,
       temper: :kind,
       needs: :thing(:rope),
       effects: [:lose(:rope), :join(:mule)],
@@ -109,6 +117,7 @@ const mule = Scene {
         when: :has(:mule),
         words: "Found a slicker and a can of peaches on a second mule. That mule found my nose.",
       },
+      leaves: :nothing,
       temper: :bold,
       effects: [:gain(:slicker), :gain(:peaches), :scar(:broken_nose)],
     },
@@ -120,6 +129,7 @@ const mule = Scene {
         when: :has(:mule),
         words: "Sat still until a second mule got thirsty. It walked straight to a split rock and drank.",
       },
+      leaves: :nothing,
       temper: :wary,
       effects: [:hear(:spring), :water(1)],
     },
@@ -228,6 +238,7 @@ const ewes = Scene {
       label: "Send the dog round them",
       deed: "sent the dog round the ewes",
       story: "The dog turned thirty ewes like a page. The shepherd's boy gave me his dinner and his salve.",
+      leaves: :nothing,
       temper: :kind,
       needs: :companion(:dog),
       effects: [:gain(:salve), :gain(:peaches), :strength(1)],
@@ -236,6 +247,7 @@ const ewes = Scene {
       label: "Turn them yourself",
       deed: "turned the ewes",
       story: "Spent three hours being outwitted by sheep. The boy paid me with his grandfather's fiddle, which he hates.",
+      leaves: :nothing,
       temper: :bold,
       effects: [:gain(:fiddle), :strength(-2)],
     },
@@ -243,6 +255,7 @@ const ewes = Scene {
       label: "Wait for the boy, and point",
       deed: "pointed the boy after his ewes",
       story: "Showed a boy which way his sheep went. He says his family has been following them for three generations.",
+      leaves: :nothing,
       temper: :wary,
       effects: [:hear(:endless)],
     },
@@ -258,6 +271,7 @@ const colt = Scene {
       label: "Throw your blanket over the snake",
       deed: "threw a blanket on the snake",
       story: "Put my blanket over a rattlesnake and did not ask for it back. The colt ran for the wash, and showed me where it's shallow.",
+      leaves: :nothing,
       temper: :kind,
       needs: :thing(:blanket),
       effects: [:lose(:blanket), :hear(:ford), :strength(1)],
@@ -266,6 +280,7 @@ const colt = Scene {
       label: "Catch it behind the head",
       deed: "grabbed the rattlesnake",
       story: "Caught a rattlesnake very nearly behind the head. Lay feverish by its hole, next to a dead man's dollar.",
+      leaves: :nothing,
       temper: :bold,
       effects: [:scar(:snakebite), :strength(-2), :gain(:dollar)],
     },
@@ -273,6 +288,7 @@ const colt = Scene {
       label: "Trust the salve, and wade in",
       deed: "trusted the salve",
       story: "Kicked the snake clear and let the salve see to the rest. The colt's mother led me to water.",
+      leaves: :nothing,
       temper: :bold,
       needs: :thing(:salve),
       effects: [:lose(:salve), :water(3), :hear(:spring)],
@@ -281,6 +297,7 @@ const colt = Scene {
       label: "Keep still until it leaves",
       deed: "outwaited the rattlesnake",
       story: "The colt, the snake and I kept still for two hours in the sun. The snake had another appointment.",
+      leaves: :nothing,
       temper: :wary,
       effects: [:water(-1)],
     },
