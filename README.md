@@ -45,7 +45,7 @@ The proofs are about one version of the page.
 | **A friend gets your week.** A week that comes by chance has a number from 0 to 999999. The number in its link is read back as that week, where the same moves give the same ride: its weather, its scenes and every rider's history. Any one to six digits name a week, and nothing else does. | Finding `week` in the address, that "Saddle up" begins that week, and that the journals' words come out the same. The title screen's lines, and that a link is used once. |
 | **The link tells nothing of what you chose.** It's the page's address, `?week=` and the number, and a later ride has the same link as the ride that it came from. | That the page's address is given without its query or fragment, and that the link is what's copied and shown. |
 
-The claims are in site/src/rules. The parting's are also in stories/partings.stet, stories/roll.stet and picture/chart.stet, the map's are in picture/chart.stet and picture/map.stet, the one on which options were declined is in stories/itinerary.stet, those on a thing's words are in stories/uses.stet, the one on a new week's number is in game.stet, and those on erasing are in app.stet. The step that saves is `replace_rides`, in game.stet.
+The claims are in site/src/rules. The parting's are also in stories/partings.stet, stories/roster.stet and picture/chart.stet, the map's are in picture/chart.stet and picture/map.stet, the one on which options were declined is in stories/turnings.stet, those on a thing's words are in stories/uses.stet, the one on a new week's number is in game.stet, and those on erasing are in app.stet. The step that saves is `replace_rides`, in game.stet.
 
 These are **only tested** too:
 

@@ -12,7 +12,7 @@ import ./rules/shelf { Shelf }
 // `aftermath` tells what came of the last move, and `traveling` is the ride to the next halt.
 pub type Screen = title | traveling | scene | aftermath | camp | ending
 
-live saved = storage.slot("ride", Shelf {}, on.outside_change: catch_up())
+live saved = storage.slot("ride", Shelf {}, on.outside_change: start_afresh())
 
 pub live rides = @saved.value
 
@@ -78,8 +78,8 @@ pub live guest: Int? = if @screen == :ending and @picked is not none {
   @ride.visitor()
 }
 
-// Forgets what this tab was looking at, when the ride is replaced or another tab moves.
-fn catch_up() {
+// Forgets what this tab was looking at, when it changes rides or another tab moves.
+fn start_afresh() {
   @is_lingering = false
   @picked = none
   @is_reading = false
@@ -97,14 +97,14 @@ fn replace_rides(shown: Shelf, next: Shelf) -> Bool {
     true
   })
 
-  if not is_replaced { catch_up() }
+  if not is_replaced { start_afresh() }
   is_replaced
 }
 
 fn begin(shown: Shelf, seed: u32) {
   if not replace_rides(shown, Shelf { first: Logbook { seed } }) { return }
   leave_link()
-  catch_up()
+  start_afresh()
   travel()
 }
 
@@ -139,20 +139,20 @@ task leave_broken_link {
 pub fn begin_again(seed: u32) { begin(copy @rides, seed) }
 
 pub fn abandon() {
-  if replace_rides(copy @rides, Shelf {}) { catch_up() }
+  if replace_rides(copy @rides, Shelf {}) { start_afresh() }
 }
 
 pub fn drop_ride() {
   shown = copy @rides
   var next = copy shown
   next.drop_open()
-  if replace_rides(shown, next) { catch_up() }
+  if replace_rides(shown, next) { start_afresh() }
 }
 
 pub fn open_ride(number: Int) {
   shown = copy @rides
   if 1 <= number <= shown.count() and replace_rides(shown, Shelf { ..shown, open: number }) {
-    catch_up()
+    start_afresh()
   }
 }
 
@@ -176,7 +176,7 @@ pub fn go_back(beat: Int, option: Int) {
   shown = copy @rides
   var next = copy shown
   if not next.go_back(beat, option) or not replace_rides(shown, next) { return }
-  catch_up()
+  start_afresh()
   @is_lingering = true
   Window.scroll_to("top")
 }

@@ -20,7 +20,7 @@ const title_shot = Shot {
 live cast = List.filled_by(game.ride.lives.size, who => Actor {
   rider: game.ride.lives[who].now(),
   apart: game.ride.apart(who),
-  is_echo: game.ride.repeats(who) is not none,
+  is_echo: game.ride.echoed_ride(who) is not none,
 })
 
 live sight: Sight? = if game.event is none {
@@ -39,7 +39,7 @@ live trail_shot = Shot {
   guest: game.guest,
   halt: game.beat,
   hour: if @is_night and game.screen == :traveling { :dusk } else { calendar.hour_of(game.beat) },
-  weather: game.ride.week[game.day],
+  weather: game.ride.forecast[game.day],
   sight: @sight,
   is_camp: @is_night,
   has_gate: @is_night and calendar.has_gate(game.day),

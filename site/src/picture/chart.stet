@@ -70,12 +70,12 @@ pub fn Chart.columns(self, ride: Ride) -> List<Column> {
       == if column.right - column.left < 125.0 {
         "Day {day + 1}"
       } else {
-        "Day {day + 1} · {ride.week[day].label}"
+        "Day {day + 1} · {ride.forecast[day].label}"
       }
   }
 
   var columns = List<Column>()
-  for day, weather in ride.week {
+  for day, weather in ride.forecast {
     (left, right) = (@x(day * calendar.beats_a_day), @x((day + 1) * calendar.beats_a_day))
     heading = if right - left < 125.0 { "Day {day + 1}" } else { "Day {day + 1} · {weather.label}" }
     columns.push(Column { left, right, heading })

@@ -35,7 +35,7 @@ pub fn draw(pen: Pen, chart: Chart, ride: Ride, other: Int, hovered: Int?) {
   fence(pen, chart)
   road(pen, chart)
   post = chart.signpost(ride, other) else return
-  other_ink = if ride.repeats(other) is none { their_ink } else { echo_ink }
+  other_ink = if ride.echoed_ride(other) is none { their_ink } else { echo_ink }
   use_color(pen, other_ink)
   trace(pen, chart.trails[other].points[post.beat..], 3.0)
   use_color(pen, your_ink)
@@ -73,7 +73,7 @@ fn trace(pen: Pen, points: [Spot], width: F64) {
 fn echoes(pen: Pen, chart: Chart, ride: Ride, hovered: Int?) {
   use_color(pen, echo_ink)
   for who, trail in chart.trails {
-    if ride.repeats(who) is none { continue }
+    if ride.echoed_ride(who) is none { continue }
     trace(pen, trail.points[trail.birth..], if who == hovered { 2.6 } else { 1.8 })
     end = trail.points[ride.beat]
     placed(pen, end.x, end.y, 1.0, () => lines(pen, "M-8 0 a8 8 0 1 0 16 0 a8 8 0 1 0 -16 0", 1.5))

@@ -2,9 +2,9 @@
 part of ride
 
 // The reader's earlier choice, if this rider is an echo who now meets its scene and can take it.
-fn Ride.repeated(self, who: Int) -> Choice? {
-  claim if result is some(choice) { can_repeat(self, who, choice) }
-  claim if @echoes.get(who)?.chosen_at(@beat) is some(choice) and can_repeat(self, who, choice) {
+fn Ride.echo_choice(self, who: Int) -> Choice? {
+  claim if result is some(choice) { can_echo(self, who, choice) }
+  claim if @echoes.get(who)?.chosen_at(@beat) is some(choice) and can_echo(self, who, choice) {
     result == choice
   }
 
@@ -16,7 +16,7 @@ fn Ride.repeated(self, who: Int) -> Choice? {
 
 // Whether a rider now meets the scene at which the reader made this choice, at the same day and
 // hour of the ride that they repeat, and the option is open to them.
-spec fn can_repeat(ride: Ride, who: Int, choice: Choice) -> Bool {
+spec fn can_echo(ride: Ride, who: Int, choice: Choice) -> Bool {
   ride.echoes.get(who) is some(turning)
     and turning.chosen_at(ride.beat) == choice
     and choice.scene == trail.next_scene(ride.seed, ride.lives[who])
@@ -86,7 +86,7 @@ pub fn Ride.took_before(self, option: Int) -> Bool {
   @scene() is some(scene) and @origin()?.chosen_at(@beat) == Choice { scene, option }
 }
 
-// The number of the ride that a rider repeats. Nobody repeats one while their life is the reader's.
-pub fn Ride.repeats(self, who: Int) -> Int? {
+// The number of the ride that an echo repeats. Nobody is an echo while their life is the reader's.
+pub fn Ride.echoed_ride(self, who: Int) -> Int? {
   if who == @you { none } else { @echoes.get(who)?.from }
 }

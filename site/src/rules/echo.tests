@@ -20,7 +20,7 @@ test "the one you were makes all your choices again, but doesn't hear what you h
   before = plodded().replay().yours()
   ride = plod_on(turned(plodded(), 13, "Follow her tracks backward")).replay()
   echo = named(ride, "watered the yellow dog")
-  expect ride.lives.size == 25 and ride.newest_echo() == echo and ride.repeats(echo) == 1
+  expect ride.lives.size == 25 and ride.newest_echo() == echo and ride.echoed_ride(echo) == 1
   expect hindsight.visitors(ride)[6] == named(ride, "climbed up to the balloon")
   expect ride.apart(echo) == 23 and ride.lives[echo].choices() == before.choices()
 
@@ -35,7 +35,7 @@ test "an echo from before the turning goes on repeating their own ride" {
   ride =
     plod_on(turned(second, 21, "Cut cards with him: water against the fiddle", from: 2)).replay()
   (elder, newest) = (named(ride, "watered the yellow dog"), named(ride, "dug out the peddler"))
-  expect (ride.repeats(elder), ride.repeats(newest)) == (some(1), some(2))
+  expect (ride.echoed_ride(elder), ride.echoed_ride(newest)) == (some(1), some(2))
   expect deed(ride, elder, 25) == "planted the apricot stones"
   expect deed(ride, newest, 25) == "delivered Ada's letter"
   expect ride.newest_echo() == newest and ride.apart(newest) == 4

@@ -15,7 +15,7 @@ part echo
 
 pub type Ride {
   pub readonly seed: u32,
-  pub readonly week: List<Weather>,
+  pub readonly forecast: List<Weather>,
   pub readonly lives: List<Life>,
   pub readonly you: Int,
   pub readonly beat: Int,
@@ -23,7 +23,7 @@ pub type Ride {
   // The riders who repeat an earlier ride, each with the turning that made them.
   pub readonly echoes: Map<Int, Turning> = Map(),
 }
-  claim 0 <= @you < @lives.size and 0 <= @beat <= calendar.beats and @week.size == calendar.days
+  claim 0 <= @you < @lives.size and 0 <= @beat <= calendar.beats and @forecast.size == calendar.days
 
   // Every rider keeps pace.
   claim every life in @lives { life.history.size == @beat }
@@ -38,14 +38,16 @@ pub type Ride {
 
   // Every rider meets the same weather.
   claim every life in @lives {
-    every beat in 0..@beat { life.history[beat].weather == @week[calendar.day_of(beat)] }
+    every beat in 0..@beat {
+      life.history[beat].weather == @forecast[calendar.day_of(beat)]
+    }
   }
 
 pub fn Ride.new(seed: u32) -> Ride {
-  claim result.seed == seed and result.week == forecast(seed)
+  claim result.seed == seed and result.forecast == forecast(seed)
   claim result.beat == 0 and result.lives.size == 1 and result.echoes.size == 0
 
-  Ride { seed, week: forecast(seed), lives: [Life {}], you: 0, beat: 0 }
+  Ride { seed, forecast: forecast(seed), lives: [Life {}], you: 0, beat: 0 }
 }
 
 pub fn Ride.yours(self) -> read Life { @lives[@you] }
@@ -69,7 +71,7 @@ pub fn Ride.scene(self) -> Int? {
 pub spec fn goes_on(earlier: Ride, later: Ride) -> Bool {
   later.beat == earlier.beat + 1
     and later.seed == earlier.seed
-    and later.week == earlier.week
+    and later.forecast == earlier.forecast
     and later.lives.size >= earlier.lives.size
     and every i, life in earlier.lives { later.lives[i].history[..earlier.beat] == life.history }
 }
@@ -145,7 +147,7 @@ pub fn Ride.choose(edit self, option: Int) -> Bool {
   claim if result {
     every who in 0..old @lives.size {
       every choice: Choice {
-        if who != @you and can_repeat(old self, who, choice) {
+        if who != @you and can_echo(old self, who, choice) {
           @lives[who].history[old @beat].event == :chose(choice)
         }
       }
@@ -156,7 +158,7 @@ pub fn Ride.choose(edit self, option: Int) -> Bool {
   claim if result {
     every who, life in old @lives {
       who == @you
-        or (any choice: Choice { can_repeat(old self, who, choice) })
+        or (any choice: Choice { can_echo(old self, who, choice) })
         or @lives[who].history[old @beat].event == :chose(trail.own_choice(@seed, who, life))
     }
   }
@@ -176,18 +178,18 @@ pub fn Ride.choose(edit self, option: Int) -> Bool {
     choice = if who == @you {
       taken
     } else {
-      @repeated(who) else trail.own_choice(@seed, who, @lives[who])
+      @echo_choice(who) else trail.own_choice(@seed, who, @lives[who])
     }
 
     Step { from: who, entry: lived(@lives[who], choice, @today()) }
   })
 
-  @advance(carried_on + @declined(taken))
+  @advance(carried_on + @declined_steps(taken))
   true
 }
 
 // A step from your life for each of the other options that are open to you.
-fn Ride.declined(self, taken: Choice) -> List<Step> {
+fn Ride.declined_steps(self, taken: Choice) -> List<Step> {
   claim only_choices_branch(result) and result.size >= 1
   claim every step in result {
     step.from == @you
@@ -280,7 +282,7 @@ pub fn Ride.make_camp(edit self) -> Bool {
   true
 }
 
-fn Ride.today(self) -> Weather { @week[calendar.day_of(@beat)] }
+fn Ride.today(self) -> Weather { @forecast[calendar.day_of(@beat)] }
 
 // Moves everyone on by a beat. The first steps carry on the lives that there are, in their order.
 fn Ride.advance(edit self, steps: [Step]) {

@@ -1,4 +1,4 @@
-// What a later ride says of the rides before it, and of the riders who repeat them.
+// What a later ride says of the rides before it, and of the echoes who repeat them.
 import ../rules/calendar
 import ../rules/hindsight
 import ../rules/ride { Ride }
@@ -18,11 +18,13 @@ pub fn origin_line(turning: Turning) -> Text {
   }
 }
 
-// What's added to the name of a rider who repeats an earlier ride.
-pub fn echo_mark(ride: Ride, who: Int) -> Text? { "as you rode in ride {try ride.repeats(who)}" }
+// What's added to an echo's name.
+pub fn echo_mark(ride: Ride, who: Int) -> Text? {
+  "as you rode in ride {try ride.echoed_ride(who)}"
+}
 
-// What the newest of those riders chose at this beat, if it's after their turning and their life
-// isn't the reader's.
+// What the newest echo chose at this beat, if it's after their turning and their life isn't the
+// reader's.
 pub fn echo_line(ride: Ride, beat: Int) -> Text? {
   (who, turning) = (try ride.newest_echo(), try ride.origin())
   if who == ride.you or beat <= turning.beat { return none }

@@ -29,7 +29,7 @@ const talks: [Text; 7] = [
   "We shook hands between the strands, and each went back to our own fire.",
 ]
 
-pub fn heading(ride: Ride, day: Int) -> Text { "Day {day + 1} · {ride.week[day].label}" }
+pub fn heading(ride: Ride, day: Int) -> Text { "Day {day + 1} · {ride.forecast[day].label}" }
 
 // The beats of a day that have passed.
 pub fn beats_of(ride: Ride, day: Int) -> List<Int> {

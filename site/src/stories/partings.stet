@@ -6,7 +6,7 @@ import ../rules/ride { Ride }
 import ../rules/trail
 
 // Tells of the riders that the reader's choice at this beat made, if it was a choice.
-pub fn declined(ride: Ride, beat: Int) -> Text? {
+pub fn new_riders_line(ride: Ride, beat: Int) -> Text? {
   var names = List<Text>()
   for who in 0..ride.lives.size {
     if hindsight.birth(ride, who) == beat { names.push(hindsight.name(ride, ride.you, who)) }

@@ -25,7 +25,7 @@ pub view Banner() {
   <header class="banner">
     <h1>"Across the Long Fence"</h1>
     <ol aria-label="The week">
-      for day, weather in game.ride.week key day {
+      for day, weather in game.ride.forecast key day {
         words = "Day {day + 1}: {weather.label}"
           + if calendar.has_gate(day) { ", and a gate" } else { "" }
         <li

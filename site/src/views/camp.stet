@@ -109,7 +109,7 @@ view Deals(visitor: Int, giving: Thing?, getting: Thing?) {
     <small id="gate">{camp.gate_line(game.day)}</small>
     <button on.click={game.make(:meet(:talk))}>"Just talk"</button>
     <small>{camp.news_line(game.ride.yours().now(), game.ride.lives[visitor].now())}</small>
-    if game.ride.week.get(game.day + 1) is some(weather) {
+    if game.ride.forecast.get(game.day + 1) is some(weather) {
       <p class="tomorrow">{camp.tomorrow_line(weather, game.ride.yours().now())}</p>
     }
   </div>

@@ -14,25 +14,25 @@ test "your earlier option is marked, and a line says that the one you were took 
   expect marked_options(tab) == ["Go in after them"]
   expect tab.texts(css(".before")) == ["you took this in ride 1"]
   tab.click("Hold up your lantern")
-  expect tab.texts(css(".retraced"))
+  expect tab.texts(css(".echo-line"))
     == ["The one who watered the yellow dog went into the dust, as you did before."]
 }
 
 test "there's no such line at the turning itself, or after a deal" {
   tab = resume(plod(28))
   go_back(tab, "Follow her tracks backward")
-  expect tab.count(css(".entry")) == 1 and tab.count(css(".retraced")) == 0
+  expect tab.count(css(".entry")) == 1 and tab.count(css(".echo-line")) == 0
   tab.click("Make camp")
   wait(3s)
   tab.click("Just talk")
-  expect tab.count(css(".entry")) == 1 and tab.count(css(".retraced")) == 0
+  expect tab.count(css(".entry")) == 1 and tab.count(css(".echo-line")) == 0
 }
 
 test "an option that's now closed is still marked, and the line says when they did otherwise" {
   tab = resume_all(two_rides(9, "Leave it open for the next rider", until: 12))
   expect tab.texts(css(".option:disabled .before")) == ["you took this in ride 1"]
   take_first_open_option(tab)
-  expect tab.texts(css(".retraced")) == [
+  expect tab.texts(css(".echo-line")) == [
     "The one who unlocked shack nine climbed the windmill, which isn't what you did at this hour before.",
   ]
 
@@ -40,7 +40,7 @@ test "an option that's now closed is still marked, and the line says when they d
   tab.click("Ride on")
   wait(3s)
   tab.press("1")
-  expect tab.texts(css(".retraced"))
+  expect tab.texts(css(".echo-line"))
     == ["The one who unlocked shack nine watered the yellow dog, as you did before."]
 }
 
@@ -88,7 +88,7 @@ test "while their life is yours, you choose for it, and no line tells of them" {
     tab = resume_all(two_rides(0, "See what's in the pack", until: 8, seed: 1, swaps: [2]))
     is_open = tab.count(css(".option:nth-child({option}):enabled")) == 1
     tab.press("{option}")
-    expect tab.count(css(".entry")) == Int(is_open) and tab.count(css(".retraced")) == 0
+    expect tab.count(css(".entry")) == Int(is_open) and tab.count(css(".echo-line")) == 0
     tab.close()
   }
 }
@@ -105,7 +105,7 @@ test "if you end in their life, the ending opens beside the last visitor" {
 test "after you swap into a third life, the line has their name from its side" {
   tab = resume_all(two_rides(4, "Wait for it to drop", until: 8, swaps: [2]))
   tab.press("1")
-  expect tab.texts(css(".retraced")) == [
+  expect tab.texts(css(".echo-line")) == [
     "The one who cut the wire for the calf, and on day 2 swam the wash, gave the prospector the blanket, as you did before.",
   ]
 }

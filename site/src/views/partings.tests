@@ -3,7 +3,7 @@ import test_tabs { BrowserTab, TestColor, css, role, wait }
 import ../helpers { is_on_screen, resume, resume_all }
 import ../rules/logbook { Logbook }
 import ../rules/plod { plod, plodded, three_rides, usual_seed }
-import ../stories/roll
+import ../stories/roster
 
 with test_tabs
 
@@ -163,12 +163,12 @@ test "after a swap, each trail has the name that's in its rider's row, and so do
   tab.set_frame_rate(2)
   tab.click(role(:tab, "Every rider"))
   rows = tab.texts(css("tbody button"))
-  expect Set.of(rows).size == 23 and rows.sorted() == roll.lines(ride).map(it => it.name).sorted()
+  expect Set.of(rows).size == 23 and rows.sorted() == roster.lines(ride).map(it => it.name).sorted()
 
   // The ending opens beside the life that you left, and that settles who's next where trails
   // overlap.
   shown = 0
-  for line in roll.lines(ride) {
+  for line in roster.lines(ride) {
     trail = chart.trails[line.who]
     spot = trail.points[trail.birth..].last_where(
       it => chart.rider_near(it, ride.you, shown) == line.who

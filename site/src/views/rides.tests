@@ -225,7 +225,7 @@ test "a later ride can be ridden from its turning to its ending, and is then kep
   tab.set_frame_rate(1)
   go_back(tab, "Follow her tracks backward")
   plod_through(tab, from: 14, after_choice: it => {
-    expect it.has_text(css(".retraced"), ", as you did before.")
+    expect it.has_text(css(".echo-line"), ", as you did before.")
   })
 
   expect tab.texts(css(".fate.far-side h3")) == ["the one who watered the yellow dog"]

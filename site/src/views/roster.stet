@@ -2,10 +2,10 @@
 import extra/data_table
 
 import ../game
-import ../stories/roll
+import ../stories/roster
 import ./echoes { EchoMark }
 
-live lines = roll.lines(game.ride)
+live lines = roster.lines(game.ride)
 
 pub view Roster(other: Int, on.pick: Int) {
   live columns = [

@@ -29,7 +29,7 @@ h2 { font-size: 1.7rem; font-weight: 400; line-height: 1.15; outline: none }
 
 .entry { font-size: 1.4rem; font-style: italic; line-height: 1.35 }
 .declined { margin-block: 0.3rem; color: var(--ghost) }
-.retraced { margin-bottom: 0.3rem; color: var(--rose) }
+.echo-line { margin-bottom: 0.3rem; color: var(--rose) }
 
 @media (width < 52rem) {
   .trail { grid-template-columns: 1fr; gap: 1.5rem }

@@ -27,7 +27,7 @@ pub view Trail() {
 
 pub view When() {
   <p class="eyebrow">
-    "Day {game.day + 1} · {calendar.hour_of(game.beat).name} · {game.ride.week[game.day].label}"
+    "Day {game.day + 1} · {calendar.hour_of(game.beat).name} · {game.ride.forecast[game.day].label}"
   </p>
 }
 
@@ -91,7 +91,7 @@ fn bring_into_view(entry: Element) {
 }
 
 view Aftermath(beat: Int) {
-  live declined = partings.declined(game.ride, beat)
+  live new_riders = partings.new_riders_line(game.ride, beat)
 
   <section class="story">
     <When/>
@@ -99,9 +99,9 @@ view Aftermath(beat: Int) {
       {journal.line(game.ride, game.ride.you, beat)}
     </p>
     <Changes effects={hindsight.changes_at(game.ride.yours(), beat)}/>
-    if @declined is some(sentence) { <p class="declined">{sentence}</p> }
+    if @new_riders is some(sentence) { <p class="declined">{sentence}</p> }
     if earlier_rides.echo_line(game.ride, beat) is some(sentence) {
-      <p class="retraced">{sentence}</p>
+      <p class="echo-line">{sentence}</p>
     }
     if game.ride.yours().history[beat].event is :met(other, :swap) {
       <p class="declined">

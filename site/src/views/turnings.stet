@@ -1,12 +1,12 @@
 // Each choice of the week, with a button that goes back to each option that was declined.
 import ../game
 import ../rules/trail { option_of }
-import ../stories/itinerary
+import ../stories/turnings
 
 pub view Turnings() {
   <p class="lead">"Take an option that you declined, and ride on from there. This ride is kept."</p>
   <ol class="turnings">
-    for stop in itinerary.stops(game.ride) {
+    for stop in turnings.stops(game.ride) {
       <li class.deal={stop.declined.is_empty()}>
         <div id="stop-{stop.beat}">
           <p class="eyebrow">{stop.when()}</p>

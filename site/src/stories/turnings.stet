@@ -26,7 +26,7 @@ fn stop_at(ride: Ride, beat: Int) -> Stop? {
       beat,
       title: book.scenes[choice.scene].title,
       taken: option_of(choice).label,
-      declined: declined(choice, life.before(beat)),
+      declined: declined_choices(choice, life.before(beat)),
     }
     :met(other, :trade(gave, got)) => Stop {
       beat,
@@ -43,7 +43,7 @@ fn stop_at(ride: Ride, beat: Int) -> Stop? {
 }
 
 // `rider` is as they were just before the choice.
-fn declined(taken: Choice, rider: Rider) -> List<Choice> {
+fn declined_choices(taken: Choice, rider: Rider) -> List<Choice> {
   claim every choice: Choice {
     result.has(choice)
       == (choice.scene == taken.scene
