@@ -191,6 +191,8 @@ pub fn Ride.choose(edit self, option: Int) -> Bool {
 // A step from your life for each of the other options that are open to you.
 fn Ride.declined_steps(self, taken: Choice) -> List<Step> {
   claim only_choices_branch(result) and result.size >= 1
+
+  // Each step takes an open option that you declined.
   claim every step in result {
     step.from == @you
       and step.entry.weather == @today()
@@ -201,6 +203,7 @@ fn Ride.declined_steps(self, taken: Choice) -> List<Step> {
       and step.entry == lived(@yours(), made, @today())
   }
 
+  // Each such option has a step.
   claim every option: Int {
     if option != taken.option and book.scenes[taken.scene].allows(option, @yours().now()) {
       any step in result {
@@ -210,35 +213,16 @@ fn Ride.declined_steps(self, taken: Choice) -> List<Step> {
   }
 
   scene = book.scenes[taken.scene]
-  var steps = List<Step>()
-  for option in 0..scene.options.size {
-    // Each option that needs nothing has made a step, unless it's the one that you took.
-    invariant steps.size + Int(taken.option < option and taken.option >= 0)
-      >= scene.options[..option].count(it => it.needs == :nothing)
-    invariant every step in steps {
-      step.from == @you
-        and step.entry.weather == @today()
-        and step.entry.event is :chose(made)
-        and made.scene == taken.scene
-        and made.option < option
-        and made != taken
-        and scene.allows(made.option, @yours().now())
-        and step.entry == lived(@yours(), made, @today())
-    }
 
-    invariant every earlier in 0..option {
-      if earlier != taken.option and scene.allows(earlier, @yours().now()) {
-        any step in steps {
-          step.entry == lived(@yours(), Choice { ..taken, option: earlier }, @today())
-        }
-      }
-    }
-
-    if option == taken.option or not scene.allows(option, @yours().now()) { continue }
-    steps.push(Step { from: @you, entry: lived(@yours(), Choice { ..taken, option }, @today()) })
+  // Two options need nothing, so there's always one to decline.
+  prove any option in 0..scene.options.size {
+    option != taken.option and scene.options[option].needs == :nothing
   }
 
-  steps
+  List
+    .filled_by(scene.options.size, option => Choice { ..taken, option })
+    .filter(choice => choice != taken and scene.allows(choice.option, @yours().now()))
+    .map(choice => Step { from: @you, entry: lived(@yours(), choice, @today()) })
 }
 
 fn lived(life: Life, choice: Choice, weather: Weather) -> Entry {
