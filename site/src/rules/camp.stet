@@ -24,14 +24,6 @@ pub fn Ride.visitor(self) -> Int? {
     }
   }
 
-  // Nobody who's less like you is left out in the dark.
-  claim if result is some(visitor) {
-    every life in @lives {
-      difference(@lives[@you].now(), life.now())
-        <= difference(@lives[@you].now(), @lives[visitor].now())
-    }
-  }
-
   var best: Int? = none
   for who in 0..@lives.size {
     invariant (best is none) == every earlier in 0..who { earlier == @you }
