@@ -1,6 +1,6 @@
 import test_tabs { BrowserTab, TestColor, css, open_tab, role, wait }
 
-import ./helpers { fits_phone_width, is_on_screen, plod_through, resume }
+import ./helpers { first_visit, fits_phone_width, is_on_screen, plod_through, resume }
 import ./rules/plod { plod }
 
 with test_tabs
@@ -16,6 +16,22 @@ test "the page opens on a sunset, and saddling up leads to the first scene" {
   wait(3s)
   expect tab.texts(css(".eyebrow")) == ["Day 1 · morning · Clear"]
   expect tab.count(css(".option:enabled")) >= 2
+}
+
+test "README.md's example runs as it's shown" {
+  tab = first_visit("/?week=30")
+  expect tab.is_visible("Someone has sent you week 30.")
+  tab.click("Saddle up")
+  wait(3s)
+  expect tab.is_visible("A calf in the wire")
+  if each(true, false) { tab.click("Wrestle it free") } else { tab.press("2") }
+  expect tab.texts(css(".story :is(.entry, li, .declined, button)")) == [
+    "Got the calf out by hand. It left without a scratch, having given them all to me.",
+    "Scar: Wire-cut palm",
+    "−1 strength",
+    "Across the wire ride the one who cut the wire for the calf, and the one who went for the calf's owner.",
+    "Ride on",
+  ]
 }
 
 test "a choice tells what came of it, and who went the other ways" {
